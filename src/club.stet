@@ -8,7 +8,9 @@ pub data Member { id: Text, name: Text }
 pub const max_members = 12
 
 // The members are in the order that they joined. A club ends when its last member leaves.
-pub data Club { name: Name, members: List<Member> } where 1 <= members.size <= max_members
+// Whoever has the code may join.
+pub data Club { name: Name, code: Text, members: List<Member> }
+  where 1 <= members.size <= max_members
 
 // The judge is whoever has been a member for longest.
 pub fn Club.judge(self) -> Str { @members[0].id }

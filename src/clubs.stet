@@ -1,21 +1,39 @@
 // The routes for clubs and their members.
+import codec
+import error
 import json { Json }
 import server/http { Created, Reply, Request, Response, SignedIn }
 import server/private_rows { Private }
 import server/saved_state { Tx }
 import server/verbs { Verbs }
-import ./club { Club, Member, Name }
+import ./access { Viewer }
+import ./club { Club, Member, Name, max_members }
 import ./state { database }
 
-pub fn add_routes(edit router: http.Router<Text>) { router.write("POST /clubs", found) }
+pub fn add_routes(edit router: http.Router<Text>) {
+  router.write("POST /clubs", found)
+  router.write("POST /memberships", join)
+  router.read("GET /clubs", list)
+  router.read("GET /clubs/:club", show)
+}
 
 data MemberView is Json { id: Text, name: Text }
-data ClubView is Json { id: Text, name: Text, judge: Text, members: List<MemberView> }
 
-fn club_view(id: Str, club: Club) -> ClubView {
-  members = club.members.map(member => MemberView { id: member.id, name: member.name })
-  ClubView { id, name: club.name, judge: club.judge(), members }
+// Only the judge is shown the code.
+data ClubView is Json { id: Text, name: Text, judge: Text, members: List<MemberView>, code: Text? }
+
+fn club_view(viewer: Viewer) -> ClubView {
+  club = viewer.club
+  ClubView {
+    id: viewer.club_id(),
+    name: club.name,
+    judge: club.judge(),
+    members: club.members.map(member => MemberView { id: member.id, name: member.name }),
+    code: if viewer.is_judge() { club.code } else { none },
+  }
 }
+
+fn new_code() -> Text { codec.hex(Random.bytes(16)) }
 
 fn caller_as_member(tx: Tx) -> Member {
   account = tx.members.get(tx.user_id) else panic("the store refuses a removed member's change")
@@ -27,8 +45,44 @@ data NewClub is Json { name: Name }
 fn found(caller: SignedIn<Text>, request: Request, new: NewClub) -> Response {
   database.write(request, caller, (state, tx) => {
     id = tx.new_id()
-    club = Club { name: new.name, members: [caller_as_member(tx)] }
+    club = Club { name: new.name, code: new_code(), members: [caller_as_member(tx)] }
     state.clubs.insert(id, Private(id, club))
-    Created(club_view(id, club)).respond()
+    tx.mark_response_secret()
+    Created(club_view(access.admit(state, tx.user_id, id))).respond()
   })
+}
+
+data Invitation is Json { code: Text }
+
+fn join(caller: SignedIn<Text>, request: Request, invitation: Invitation) -> Response {
+  database.write(request, caller, (state, tx) => {
+    (id, club) = access.club_with_code(state, invitation.code)
+    if club.has(tx.user_id) {
+      fail error.conflict("You're in this club.", code: "already_member")
+    }
+
+    if club.members.size == max_members {
+      fail error.conflict("The club is full.", code: "club_full")
+    }
+
+    state.clubs.put(id, Private(id, Club {
+      ..club,
+      members: club.members + [caller_as_member(tx)],
+    }))
+
+    Created(club_view(access.admit(state, tx.user_id, id))).respond()
+  })
+}
+
+data ClubList is Json { clubs: List<ClubView> }
+
+fn list(caller: SignedIn<Text>, request: Request) -> ClubList {
+  database.read(request, state => {
+    ids = state.clubs.all_with_key(it => it.member, caller.id).keys()
+    ClubList { clubs: ids.map(id => club_view(access.admit(state, caller.id, id))) }
+  })
+}
+
+fn show(caller: SignedIn<Text>, request: Request, club: Str) -> ClubView {
+  database.read(request, state => club_view(access.admit(state, caller.id, club)))
 }

@@ -13,12 +13,17 @@ import server/http
 import server/members
 import server/private_rows
 import server/saved_state
+import ./access
 import ./accounts
 import ./clubs
 import ./state { database }
 
 // These are the only ways to look inside a club's rows.
-claim never uses private_rows.read_as except [state.State.rules]
+claim never uses private_rows.read_as except [
+  access.admit,
+  access.club_with_code,
+  state.State.rules,
+]
 
 fn add_routes(edit router: http.Router<Text>) {
   accounts.add_routes(edit router)

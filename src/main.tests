@@ -1,20 +1,21 @@
 // Tests that find every route by themselves.
-import json
 import server/access_test { Customer }
 import server/request_search
 import server/scenarios
-import ./scenes { sign_up, with_server }
+import ./scenes { found_club, new_member, sign_up, with_server }
 
 // A customer is a club.
 fn set_up_customer(name: Str) -> Customer {
   judge = sign_up(name)
-  _ = judge.post("/clubs", json.object().put("name", "{name}'s club").finish())
-  Customer { people: [judge] }
+  club = found_club(judge, "{name}'s club")
+  Customer { people: [judge, new_member(judge, club, "{name}2")] }
 }
 
 test "each route keeps clubs apart" with scenarios {
   set_time_limit(5m)
-  access_test.run(with_server, set_up_customer)
+
+  // A code is an invitation, so it works for whoever has it.
+  access_test.run(with_server, set_up_customer, [:shared_input("POST /memberships", "code")])
 }
 
 // This sends thousands of generated requests, and fails if one breaks a rule in state.stet, causes

@@ -1,9 +1,26 @@
 // Helpers for the tests that run the real server on a simulated network, disk and clock.
-import server/scenarios { TestClient, anonymous, as_user }
+import json
+import server/scenarios { Reply, TestClient, anonymous, as_user }
 import ./main
 
 pub fn with_server(scenario: fn()) { scenarios.run(main.main, scenario) }
 
 pub fn sign_up(name: Str) -> TestClient {
   as_user(name).with_login(anonymous().post("/join", "name={name}&password={name}+password", :form))
+}
+
+// Founds a club, and returns its path.
+pub fn found_club(judge: TestClient, name: Str = "Moss") -> Text {
+  "/clubs/{judge.post("/clubs", json.object().put("name", name).finish()).text_at("id")}"
+}
+
+pub fn join_with(client: TestClient, code: Str) -> Reply {
+  client.post("/memberships", json.object().put("code", code).finish())
+}
+
+// Signs someone up, and has them join the club with the judge's code.
+pub fn new_member(judge: TestClient, club: Str, name: Str) -> TestClient {
+  client = sign_up(name)
+  expect join_with(client, judge.get(club).text_at("code")).status() == 201
+  client
 }

@@ -4,7 +4,7 @@ import ./club { Member }
 
 fn put_club(edit state: State, id: Str, member_ids: [Str]) {
   members = member_ids.map(member_id => Member { id: member_id, name: member_id })
-  state.clubs.put(id, Private(id, Club { name: "Moss", members }))
+  state.clubs.put(id, Private(id, Club { name: "Moss", code: id, members }))
 }
 
 // Returns the name of the rule that stops `user_id` from making this edit, if one does. It starts
@@ -18,8 +18,16 @@ fn broken_rule(user_id: Str, make_edit: fn(edit State)) -> Text? {
   tx.broken_rule.map(e => "{e.text()}")
 }
 
-test "a new club's judge is its founder" {
+test "nobody else can add you to a club" {
+  rule = "nobody else can add you to a club"
   expect broken_rule("cy", state => put_club(edit state, "fern", ["cy"])) is none
-  expect broken_rule("cy", state => put_club(edit state, "fern", ["bo", "cy"]))
-    == "a new club's judge is its founder"
+  expect broken_rule("cy", state => put_club(edit state, "moss", ["ann", "bo", "cy"])) is none
+  expect broken_rule("cy", state => put_club(edit state, "fern", ["bo", "cy"])) == rule
+  expect broken_rule("ann", state => put_club(edit state, "moss", ["ann", "bo", "cy"])) == rule
+}
+
+test "a member has at most 20 clubs" {
+  expect broken_rule("bo", state => for i in 1..20 { put_club(edit state, "{i}", ["bo"]) }) is none
+  expect broken_rule("bo", state => for i in 0..20 { put_club(edit state, "{i}", ["bo"]) })
+    == "You're in too many clubs."
 }

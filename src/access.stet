@@ -1,0 +1,34 @@
+// Who may do what. Handlers look inside rows only through these functions, and don't test the
+// caller themselves.
+import error
+import server/private_rows { Private, Reader }
+import ./club { Club }
+import ./state { State }
+
+// A member of one club, who may read all of its rows.
+pub check Viewer { reader: Reader, pub readonly member_id: Text, pub readonly club: Club }
+
+// Someone else's club gets 404, as if it didn't exist.
+pub fn admit(state: State, member_id: Str, club_id: Str) -> Viewer {
+  claim if succeeds {
+    result.reader.owner == club_id and result.member_id == member_id
+  }
+
+  claim if succeeds { result.club.members.any(member => member.id == member_id) }
+
+  reader = private_rows.read_as(club_id)
+  stored = error.found(state.clubs.get(club_id))
+  club = error.found(stored.read(reader))
+  if not club.has(member_id) { fail error.not_found() }
+  Viewer { reader, member_id, club }
+}
+
+pub fn Viewer.club_id(self) -> Str { @reader.owner }
+
+pub fn Viewer.is_judge(self) -> Bool { @club.judge() == @member_id }
+
+// The club that a code lets its holder join, and its id.
+pub fn club_with_code(state: State, code: Str) -> (Text, Club) {
+  (id, stored) = error.found(state.clubs.find(it => it.code, code))
+  (id, error.found(stored.read(private_rows.read_as(id))))
+}
