@@ -32,3 +32,16 @@ pub fn club_with_code(state: State, code: Str) -> (Text, Club) {
   (id, stored) = error.found(state.clubs.find(it => it.code, code))
   (id, error.found(stored.read(private_rows.read_as(id))))
 }
+
+pub fn Viewer.require_judge(self) {
+  claim succeeds == (@club.members[0].id == @member_id)
+
+  if not @is_judge() {
+    fail error.forbidden("Only the judge can do that.", code: "not_judge")
+  }
+}
+
+// Anyone may leave, but only the judge may remove someone else.
+pub fn Viewer.require_may_remove(self, member_id: Str) {
+  if member_id != @member_id { @require_judge() }
+}

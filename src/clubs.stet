@@ -8,13 +8,14 @@ import server/saved_state { Tx }
 import server/verbs { Verbs }
 import ./access { Viewer }
 import ./club { Club, Member, Name, max_members }
-import ./state { database }
+import ./state { State, database }
 
 pub fn add_routes(edit router: http.Router<Text>) {
   router.write("POST /clubs", found)
   router.write("POST /memberships", join)
   router.read("GET /clubs", list)
   router.read("GET /clubs/:club", show)
+  router.write("DELETE /clubs/:club/members/:member", remove)
 }
 
 data MemberView is Json { id: Text, name: Text }
@@ -85,4 +86,32 @@ fn list(caller: SignedIn<Text>, request: Request) -> ClubList {
 
 fn show(caller: SignedIn<Text>, request: Request, club: Str) -> ClubView {
   database.read(request, state => club_view(access.admit(state, caller.id, club)))
+}
+
+fn remove(caller: SignedIn<Text>, request: Request, club: Str, member: Str) -> Response {
+  database.write(request, caller, (state, tx) => {
+    viewer = access.admit(state, tx.user_id, club)
+    viewer.require_may_remove(member)
+    if not viewer.club.has(member) { fail error.not_found() }
+
+    remove_member(edit state, viewer, member)
+    tx.withhold_stored_responses(member)
+    http.empty(204)
+  })
+}
+
+// Takes a deleted account out of its clubs. The library calls it as that member.
+pub fn leave_every_club(edit state: State, edit tx: Tx, _member_id: Str) {
+  for id in state.clubs.all_with_key(it => it.member, tx.user_id).keys() {
+    remove_member(edit state, access.admit(state, tx.user_id, id), tx.user_id)
+  }
+}
+
+fn remove_member(edit state: State, viewer: Viewer, member_id: Str) {
+  id = viewer.club_id()
+  members = viewer.club.members.filter(member => member.id != member_id)
+  if members.is_empty() { return state.clubs.remove(id) }
+
+  // The code changes, or the old one would let them back in.
+  state.clubs.put(id, Private(id, Club { ..viewer.club, members, code: new_code() }))
 }

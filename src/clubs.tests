@@ -1,6 +1,6 @@
 import tasks
-import server/scenarios { anonymous }
-import ./scenes { found_club, join_with, new_member, sign_up, with_server }
+import server/scenarios { anonymous, becomes_true, day, wait }
+import ./scenes { found_club, join_with, member_path, new_member, sign_up, with_server }
 
 with scenarios
 
@@ -41,5 +41,44 @@ test "when two people ask for a club's last place, only one gets it" {
     statuses =
       simulate(only: [], () => tasks.map_index(2, i => join_with(rivals[i], code).status()))
     expect statuses.sorted() == [201, 409] and ann.get(club).int_at("members.size") == 12
+  })
+}
+
+test "the judge can remove a member, whose old code no longer works" {
+  with_server(() => {
+    ann = sign_up("ann")
+    club = found_club(ann)
+    (bo, cy) = (new_member(ann, club, "bo"), new_member(ann, club, "cy"))
+    (code, bo_path) = (ann.get(club).text_at("code"), member_path(ann, club, 1))
+    expect cy.delete(bo_path).status() == 403
+    expect ann.delete(bo_path).status() == 204 and ann.delete(bo_path).status() == 404
+    expect bo.get(club).status() == 404 and join_with(bo, code).status() == 404
+    expect bo.get("/clubs").int_at("clubs.size") == 0
+  })
+}
+
+test "the next member succeeds a judge who leaves, and the club ends with the last" {
+  with_server(() => {
+    ann = sign_up("ann")
+    club = found_club(ann)
+    bo = new_member(ann, club, "bo")
+    expect ann.delete(member_path(ann, club, 0)).status() == 204
+    seen = bo.get(club)
+    expect seen.text_at("members.0.name") == "bo"
+    expect seen.text_at("judge") == seen.text_at("members.0.id")
+    expect bo.delete(member_path(bo, club, 0)).status() == 204
+    expect join_with(ann, seen.text_at("code")).status() == 404
+  })
+}
+
+test "deleting an account takes it out of its clubs, and an old session needs the password" {
+  with_server(() => {
+    ann = sign_up("ann")
+    club = found_club(ann)
+    bo = new_member(ann, club, "bo")
+    wait(day)
+    expect bo.delete("/me").status() == 403
+    expect bo.call("DELETE", "/me", `{"password":"bo password"}`).status() == 204
+    expect becomes_true(10s, () => ann.get(club).int_at("members.size") == 1)
   })
 }

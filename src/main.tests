@@ -2,20 +2,28 @@
 import server/access_test { Customer }
 import server/request_search
 import server/scenarios
-import ./scenes { found_club, new_member, sign_up, with_server }
+import ./scenes { found_club, member_path, new_member, sign_up, with_server }
 
 // A customer is a club.
 fn set_up_customer(name: Str) -> Customer {
   judge = sign_up(name)
   club = found_club(judge, "{name}'s club")
-  Customer { people: [judge, new_member(judge, club, "{name}2")] }
+  (member, spare) = (new_member(judge, club, "{name}2"), new_member(judge, club, "{name}3"))
+  Customer {
+    people: [judge, member],
+    leavers: [(spare, judge.new_request("DELETE", member_path(judge, club, 2), ""))],
+  }
 }
 
 test "each route keeps clubs apart" with scenarios {
   set_time_limit(5m)
-
-  // A code is an invitation, so it works for whoever has it.
-  access_test.run(with_server, set_up_customer, [:shared_input("POST /memberships", "code")])
+  access_test.run(with_server, set_up_customer, [
+    // A code is an invitation, so it works for whoever has it.
+    :shared_input("POST /memberships", "code"),
+    // Someone who leaves one club keeps any others, which the same people may be in. clubs.tests
+    // checks that the one they left is no longer listed.
+    :outlives_removal("GET /clubs"),
+  ])
 }
 
 // This sends thousands of generated requests, and fails if one breaks a rule in state.stet, causes

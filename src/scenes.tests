@@ -24,3 +24,8 @@ pub fn new_member(judge: TestClient, club: Str, name: Str) -> TestClient {
   expect join_with(client, judge.get(club).text_at("code")).status() == 201
   client
 }
+
+// The path of the member at this place in the club's order.
+pub fn member_path(client: TestClient, club: Str, place: Int) -> Text {
+  "{club}/members/{client.get(club).text_at("members.{place}.id")}"
+}

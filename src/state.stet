@@ -32,12 +32,20 @@ pub State is saved_state.Stored {
     // A new table won't compile until it's listed here.
     State { clubs } = after
 
-    own_place = clubs.all_changes(before.clubs, (id, was, now) => {
+    only_willing = clubs.all_changes(before.clubs, (id, was, now) => {
       reader = private_rows.read_as(id)
-      may_change_members(tx.user_id, was?.read(reader), now?.read(reader))
+      only_in(now?.read(reader), was?.read(reader)).all(joiner => joiner == tx.user_id)
     })
 
-    tx.guard_rule("nobody else can add you to a club", own_place)
+    tx.guard_rule("nobody else can add you to a club", only_willing)
+
+    only_judge_removes = clubs.all_changes(before.clubs, (id, was, now) => {
+      reader = private_rows.read_as(id)
+      was?.read(reader)?.judge() == tx.user_id
+        or only_in(was?.read(reader), now?.read(reader)).all(leaver => leaver == tx.user_id)
+    })
+
+    tx.guard_rule("only the judge can remove someone else", only_judge_removes)
 
     // A request may break this rule, and then gets 409 with the message.
     within_limit = clubs.count_by(it => it.member, tx.user_id) <= 20
@@ -49,7 +57,8 @@ pub State is saved_state.Stored {
   }
 }
 
-fn may_change_members(user_id: Str, was: read Club?, now: read Club?) -> Bool {
-  after = now else return true
-  after.members.all(member => member.id == user_id or was?.has(member.id) == true)
+// The ids of those who are members of the first club and not of the second.
+fn only_in(first: read Club?, second: read Club?) -> List<Text> {
+  club = first else return []
+  club.members.map(member => member.id).filter(id => second?.has(id) != true)
 }

@@ -31,3 +31,11 @@ test "a member has at most 20 clubs" {
   expect broken_rule("bo", state => for i in 0..20 { put_club(edit state, "{i}", ["bo"]) })
     == "You're in too many clubs."
 }
+
+test "only the judge can remove someone else" {
+  rule = "only the judge can remove someone else"
+  expect broken_rule("ann", state => put_club(edit state, "moss", ["ann"])) is none
+  expect broken_rule("bo", state => put_club(edit state, "moss", ["ann"])) is none
+  expect broken_rule("bo", state => put_club(edit state, "moss", ["bo"])) == rule
+  expect broken_rule("bo", state => state.clubs.remove("moss")) == rule
+}
