@@ -9,8 +9,9 @@ pub table Site | along: Int {
   lower        | 40
 }
 
-// A bud that's `awake` has leaves and may grow. One that has `grown` is now a limb.
-pub type Bud = dormant | awake | grown
+// A `stirring` bud wakes at the next change of season. One that's `awake` has leaves and may grow,
+// and one that has `grown` is now a limb.
+pub type Bud = dormant | stirring | awake | grown
 
 // Wood is measured in cubic millimetres, and each takes one unit of energy to grow.
 pub type Wood = Int where 0 <= it <= 1_000_000_000
@@ -37,3 +38,14 @@ pub data Limb {
 pub fn Limb.bud(self, site: Site) -> Bud { @buds[Int(site)] }
 
 pub fn Limb.diameter(self) -> F64 { (F64(@wood) / F64(@length) * 4.0 / pi).sqrt() }
+
+pub fn Limb.stir_dormant_buds(edit self) {
+  claim self == Limb { ..old self, buds: @buds }
+  claim every i in 0..3 {
+    @buds[i] == if (old @buds)[i] is :dormant { Bud.stirring } else { (old @buds)[i] }
+  }
+
+  for edit bud in @buds {
+    if bud is :dormant { bud = :stirring }
+  }
+}

@@ -21,15 +21,30 @@ pub type Tree {
   pub readonly age: Size = 0,     // In seasons.
   pub readonly gathered: Energy,  // In its whole life.
   pub readonly reserve: Energy,
+  pub readonly pruned: Energy = 0,  // The wood that has been cut off.
 }
   // All of the wood was paid for with energy that the tree had gathered.
-  claim @limbs.values().sum(limb => limb.wood) + @reserve == @gathered
+  claim @limbs.values().sum(limb => limb.wood) + @pruned + @reserve == @gathered
   claim @reserve <= max_reserve and @limbs.size <= max_limbs
   // Every limb but the trunk grows from an older one that's still there.
   claim @limbs.has(trunk)
   claim every id, limb in @limbs {
     id < @next_id
-      and if limb.parent is some(parent) { parent < id and @limbs.has(parent) } else { id == trunk }
+      and if limb.parent is some(parent) {
+        trunk <= parent < id and @limbs.has(parent)
+      } else {
+        id == trunk
+      }
+  }
+  // A limb that was cut never comes back, and no limb is moved to another parent.
+  claim every method {
+    @next_id >= old @next_id and every id, limb in @limbs {
+      if (old @limbs).get(id) is some(was) { limb.parent == was.parent } else { id >= old @next_id }
+    }
+  }
+  // Only a cut removes a limb.
+  claim every method except [cut] {
+    every id, _ in old @limbs { @limbs.has(id) }
   }
   // Energy only comes with a new season.
   claim every method { @gathered == old @gathered or @age == old @age + 1 }
@@ -81,4 +96,62 @@ pub fn Tree.set_bud(edit self, id: Int, site: Site, bud: Bud) {
   require @limbs.has(id) and @limbs[id].bud(site) is not :grown and bud is not :grown
 
   @limbs[id].buds[Int(site)] = bud
+}
+
+// Why a caretaker can't do something.
+pub type Refusal = no_such_limb | is_trunk
+
+// Whether the limb `id` is `base`, or grows from it through any number of others.
+spec fn is_in_branch(limbs: Map<Int, Limb>, id: Int, base: Int) -> Bool {
+  decreases max(id - base, 0)
+
+  if id <= base { return id == base }
+  parent = limbs.get(id)?.parent else return false
+  parent < id and is_in_branch(limbs, parent, base)
+}
+
+fn Tree.branch(self, base: Int) -> Set<Int> {
+  require @limbs.has(base)
+  claim every id, _ in @limbs { result.has(id) == is_in_branch(@limbs, id, base) }
+
+  var ids = Set<Int>()
+  for id, _ in @limbs {
+    var at = id
+    while at > base {
+      invariant @limbs.has(at) and is_in_branch(@limbs, at, base) == is_in_branch(@limbs, id, base)
+
+      at = @limbs[at].parent else break
+    }
+
+    if at == base { ids.add(id) }
+  }
+
+  ids
+}
+
+// Removes a branch. The dormant buds on the two limbs below it stir, as does one at the cut itself,
+// so even a bare stump recovers.
+pub fn Tree.cut(edit self, base: Int) {
+  claim succeeds == ((old @limbs).has(base) and base != trunk)
+  claim if fails { identical(self, old self) }
+  claim if succeeds {
+    every id: Int {
+      @limbs.has(id) == ((old @limbs).has(id) and not is_in_branch(old @limbs, id, base))
+    }
+  }
+
+  // What's left is as it was, apart from its buds, and the cut wood isn't turned back into energy.
+  claim every id, limb in @limbs { Limb { ..(old @limbs)[id], buds: limb.buds } == limb }
+  claim @reserve == old @reserve
+
+  Limb { parent, site, .. } = @limbs.get(base) else fail Refusal.no_such_limb
+  stump = parent else fail Refusal.is_trunk
+  branch = @branch(base)
+  wood_before = @limbs.values().sum(limb => limb.wood)
+  @limbs.retain((id, _) => not branch.has(id))
+  @pruned += wood_before - @limbs.values().sum(limb => limb.wood)
+
+  @limbs[stump].buds[Int(site)] = :dormant
+  @limbs[stump].stir_dormant_buds()
+  if @limbs[stump].parent is some(below) { @limbs[below].stir_dormant_buds() }
 }

@@ -16,3 +16,47 @@ test "a tree gathers only what it can store" {
   tree.begin_season(1_000_000)
   expect tree.age == 2 and tree.reserve == 40_000 and tree.gathered == 40_120
 }
+
+// Limbs 1, 2, 4 and 6 run end to end. 3 is a side branch of 1 that ends in 7, and 5 is one of 4.
+fn forked() -> Tree {
+  var tree = seedling(0)
+  for (parent, site) in [(1, Site.tip), (1, :lower), (2, :tip), (4, :upper), (4, :tip), (3, :tip)] {
+    tree.set_bud(parent, site, :awake)
+    tree.sprout(parent, site, 10, 12)
+  }
+
+  tree
+}
+
+fn left_after_cut(base: Int) -> List<Int> {
+  var tree = forked()
+  tree.cut(base)
+  tree.limbs.keys()
+}
+
+test left_after_cut {
+  2 => [1, 3, 7]
+  3 => [1, 2, 4, 5, 6]
+  4 => [1, 2, 3, 7]
+  5 => [1, 2, 3, 4, 6, 7]
+}
+
+expect left_after_cut(1) fails :is_trunk
+expect left_after_cut(8) fails :no_such_limb
+
+test "a cut stirs the dormant buds on the two limbs below it, and no others" {
+  var tree = forked()
+  tree.cut(6)
+  expect tree.limbs[4].buds == [:stirring, :grown, :stirring]
+  expect tree.limbs[2].buds == [:grown, :stirring, :stirring]
+  for id in [1, 3, 5, 7] { expect tree.limbs[id] == forked().limbs[id] }
+  expect tree.pruned == 36
+}
+
+test "what grows in place of a cut limb is a new limb" {
+  var tree = forked()
+  tree.cut(7)
+  tree.set_bud(3, :tip, :awake)
+  tree.sprout(3, :tip, 10, 12)
+  expect tree.limbs.has(8) and tree.cut(7) fails :no_such_limb
+}
