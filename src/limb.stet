@@ -1,6 +1,5 @@
 // One straight piece of wood, and the buds on it. Lengths are in millimetres, and angles are in
 // degrees, clockwise.
-import math { pi }
 
 // The places on a limb that have a bud. `along` is the percentage of the way to its end.
 pub table Site | along: Int {
@@ -10,8 +9,9 @@ pub table Site | along: Int {
 }
 
 // A `stirring` bud wakes at the next change of season. One that's `awake` has leaves and may grow,
-// and one that has `grown` is now a limb.
-pub type Bud = dormant | stirring | awake | grown
+// one that's `pinched` keeps its leaves but rests until the tree is that age, and one that has
+// `grown` is now a limb.
+pub type Bud = dormant | stirring | awake | pinched(Int) | grown
 
 // Wood is measured in cubic millimetres, and each takes one unit of energy to grow.
 pub type Wood = Int where 0 <= it <= 1_000_000_000
@@ -25,19 +25,49 @@ pub const shoot_area = 3
 pub type Length = Int where shortest_shoot <= it <= longest_shoot
 pub type Angle = Int where -120 <= it <= 120
 
+pub const fewest_seasons_to_set = 2
+
+// How many seasons a wire can stay on once its bend has set, before it bites into the bark.
+const seasons_of_grace = 4
+
+// `angle` is where it holds the limb, and `put_on` is the tree's age at the time.
+pub data Wire { angle: Angle, put_on: Size, seasons_to_set: Size }
+  where seasons_to_set >= fewest_seasons_to_set
+
+// The age from which the limb would keep its bend.
+pub fn Wire.sets_at(self) -> Int { @put_on + @seasons_to_set }
+
+// The age at which it scars the limb.
+pub fn Wire.bites_at(self) -> Int { @sets_at() + seasons_of_grace }
+
 pub data Limb {
   parent: Int?,  // Only the trunk has none.
   site: Site,    // Where it grows from its parent.
-  angle: Angle,  // From its parent's direction, or for the trunk, from straight up.
+  angle: Angle,  // From its parent's direction, or for the trunk, from straight up, with no wire.
   length: Length,
   wood: Wood,
   born: Int,                                      // The tree's age at the time.
   buds: [Bud; 3] = [:awake, :dormant, :dormant],  // One for each Site.
+  wire: Wire? = none,
+  has_old_scar: Bool = false,  // From a wire that has since been taken off.
 } where wood >= length * shoot_area
 
 pub fn Limb.bud(self, site: Site) -> Bud { @buds[Int(site)] }
 
-pub fn Limb.diameter(self) -> F64 { (F64(@wood) / F64(@length) * 4.0 / pi).sqrt() }
+// Its diameter, in whole millimetres. 355 / 113 stands for pi.
+pub fn Limb.thickness(self) -> Size { (4 * @wood * 113 / (@length * 355)).isqrt() }
+
+// The angle that it stands at now.
+pub fn Limb.held_angle(self) -> Angle { @wire?.angle else @angle }
+
+// Thick wood bends less, and takes longer to set.
+pub fn Limb.max_bend(self) -> Int { max(90 - 3 * @thickness(), 15) }
+
+pub fn Limb.seasons_to_set(self) -> Size { fewest_seasons_to_set + @thickness() / 6 }
+
+pub fn Limb.is_scarred(self, age: Int) -> Bool {
+  @has_old_scar or (@wire is some(wire) and age >= wire.bites_at())
+}
 
 pub fn Limb.stir_dormant_buds(edit self) {
   claim self == Limb { ..old self, buds: @buds }

@@ -1,6 +1,6 @@
 // A tree's limbs and its energy. Only this module can change them, so the claims on Tree hold
 // whatever the growth model or a route asks for.
-import ./limb { Angle, Bud, Length, Limb, Site, Wood, shoot_area }
+import ./limb { Angle, Bud, Length, Limb, Site, Wire, Wood, shoot_area }
 
 pub const trunk = 1
 
@@ -12,6 +12,12 @@ pub const max_reserve = 40_000
 
 // What a seedling starts with. It counts as gathered.
 pub const seed_energy = 600
+
+// Any further from upright, and the trunk would lie on the soil.
+const max_lean = 70
+
+// How long a pinched bud rests.
+const seasons_of_rest = 8
 
 pub type Energy = Int where 0 <= it <= 1 << 60
 
@@ -46,8 +52,31 @@ pub type Tree {
   claim every method except [cut] {
     every id, _ in old @limbs { @limbs.has(id) }
   }
+  // A limb's own angle only changes to that of a wire that has been on for as long as it needed,
+  // and no wire is backdated or given less time than its limb needs.
+  claim every method {
+    every id, limb in @limbs {
+      if (old @limbs).get(id) is some(was) {
+        bends_fairly(was, limb, old @age)
+      } else {
+        limb.wire is none
+      }
+    }
+  }
   // Energy only comes with a new season.
   claim every method { @gathered == old @gathered or @age == old @age + 1 }
+
+spec fn bends_fairly(was: Limb, now: Limb, age: Int) -> Bool {
+  has_set =
+    was.wire is some(wire) and age - wire.put_on >= wire.seasons_to_set and now.angle == wire.angle
+  is_honest = if now.wire is some(wire) and now.wire != was.wire {
+    wire.put_on == age and wire.seasons_to_set == was.seasons_to_set()
+  } else {
+    true
+  }
+
+  (now.angle == was.angle or has_set) and is_honest
+}
 
 pub fn seedling(angle: Angle) -> Tree {
   stem = Limb { parent: none, site: :tip, angle, length: 40, wood: 40 * shoot_area, born: 0 }
@@ -99,7 +128,13 @@ pub fn Tree.set_bud(edit self, id: Int, site: Site, bud: Bud) {
 }
 
 // Why a caretaker can't do something.
-pub type Refusal = no_such_limb | is_trunk
+pub type Refusal =
+  | no_such_limb
+  | is_trunk
+  | bud_not_awake
+  | already_wired
+  | bend_too_sharp
+  | not_wired
 
 // Whether the limb `id` is `base`, or grows from it through any number of others.
 spec fn is_in_branch(limbs: Map<Int, Limb>, id: Int, base: Int) -> Bool {
@@ -154,4 +189,51 @@ pub fn Tree.cut(edit self, base: Int) {
   @limbs[stump].buds[Int(site)] = :dormant
   @limbs[stump].stir_dormant_buds()
   if @limbs[stump].parent is some(below) { @limbs[below].stir_dormant_buds() }
+}
+
+// Rests a bud for two years, and stirs the dormant ones beside it.
+pub fn Tree.pinch(edit self, id: Int, site: Site) {
+  claim if fails { identical(self, old self) }
+
+  edit limb = @limbs.get(id) else fail Refusal.no_such_limb
+  if limb.bud(site) is not :awake { fail Refusal.bud_not_awake }
+  limb.buds[Int(site)] = :pinched(@age + seasons_of_rest)
+  limb.stir_dormant_buds()
+}
+
+pub type Bend = Int where -90 <= it <= 90 and it != 0
+
+// Holds a limb, and so all that grows from it, `bend` degrees further clockwise.
+pub fn Tree.wire(edit self, id: Int, bend: Bend) {
+  claim if fails { identical(self, old self) }
+  claim if succeeds { @limbs[id].wire?.angle == (old @limbs)[id].angle + bend }
+
+  edit limb = @limbs.get(id) else fail Refusal.no_such_limb
+  if limb.wire is not none { fail Refusal.already_wired }
+  if bend.abs() > limb.max_bend() { fail Refusal.bend_too_sharp }
+  angle = Angle.of(limb.angle + bend) else fail Refusal.bend_too_sharp
+  if id == trunk and angle.abs() > max_lean { fail Refusal.bend_too_sharp }
+  limb.wire = Wire { angle, put_on: @age, seasons_to_set: limb.seasons_to_set() }
+}
+
+// Takes a wire off. If that's too soon, the limb springs all the way back.
+pub fn Tree.unwire(edit self, id: Int) {
+  claim succeeds == ((old @limbs).get(id)?.wire is not none)
+  claim if fails { identical(self, old self) }
+  claim if (old @limbs).get(id) is some(was) and was.wire is some(wire) {
+    @limbs[id].wire is none
+      and @limbs[id].angle
+        == if @age - wire.put_on >= wire.seasons_to_set { wire.angle } else { was.angle }
+  }
+
+  // Nobody can bend a limb for good in a single day.
+  claim if (old @limbs).get(id) is some(was) and was.wire is some(wire) and @age < wire.put_on + 2 {
+    @limbs[id].held_angle() == was.angle
+  }
+
+  edit limb = @limbs.get(id) else fail Refusal.no_such_limb
+  wire = limb.wire else fail Refusal.not_wired
+  if @age >= wire.sets_at() { limb.angle = wire.angle }
+  limb.has_old_scar = limb.is_scarred(@age)
+  limb.wire = none
 }

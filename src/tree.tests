@@ -60,3 +60,62 @@ test "what grows in place of a cut limb is a new limb" {
   tree.sprout(3, :tip, 10, 12)
   expect tree.limbs.has(8) and tree.cut(7) fails :no_such_limb
 }
+
+test "a pinched bud rests for two years, and stirs its neighbours" {
+  var tree = seedling(0)
+  expect tree.pinch(trunk, :upper) fails :bud_not_awake
+  expect tree.pinch(2, :tip) fails :no_such_limb
+  tree.pinch(trunk, :tip)
+  expect tree.limbs[trunk].buds == [:pinched(8), :stirring, :stirring]
+  expect tree.pinch(trunk, :tip) fails :bud_not_awake
+}
+
+// Bends a trunk of this thickness from 5 degrees to 20, and takes the wire off after `seasons`.
+// Returns its angle then, and whether it's scarred.
+fn after_wiring(thickness: Int, seasons: Int) -> (Int, Bool) {
+  var tree = seedling(5)
+  tree.begin_season(max_reserve)
+  while tree.limbs[trunk].thickness() < thickness and tree.reserve >= 10 { tree.thicken(trunk, 10) }
+  tree.wire(trunk, 15)
+  expect tree.limbs[trunk].held_angle() == 20
+  for _ in 0..seasons { tree.begin_season(0) }
+  tree.unwire(trunk)
+  (tree.limbs[trunk].held_angle(), tree.limbs[trunk].is_scarred(tree.age))
+}
+
+test after_wiring {
+  2, 0  => (5, false)
+  2, 1  => (5, false)
+  2, 2  => (20, false)
+  2, 5  => (20, false)
+  2, 6  => (20, true)
+  5, 2  => (20, false)
+  6, 2  => (5, false)
+  6, 3  => (20, false)
+  24, 5 => (5, false)
+  24, 6 => (20, false)
+}
+
+test "time under separate wires doesn't add up" {
+  var tree = seedling(0)
+  for _ in 0..5 {
+    tree.wire(trunk, 30)
+    tree.begin_season(0)
+    tree.unwire(trunk)
+  }
+
+  expect tree.limbs[trunk].held_angle() == 0
+}
+
+test "a limb takes one wire, and only bends so far" {
+  var tree = forked()
+  expect tree.unwire(2) fails :not_wired
+  expect tree.wire(2, 88) fails :bend_too_sharp
+  expect tree.wire(trunk, -71) fails :bend_too_sharp
+  tree.wire(2, 87)
+  expect tree.wire(2, 5) fails :already_wired
+  for _ in 0..2 { tree.begin_season(0) }
+  tree.unwire(2)
+  expect tree.wire(2, 24) fails :bend_too_sharp
+  expect tree.wire(2, 23) succeeds
+}
