@@ -1,0 +1,72 @@
+// Where a tree's limbs and leaves are, and how much light reaches them. The tree is flat, as if
+// seen from the front of its pot.
+import ./limb { Site }
+import ./tree { Tree }
+
+// In millimetres, right and up from the foot of the trunk.
+pub data Point { x: F64, y: F64 }
+
+// `heading` is in degrees, clockwise from straight up.
+pub data Segment { start: Point, end: Point, heading: Int }
+
+pub fn Segment.at(self, site: Site) -> Point {
+  part = F64(site.along) / 100.0
+  Point { x: @start.x + (@end.x - @start.x) * part, y: @start.y + (@end.y - @start.y) * part }
+}
+
+// The leaves around one bud.
+pub data Tuft { limb: Int, site: Site, at: Point }
+
+pub const tuft_radius = 16.0
+
+// `segments` has one for each limb, by its id.
+pub data Canopy { segments: Map<Int, Segment>, tufts: List<Tuft> }
+
+// The same direction, from -180 to 179.
+fn normalized(heading: Int) -> Int { (heading + 180).floor_mod(360) - 180 }
+
+pub fn Canopy.new(tree: Tree) -> Canopy {
+  var segments = Map<Int, Segment>(), tufts = List<Tuft>()
+  for id, limb in tree.limbs {
+    (start, parent_heading) = if limb.parent is some(parent) {
+      (segments[parent].at(limb.site), segments[parent].heading)
+    } else {
+      (Point { x: 0.0, y: 0.0 }, 0)
+    }
+
+    heading = normalized(parent_heading + limb.held_angle())
+    (radians, length) = (F64(heading).to_radians(), F64(limb.length))
+    end = Point { x: start.x + length * radians.sin(), y: start.y + length * radians.cos() }
+    segment = Segment { start, end, heading }
+    segments[id] = segment
+    for site in Site.all {
+      if limb.bud(site) is :awake | :pinched(_) {
+        tufts.push(Tuft { limb: id, site, at: segment.at(site) })
+      }
+    }
+  }
+
+  Canopy { segments, tufts }
+}
+
+pub type Percent = Int where 0 <= it <= 100
+
+// How far below a tuft its shadow reaches.
+const shadow_depth = 110.0
+
+// From 0 to 1. A shadow widens and fades on its way down.
+fn shade_from(tuft: Point, point: Point) -> F64 {
+  drop = tuft.y - point.y
+  is_beneath = 0.0 < drop < shadow_depth and (tuft.x - point.x).abs() < tuft_radius + drop / 3.0
+  if is_beneath { 1.0 - drop / shadow_depth } else { 0.0 }
+}
+
+pub fn Canopy.light_at(self, point: Point) -> Percent {
+  var light = 100.0
+  for tuft in @tufts { light *= 1.0 - 0.3 * shade_from(tuft.at, point) }
+  light.round().to_int(0, 100) else panic("shade only dims the light")
+}
+
+pub fn millimetres(distance: F64) -> Int {
+  distance.round().to_int() else panic("a tree's size is bounded")
+}
