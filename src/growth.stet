@@ -1,0 +1,148 @@
+// What a tree does by itself, a season at a time. This only decides where energy goes: tree.stet
+// keeps the accounts.
+import random { Rng }
+import ./canopy { Canopy, Percent, Tuft }
+import ./limb { Angle, Length, Site, longest_shoot, shoot_area, shortest_shoot }
+import ./tree { Tree }
+
+// `sun` is the energy that a tuft gathers in full light.
+pub table Season | sun: Int {
+  spring         | 70
+  summer         | 90
+  autumn         | 110
+  winter         | 0
+}
+
+pub fn season_at(age: Size) -> Season { Season.all[age % 4] }
+
+// The first year is 1.
+pub fn year_at(age: Size) -> Int { age / 4 + 1 }
+
+data LitTuft { tuft: Tuft, light: Percent }
+
+// Moves a tree on to its next season. The same tree and seed always give the same result.
+pub fn advance(edit tree: Tree, seed: u32) {
+  claim tree.age == (old tree).age + 1
+
+  canopy = Canopy(tree)
+  tufts = canopy.tufts.map(tuft => LitTuft { tuft, light: canopy.light_at(tuft.at) })
+  season = season_at(tree.age + 1)
+  tree.begin_season(tufts.sum(lit => lit.light) * season.sun / 100)
+
+  var rng = random.stream(seed, tree.age)
+  match season {
+    :spring | :summer => {
+      grow_shoots(edit tree, canopy, tufts, edit rng)
+      wake_sunny_buds(edit tree, canopy, edit rng)
+    }
+    :autumn => thicken_wood(edit tree, tufts)
+    :winter => drop_shaded_leaves(edit tree, tufts)
+  }
+
+  // This comes last, so that the caretaker sees a bud awake before it grows.
+  wake_waiting_buds(edit tree)
+}
+
+fn share_of(energy: Size, part: Int, whole: Int) -> Int {
+  require 0 < part <= whole
+  claim 0 <= result <= energy
+
+  energy * part / whole
+}
+
+// A bud's claim on the season's growth. Besides light, it favours the ends of limbs, and limbs that
+// point up.
+fn vigour(lit: LitTuft, canopy: Canopy) -> Int {
+  for_site = if lit.tuft.site is :tip { 3 } else { 2 }
+  for_heading = 240 - canopy.segments[lit.tuft.limb].heading.abs()
+  (lit.light + 1) * for_site * for_heading
+}
+
+// Shares the reserve among the awake buds, strongest first. What one can't use goes to the rest,
+// and when there isn't enough for all of them, the weakest wait.
+fn grow_shoots(edit tree: Tree, canopy: Canopy, tufts: [LitTuft], edit rng: Rng) {
+  buds = tufts
+    .filter(lit => tree.limbs[lit.tuft.limb].bud(lit.tuft.site) is :awake)
+    .sorted_by(lit => -vigour(lit, canopy))
+
+  var vigour_left = buds.sum(lit => vigour(lit, canopy))
+  for lit in buds {
+    share = share_of(tree.reserve, vigour(lit, canopy), vigour_left)
+    vigour_left -= vigour(lit, canopy)
+    length: Length = (share / shoot_area).clamp(shortest_shoot, longest_shoot)
+    angle = shoot_angle(lit.tuft, canopy.segments[lit.tuft.limb].heading, edit rng)
+    if not tree.can_sprout(length) { break }
+    tree.sprout(lit.tuft.limb, lit.tuft.site, angle, length)
+  }
+}
+
+// A limb's two side buds face opposite ways. Every shoot wanders a little, and turns toward the
+// sky.
+fn shoot_angle(bud: Tuft, parent_heading: Int, edit rng: Rng) -> Angle {
+  side = if bud.limb % 2 == 0 { 1 } else { -1 }
+  facing = match bud.site {
+    :tip => 0
+    :upper => 50 * side
+    :lower => -60 * side
+  }
+
+  facing + rng.between(-14, 14) - parent_heading / 10
+}
+
+// Some of the side buds on young wood wake by themselves, and more of them in good light.
+fn wake_sunny_buds(edit tree: Tree, canopy: Canopy, edit rng: Rng) {
+  for id, segment in canopy.segments {
+    if tree.age - tree.limbs[id].born > 4 { continue }
+    for site in Site.all {
+      if tree.limbs[id].bud(site) is :dormant
+          and rng.below(300) < canopy.light_at(segment.at(site)) {
+        tree.set_bud(id, site, :awake)
+      }
+    }
+  }
+}
+
+// The cross-section of wood that a tuft in full light calls for, in square millimetres.
+const area_per_tuft = 30
+
+// Each limb grows a ring that takes it a sixth of the way to the size that its leaves call for. If
+// the reserve can't pay for that, all of the rings are thinner.
+fn thicken_wood(edit tree: Tree, tufts: [LitTuft]) {
+  var light_fed = Map.of(tree.limbs.keys(), id => (id, 0))
+  for lit in tufts { light_fed[lit.tuft.limb] += lit.light }
+  for id in reverse tree.limbs.keys() {
+    if tree.limbs[id].parent is some(parent) { light_fed[parent] += light_fed[id] }
+  }
+
+  rings = tree.limbs.map((id, limb) => {
+    full_size = limb.length * light_fed[id] * area_per_tuft / 100
+    (id, max(full_size - limb.wood, 0) / 6)
+  })
+
+  var wanted = rings.sum(((_, ring)) => ring)
+  for (id, ring) in rings {
+    if ring <= 0 { continue }
+    tree.thicken(id, min(ring, share_of(tree.reserve, ring, wanted)))
+    wanted -= ring
+  }
+}
+
+// A bud with less light than this loses its leaves in winter, and goes dormant.
+const least_light = 25
+
+fn drop_shaded_leaves(edit tree: Tree, tufts: [LitTuft]) {
+  for lit in tufts {
+    if lit.light < least_light { tree.set_bud(lit.tuft.limb, lit.tuft.site, :dormant) }
+  }
+}
+
+fn wake_waiting_buds(edit tree: Tree) {
+  for id in tree.limbs.keys() {
+    for site in Site.all {
+      bud = tree.limbs[id].bud(site)
+      if bud is :stirring or (bud is :pinched(until) and until <= tree.age) {
+        tree.set_bud(id, site, :awake)
+      }
+    }
+  }
+}

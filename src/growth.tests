@@ -1,0 +1,129 @@
+import ./limb { Bud }
+import ./tree { max_limbs, seedling, trunk }
+
+fn grown(seed: u32, seasons: Int) -> Tree {
+  var tree = seedling(0)
+  for _ in 0..seasons { advance(edit tree, seed) }
+  tree
+}
+
+fn wood_of(tree: Tree) -> Int { tree.limbs.values().sum(limb => limb.wood) }
+
+fn child_at(tree: Tree, parent: Int, site: Site) -> Int? {
+  tree.limbs.keys()
+    .first_where(id => tree.limbs[id].parent == parent and tree.limbs[id].site == site)
+}
+
+test "shoots grow in spring and summer, wood thickens in autumn, and winter is a rest" {
+  var tree = grown(1, 7)
+  for season in Season.all {
+    before = copy tree
+    advance(edit tree, 1)
+    expect season_at(tree.age) == season and year_at(tree.age) == 3
+    expect (tree.limbs.size > before.limbs.size) == (season is :spring | :summer)
+    expect (tree.limbs[trunk].wood > before.limbs[trunk].wood) == (season is :autumn)
+    expect (tree.gathered > before.gathered) == (season is not :winter)
+  }
+}
+
+test "the seed decides how a tree grows" {
+  expect grown(1, 12) == grown(1, 12) and grown(1, 12) != grown(2, 12)
+}
+
+// A trunk with a short shoot to each side, whose buds are the only ones awake. Limb 2 points up and
+// right, and limb 3 has the given angle. Returns how much each then grows from a small reserve.
+fn rival_shoots(angle: Angle) -> (Int, Int) {
+  var tree = seedling(0)
+  tree.set_bud(trunk, :upper, :awake)
+  tree.sprout(trunk, :tip, 30, 12)
+  tree.sprout(trunk, :upper, angle, 12)
+  tree.thicken(trunk, tree.reserve)
+  advance(edit tree, 1)
+  length_on = [2, 3].map(id => tree.limbs[child_at(tree, id, :tip) else panic("it grew")].length)
+  (length_on[0], length_on[1])
+}
+
+test "a bud gets a smaller share in the shade, or on a limb that droops" {
+  (sunny, shaded) = rival_shoots(30)
+  expect sunny > shaded
+  (upright, drooping) = rival_shoots(-110)
+  expect upright > sunny and drooping < shaded
+}
+
+test "only the wood that feeds leaves thickens" {
+  var tree = seedling(0)
+  tree.set_bud(trunk, :lower, :awake)
+  tree.sprout(trunk, :tip, 0, 12)
+  tree.sprout(trunk, :lower, 90, 12)
+  tree.set_bud(3, :tip, :dormant)
+  tree.begin_season(0)
+  advance(edit tree, 1)
+  expect tree.limbs[trunk].wood > 120 and tree.limbs[2].wood > 36 and tree.limbs[3].wood == 36
+}
+
+test "a pinched bud doesn't grow for two years, and then does" {
+  var tree = seedling(0)
+  tree.pinch(trunk, :tip)
+  for _ in 0..7 {
+    advance(edit tree, 1)
+    expect tree.limbs[trunk].bud(:tip) == Bud.pinched(8)
+  }
+
+  for _ in 0..2 { advance(edit tree, 1) }
+  expect tree.limbs[trunk].bud(:tip) is :grown
+}
+
+test "a tree that's cut back to a stump wakes its buds, and grows again" (seed: u32) {
+  var tree = grown(seed, 11)
+  for site in Site.all {
+    if child_at(tree, trunk, site) is some(id) { tree.cut(id) }
+  }
+
+  advance(edit tree, seed)
+  expect tree.limbs[trunk].buds == [:awake, :awake, :awake]
+  for _ in 0..4 { advance(edit tree, seed) }
+  expect tree.limbs.size >= 4
+}
+
+test "a neglected tree fills its pot, and stays alive" {
+  tree = grown(3, 160)
+  expect tree.limbs.size == max_limbs and not Canopy(tree).tufts.is_empty()
+}
+
+type Step = season | year | cut(u8) | pinch(u8, Site) | wire(u8, tree.Bend) | unwire(u8)
+type Steps = List<Step> where it.size <= 24
+
+fn pick(tree: Tree, choice: u8) -> Int { tree.limbs.key_at(Int(choice) % tree.limbs.size) }
+
+// No leaves could gather more than this, in a season of full sun with nothing in their way.
+fn checked_advance(edit tree: Tree, seed: u32) {
+  before = copy tree
+  advance(edit tree, seed)
+  in_leaf = before.limbs.values().sum(limb => limb.buds.count(bud => bud is :awake | :pinched(_)))
+  expect wood_of(tree) - wood_of(before) <= before.reserve + 110 * in_leaf
+  expect not Canopy(tree).tufts.is_empty()
+}
+
+test "however it's treated, a tree keeps some leaves and grows only as they allow" (
+  seed: u32,
+  steps: Steps,
+) {
+  var tree = grown(seed, 8)
+  for step in steps {
+    match step {
+      :season => checked_advance(edit tree, seed)
+      :year => for _ in 0..4 { checked_advance(edit tree, seed) }
+      :cut(choice) => tree.cut(pick(tree, choice)) catch _ {}
+      :pinch(choice, site) => tree.pinch(pick(tree, choice), site) catch _ {}
+      :wire(choice, bend) => tree.wire(pick(tree, choice), bend) catch _ {}
+      :unwire(choice) => tree.unwire(pick(tree, choice)) catch _ {}
+    }
+
+    // A bud has grown exactly where there's a limb.
+    var taken = Set<(Int?, Site)>()
+    for _, limb in tree.limbs { expect taken.add((limb.parent, limb.site)) }
+    for id, limb in tree.limbs {
+      expect Site.all.all(site => (limb.bud(site) is :grown) == taken.has((id, site)))
+    }
+  }
+}
