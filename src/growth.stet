@@ -5,12 +5,13 @@ import ./canopy { Canopy, Percent, Tuft }
 import ./limb { Angle, Length, Site, longest_shoot, shoot_area, shortest_shoot }
 import ./tree { Tree }
 
-// `sun` is the energy that a tuft gathers in full light.
-pub table Season | sun: Int {
-  spring         | 70
-  summer         | 90
-  autumn         | 110
-  winter         | 0
+// `sun` is the energy that a tuft gathers in full light. `flush` is the most that goes into shoots,
+// which leaves a vigorous tree something for its trunk, and lets a caretaker keep up with it.
+pub table Season | sun: Int | flush: Size {
+  spring         | 160      | 700
+  summer         | 240      | 400
+  autumn         | 160      | 0
+  winter         | 0        | 0
 }
 
 pub fn season_at(age: Size) -> Season { Season.all[age % 4] }
@@ -32,7 +33,7 @@ pub fn advance(edit tree: Tree, seed: u32) {
   var rng = random.stream(seed, tree.age)
   match season {
     :spring | :summer => {
-      grow_shoots(edit tree, canopy, tufts, edit rng)
+      grow_shoots(edit tree, season.flush, canopy, tufts, edit rng)
       wake_sunny_buds(edit tree, canopy, edit rng)
     }
     :autumn => thicken_wood(edit tree, tufts)
@@ -58,20 +59,21 @@ fn vigour(lit: LitTuft, canopy: Canopy) -> Int {
   (lit.light + 1) * for_site * for_heading
 }
 
-// Shares the reserve among the awake buds, strongest first. What one can't use goes to the rest,
-// and when there isn't enough for all of them, the weakest wait.
-fn grow_shoots(edit tree: Tree, canopy: Canopy, tufts: [LitTuft], edit rng: Rng) {
+// Shares a flush of growth among the awake buds, strongest first. What one can't use goes to the
+// rest, and when there isn't enough for all of them, the weakest wait.
+fn grow_shoots(edit tree: Tree, flush: Size, canopy: Canopy, tufts: [LitTuft], edit rng: Rng) {
   buds = tufts
     .filter(lit => tree.limbs[lit.tuft.limb].bud(lit.tuft.site) is :awake)
     .sorted_by(lit => -vigour(lit, canopy))
 
-  var vigour_left = buds.sum(lit => vigour(lit, canopy))
+  var budget = min(tree.reserve, flush), vigour_left = buds.sum(lit => vigour(lit, canopy))
   for lit in buds {
-    share = share_of(tree.reserve, vigour(lit, canopy), vigour_left)
+    share = share_of(budget, vigour(lit, canopy), vigour_left)
     vigour_left -= vigour(lit, canopy)
     length: Length = (share / shoot_area).clamp(shortest_shoot, longest_shoot)
     angle = shoot_angle(lit.tuft, canopy.segments[lit.tuft.limb].heading, edit rng)
-    if not tree.can_sprout(length) { break }
+    if length * shoot_area > budget or not tree.can_sprout(length) { break }
+    budget -= length * shoot_area
     tree.sprout(lit.tuft.limb, lit.tuft.site, angle, length)
   }
 }
@@ -95,7 +97,7 @@ fn wake_sunny_buds(edit tree: Tree, canopy: Canopy, edit rng: Rng) {
     if tree.age - tree.limbs[id].born > 4 { continue }
     for site in Site.all {
       if tree.limbs[id].bud(site) is :dormant
-          and rng.below(300) < canopy.light_at(segment.at(site)) {
+          and rng.below(220) < canopy.light_at(segment.at(site)) {
         tree.set_bud(id, site, :awake)
       }
     }
@@ -103,7 +105,7 @@ fn wake_sunny_buds(edit tree: Tree, canopy: Canopy, edit rng: Rng) {
 }
 
 // The cross-section of wood that a tuft in full light calls for, in square millimetres.
-const area_per_tuft = 30
+const area_per_tuft = 40
 
 // Each limb grows a ring that takes it a sixth of the way to the size that its leaves call for. If
 // the reserve can't pay for that, all of the rings are thinner.

@@ -31,14 +31,16 @@ test "the seed decides how a tree grows" {
 }
 
 // A trunk with a short shoot to each side, whose buds are the only ones awake. Limb 2 points up and
-// right, and limb 3 has the given angle. Returns how much each then grows from a small reserve.
+// right, and limb 3 has the given angle. Returns how much each then grows in a small flush.
 fn rival_shoots(angle: Angle) -> (Int, Int) {
   var tree = seedling(0)
   tree.set_bud(trunk, :upper, :awake)
   tree.sprout(trunk, :tip, 30, 12)
   tree.sprout(trunk, :upper, angle, 12)
-  tree.thicken(trunk, tree.reserve)
-  advance(edit tree, 1)
+  canopy = Canopy(tree)
+  tufts = canopy.tufts.map(tuft => LitTuft { tuft, light: canopy.light_at(tuft.at) })
+  var rng = random.new(1)
+  grow_shoots(edit tree, 150, canopy, tufts, edit rng)
   length_on = [2, 3].map(id => tree.limbs[child_at(tree, id, :tip) else panic("it grew")].length)
   (length_on[0], length_on[1])
 }
@@ -100,7 +102,7 @@ fn checked_advance(edit tree: Tree, seed: u32) {
   before = copy tree
   advance(edit tree, seed)
   in_leaf = before.limbs.values().sum(limb => limb.buds.count(bud => bud is :awake | :pinched(_)))
-  expect wood_of(tree) - wood_of(before) <= before.reserve + 110 * in_leaf
+  expect wood_of(tree) - wood_of(before) <= before.reserve + 240 * in_leaf
   expect not Canopy(tree).tufts.is_empty()
 }
 

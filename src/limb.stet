@@ -17,7 +17,7 @@ pub type Bud = dormant | stirring | awake | pinched(Int) | grown
 pub type Wood = Int where 0 <= it <= 1_000_000_000
 
 pub const shortest_shoot = 12
-pub const longest_shoot = 48
+pub const longest_shoot = 40
 
 // The cross-section of a new shoot, in square millimetres.
 pub const shoot_area = 3
