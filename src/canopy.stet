@@ -6,6 +6,10 @@ import ./tree { Tree }
 // In millimetres, right and up from the foot of the trunk.
 pub data Point { x: F64, y: F64 }
 
+pub fn Point.is_within(self, distance: F64, other: Point) -> Bool {
+  (@x - other.x).powi(2) + (@y - other.y).powi(2) <= distance.powi(2)
+}
+
 // `heading` is in degrees, clockwise from straight up.
 pub data Segment { start: Point, end: Point, heading: Int }
 

@@ -1,8 +1,9 @@
-// Draws a tree as SVG, at one unit to the millimetre.
+// Draws a tree in front of its shape, as SVG, at one unit to the millimetre.
 import markup
 import ./canopy { Canopy, Point, millimetres, tuft_radius }
 import ./growth { Season, season_at }
 import ./limb { Limb, Site }
+import ./shape { Pad, Shape }
 import ./tree { Tree }
 
 // The colours of leaves in full light, and in shade.
@@ -21,6 +22,16 @@ const pot: Html = """
   <ellipse cx="0" cy="1" rx="58" ry="7" fill="#6b7f45"/>
   <path d="M-66 2h132v7h-5l-7 25h-12v5h-12v-5h-60v5h-12v-5h-12l-7 -25h-5z" fill="#3f5566"/>
   """
+
+fn draw_pad(pad: Pad) -> Html {
+  """
+    <ellipse cx="{pad.x}" cy="{-pad.y}" rx="{pad.rx}" ry="{pad.ry}" fill="#e3dbc5"/>
+    """
+}
+
+fn corners(pad: Pad) -> List<Point> {
+  [-1, 1].map(sign => Point { x: F64(pad.x + sign * pad.rx), y: F64(pad.y + sign * pad.ry) })
+}
 
 fn draw_limb(id: Int, limb: Limb, canopy: Canopy) -> Html {
   (start, end) = (canopy.segments[id].start, canopy.segments[id].end)
@@ -64,13 +75,16 @@ fn frame(points: [Point]) -> (Int, Int, Int) {
   ((left + right - side) / 2, 30 - bottom - side, side)
 }
 
-pub fn draw(tree: Tree) -> Html {
+pub fn draw(tree: Tree, shape: Shape) -> Html {
   canopy = Canopy(tree)
-  (left, top, side) = frame(canopy.segments.values().map(segment => segment.end))
+  pads = shape.pads()
+  ends = canopy.segments.values().map(segment => segment.end)
+  (left, top, side) = frame(ends + pads.flat_map(corners))
   limbs = tree.limbs.map((id, limb) => draw_limb(id, limb, canopy))
   """
     <svg xmlns="http://www.w3.org/2000/svg" viewBox="{left} {top} {side} {side}">
     <rect x="{left}" y="{top}" width="{side}" height="{side}" fill="#f5f0e4"/>
+    <g>{pads.map(draw_pad)}</g>
     <g>{limbs}</g>{pot}
     <g fill-opacity="0.8" pointer-events="none">{draw_leaves(canopy, season_at(tree.age))}</g>
     </svg>

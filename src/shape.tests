@@ -1,0 +1,77 @@
+import ./growth
+import ./tree { seedling }
+
+test total {
+  100, 100, 100, 0 => 100
+  100, 100, 100, 2 => 94
+  100, 25, 100, 0  => 60
+  0, 100, 100, 0   => 20
+  10, 10, 0, 9     => 0
+}
+
+const broom = Shape { style: :broom, size: 200 }
+
+test "a seedling scores only for its lean, which a wire changes and can scar" {
+  var tree = seedling(0)
+  slanting = Shape { style: :slanting, size: 200 }
+  expect score(tree, broom) == Score { total: 20, fill: 0, neatness: 0, lean: 100, scars: 0 }
+  expect score(tree, slanting).lean == 10
+
+  tree.wire(trunk, 30)
+  expect score(tree, slanting).total == 20
+  for _ in 0..6 { tree.begin_season(0) }
+  expect score(tree, slanting) == Score { total: 17, fill: 0, neatness: 0, lean: 100, scars: 1 }
+}
+
+test "one tuft in a pad is neat, but hardly fills it" {
+  var tree = seedling(0)
+  for parent in 1..=2 { tree.sprout(parent, :tip, 0, 40) }
+
+  // The tuft covers the nine points around (0, 120), of some 190 in the pad.
+  expect score(tree, broom) == Score { total: 36, fill: 4, neatness: 100, lean: 100, scars: 0 }
+}
+
+test "a tree with no leaves has a score" (shape: Shape) {
+  var tree = seedling(0)
+  tree.sprout(trunk, :tip, 0, 40)
+  tree.cut(2)
+  expect score(tree, shape).fill == 0 and score(tree, shape).neatness == 0
+}
+
+test "a bare twig is untidy" {
+  var tree = seedling(0)
+  for parent in 1..=2 { tree.sprout(parent, :tip, 0, 40) }
+  tree.set_bud(3, :lower, :awake)
+  tree.sprout(3, :lower, 40, 20)
+  expect score(tree, broom).neatness == 100
+  tree.set_bud(4, :tip, :dormant)
+  expect score(tree, broom).neatness == 50
+}
+
+// Cuts every branch that has no leaves in a pad.
+fn trim(edit tree: Tree, shape: Shape) {
+  canopy = Canopy(tree)
+  var wanted = Set.of([trunk])
+  for tuft in canopy.tufts {
+    if shape.pads().any(pad => pad.holds(tuft.at)) { wanted.add(tuft.limb) }
+  }
+
+  for id in reverse tree.limbs.keys() {
+    if not wanted.has(id) {
+      tree.cut(id)
+    } else if tree.limbs[id].parent is some(parent) {
+      wanted.add(parent)
+    }
+  }
+}
+
+test "a tree that's trimmed scores well above one that's neglected" {
+  var trimmed = seedling(0), neglected = seedling(0)
+  for _ in 0..40 {
+    growth.advance(edit trimmed, 1)
+    growth.advance(edit neglected, 1)
+    if trimmed.age >= 12 { trim(edit trimmed, broom) }
+  }
+
+  expect score(trimmed, broom).total >= score(neglected, broom).total + 20
+}
