@@ -2,6 +2,7 @@
 // caller themselves.
 import error
 import server/private_rows { Private, Reader }
+import ./bonsai { Bonsai }
 import ./club { Club }
 import ./state { State }
 
@@ -44,4 +45,14 @@ pub fn Viewer.require_judge(self) {
 // Anyone may leave, but only the judge may remove someone else.
 pub fn Viewer.require_may_remove(self, member_id: Str) {
   if member_id != @member_id { @require_judge() }
+}
+
+pub fn Viewer.tree(self, state: State, id: Str) -> Bonsai {
+  stored = error.found(state.trees.get((@club_id(), id)))
+  error.found(stored.read(@reader))
+}
+
+// The club's trees and their ids, oldest first.
+pub fn Viewer.trees(self, state: State) -> List<(Text, Bonsai)> {
+  state.trees.all().under(@club_id()).keys().map(((_, id)) => (id, @tree(state, id)))
 }

@@ -16,3 +16,15 @@ pub data Club { name: Name, code: Text, members: List<Member> }
 pub fn Club.judge(self) -> Str { @members[0].id }
 
 pub fn Club.has(self, member_id: Str) -> Bool { @members.any(member => member.id == member_id) }
+
+// Whose turn follows this member's.
+pub fn Club.next_after(self, member_id: Str) -> Str {
+  place = @members.find_where(member => member.id == member_id) else panic("they're a member")
+  @members[(place + 1) % @members.size].id
+}
+
+// The member who appears least often among `caretakers`, or of several, the first to have joined.
+pub fn Club.least_busy(self, caretakers: [Text]) -> Str {
+  place = @members.find_min_by(member => caretakers.count(id => id == member.id))
+  @members[place else panic("a club has a member")].id
+}

@@ -7,6 +7,7 @@ import server/private_rows { Private }
 import server/saved_state { Tx }
 import server/verbs { Verbs }
 import ./access { Viewer }
+import ./bonsai { Bonsai }
 import ./club { Club, Member, Name, max_members }
 import ./state { State, database }
 
@@ -110,7 +111,15 @@ pub fn leave_every_club(edit state: State, edit tx: Tx, _member_id: Str) {
 fn remove_member(edit state: State, viewer: Viewer, member_id: Str) {
   id = viewer.club_id()
   members = viewer.club.members.filter(member => member.id != member_id)
-  if members.is_empty() { return state.clubs.remove(id) }
+  if members.is_empty() {
+    _ = state.trees.remove_range(:under(id))
+    return state.clubs.remove(id)
+  }
+
+  for (tree_id, bonsai) in viewer.trees(state) {
+    if bonsai.caretaker != member_id { continue }
+    state.save_tree(id, tree_id, Bonsai { ..bonsai, caretaker: viewer.club.next_after(member_id) })
+  }
 
   // The code changes, or the old one would let them back in.
   state.clubs.put(id, Private(id, Club { ..viewer.club, members, code: new_code() }))

@@ -17,6 +17,7 @@ import ./access
 import ./accounts
 import ./clubs
 import ./state { database }
+import ./trees
 
 // These are the only ways to look inside a club's rows.
 claim never uses private_rows.read_as except [
@@ -28,6 +29,7 @@ claim never uses private_rows.read_as except [
 fn add_routes(edit router: http.Router<Text>) {
   accounts.add_routes(edit router)
   clubs.add_routes(edit router)
+  trees.add_routes(edit router)
   router.health("/healthz", () => true)
 }
 

@@ -2,13 +2,14 @@
 import server/access_test { Customer }
 import server/request_search
 import server/scenarios
-import ./scenes { found_club, member_path, new_member, sign_up, with_server }
+import ./scenes { found_club, member_path, new_member, new_tree, sign_up, with_server }
 
 // A customer is a club.
 fn set_up_customer(name: Str) -> Customer {
   judge = sign_up(name)
   club = found_club(judge, "{name}'s club")
   (member, spare) = (new_member(judge, club, "{name}2"), new_member(judge, club, "{name}3"))
+  _ = new_tree(judge, club, "{name}'s elm")
   Customer {
     people: [judge, member],
     leavers: [(spare, judge.new_request("DELETE", member_path(judge, club, 2), ""))],

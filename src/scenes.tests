@@ -29,3 +29,10 @@ pub fn new_member(judge: TestClient, club: Str, name: Str) -> TestClient {
 pub fn member_path(client: TestClient, club: Str, place: Int) -> Text {
   "{club}/members/{client.get(club).text_at("members.{place}.id")}"
 }
+
+// Plants a tree, and returns its path.
+pub fn new_tree(judge: TestClient, club: Str, name: Str = "Elm") -> Text {
+  shape = json.object().put("style", "broom").put("size", 220)
+  body = json.object().put("name", name).object("shape", shape).finish()
+  "{club}/trees/{judge.post("{club}/trees", body).text_at("id")}"
+}

@@ -3,6 +3,7 @@
 import server/private_rows { Private }
 import server/saved_state { Tx }
 import server/store
+import ./bonsai { Bonsai }
 import ./club { Club }
 
 pub data ClubIndexes { code: store.Index<Text>, member: store.Index<Text> }
@@ -14,14 +15,22 @@ pub ClubIndexes is store.Indexes<Text, Private<Club>> {
   }
 }
 
+// A club's id, and the tree's.
+pub type TreeKey = (Text, Text)
+
 // Every row is owned by its club, and can only be looked into through access.stet.
 pub type State {
   pub clubs: store.Table<Text, Private<Club>, store.InMemory, ClubIndexes> = store.Table(),
+  pub trees: store.Table<TreeKey, Private<Bonsai>> = store.Table(),
 }
 
 pub State is store.Tables
 
 pub const database = saved_state.Database<State>.new()
+
+pub fn State.save_tree(edit self, club_id: Str, id: Str, take bonsai: Bonsai) {
+  @trees.put((club_id, id), Private(club_id, bonsai))
+}
 
 pub State is saved_state.Stored {
   keeps_members = true
@@ -30,7 +39,7 @@ pub State is saved_state.Stored {
   // saved. state.tests breaks each one on purpose.
   fn rules(before: State, after: State, edit tx: Tx) {
     // A new table won't compile until it's listed here.
-    State { clubs } = after
+    State { clubs, trees } = after
 
     only_willing = clubs.all_changes(before.clubs, (id, was, now) => {
       reader = private_rows.read_as(id)
@@ -47,7 +56,29 @@ pub State is saved_state.Stored {
 
     tx.guard_rule("only the judge can remove someone else", only_judge_removes)
 
-    // A request may break this rule, and then gets 409 with the message.
+    only_judge_plants = trees.all_changes(before.trees, ((club_id, _), was, now) => {
+      (was is none) == (now is none)
+        or before.clubs.get(club_id)?.read(private_rows.read_as(club_id))?.judge() == tx.user_id
+    })
+
+    tx.guard_rule("only the judge can plant or discard a tree", only_judge_plants)
+
+    // This can be broken by saving a tree, or by changing its club.
+    in_care = trees.all_changes(before.trees, ((club_id, _), _, now) => {
+      reader = private_rows.read_as(club_id)
+      now is none or is_in_care(now?.read(reader), clubs.get(club_id)?.read(reader))
+    })
+      and clubs.all_changes(before.clubs, (id, _, now) => {
+        reader = private_rows.read_as(id)
+        trees.all().under(id).values().all(row => is_in_care(row.read(reader), now?.read(reader)))
+      })
+
+    tx.guard_rule("a tree's caretaker is in its club", in_care)
+
+    // A request may break these quotas, and then gets 409 with the message.
+    has_room = trees.all_changes(before.trees, ((id, _), _, _) => trees.count_under(id) <= 24)
+    tx.guard_rule("a club has at most 24 trees", has_room, message: "The club has too many trees.")
+
     within_limit = clubs.count_by(it => it.member, tx.user_id) <= 20
     tx.guard_rule(
       "a member has at most 20 clubs",
@@ -61,4 +92,8 @@ pub State is saved_state.Stored {
 fn only_in(first: read Club?, second: read Club?) -> List<Text> {
   club = first else return []
   club.members.map(member => member.id).filter(id => second?.has(id) != true)
+}
+
+fn is_in_care(bonsai: read Bonsai?, club: read Club?) -> Bool {
+  bonsai is some(found) and club?.has(found.caretaker) == true
 }

@@ -1,17 +1,31 @@
 // These tests break each rule in `State.rules` on purpose. The routes never do, so nothing else
 // would notice if a rule were weakened or removed.
 import ./club { Member }
+import ./shape { Shape }
 
 fn put_club(edit state: State, id: Str, member_ids: [Str]) {
   members = member_ids.map(member_id => Member { id: member_id, name: member_id })
   state.clubs.put(id, Private(id, Club { name: "Moss", code: id, members }))
 }
 
+fn put_tree(edit state: State, id: Str, caretaker: Str) {
+  state.save_tree("moss", id, Bonsai {
+    name: "Elm",
+    shape: Shape { style: :broom, size: 200 },
+    tree: bonsai.from_nursery(1),
+    seed: 1,
+    caretaker,
+    next_season_at: Moment.epoch() + 1h,
+  })
+}
+
 // Returns the name of the rule that stops `user_id` from making this edit, if one does. It starts
-// from a club "moss", in which Ann is the judge and Bo is a member.
+// from a club "moss", in which Ann is the judge, and Di cares for the tree "elm". Bo is a member
+// too.
 fn broken_rule(user_id: Str, make_edit: fn(edit State)) -> Text? {
   var before = State {}
-  put_club(edit before, "moss", ["ann", "bo"])
+  put_club(edit before, "moss", ["ann", "bo", "di"])
+  put_tree(edit before, "elm", "di")
   var after = copy before, tx = saved_state.fake_tx(user_id, Moment.epoch())
   make_edit(edit after)
   saved_state.run_rules(before, after, edit tx)
@@ -21,9 +35,10 @@ fn broken_rule(user_id: Str, make_edit: fn(edit State)) -> Text? {
 test "nobody else can add you to a club" {
   rule = "nobody else can add you to a club"
   expect broken_rule("cy", state => put_club(edit state, "fern", ["cy"])) is none
-  expect broken_rule("cy", state => put_club(edit state, "moss", ["ann", "bo", "cy"])) is none
+  expect broken_rule("cy", state => put_club(edit state, "moss", ["ann", "bo", "di", "cy"])) is none
   expect broken_rule("cy", state => put_club(edit state, "fern", ["bo", "cy"])) == rule
-  expect broken_rule("ann", state => put_club(edit state, "moss", ["ann", "bo", "cy"])) == rule
+  expect broken_rule("ann", state => put_club(edit state, "moss", ["ann", "bo", "di", "cy"]))
+    == rule
 }
 
 test "a member has at most 20 clubs" {
@@ -34,8 +49,28 @@ test "a member has at most 20 clubs" {
 
 test "only the judge can remove someone else" {
   rule = "only the judge can remove someone else"
-  expect broken_rule("ann", state => put_club(edit state, "moss", ["ann"])) is none
-  expect broken_rule("bo", state => put_club(edit state, "moss", ["ann"])) is none
-  expect broken_rule("bo", state => put_club(edit state, "moss", ["bo"])) == rule
+  expect broken_rule("ann", state => put_club(edit state, "moss", ["ann", "di"])) is none
+  expect broken_rule("bo", state => put_club(edit state, "moss", ["ann", "di"])) is none
+  expect broken_rule("bo", state => put_club(edit state, "moss", ["bo", "di"])) == rule
   expect broken_rule("bo", state => state.clubs.remove("moss")) == rule
+}
+
+test "only the judge can plant or discard a tree" {
+  rule = "only the judge can plant or discard a tree"
+  expect broken_rule("ann", state => put_tree(edit state, "yew", "bo")) is none
+  expect broken_rule("bo", state => put_tree(edit state, "yew", "bo")) == rule
+  expect broken_rule("di", state => state.trees.remove(("moss", "elm"))) == rule
+}
+
+test "a tree's caretaker is in its club" {
+  rule = "a tree's caretaker is in its club"
+  expect broken_rule("ann", state => put_tree(edit state, "yew", "cy")) == rule
+  expect broken_rule("ann", state => put_club(edit state, "moss", ["ann", "bo"])) == rule
+  expect broken_rule("ann", state => state.clubs.remove("moss")) == rule
+}
+
+test "a club has at most 24 trees" {
+  expect broken_rule("ann", state => for i in 1..24 { put_tree(edit state, "{i}", "bo") }) is none
+  expect broken_rule("ann", state => for i in 0..24 { put_tree(edit state, "{i}", "bo") })
+    == "The club has too many trees."
 }

@@ -1,5 +1,6 @@
 // A tree's limbs and its energy. Only this module can change them, so the claims on Tree hold
 // whatever the growth model or a route asks for.
+import server/store
 import ./limb { Angle, Bud, Length, Limb, Site, Wire, Wood, shoot_area }
 
 pub const trunk = 1
@@ -65,6 +66,8 @@ pub type Tree {
   }
   // Energy only comes with a new season.
   claim every method { @gathered == old @gathered or @age == old @age + 1 }
+
+pub Tree is store.Row
 
 spec fn bends_fairly(was: Limb, now: Limb, age: Int) -> Bool {
   has_set =

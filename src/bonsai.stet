@@ -1,0 +1,28 @@
+// A tree in a club's care: whose turn it is, what it should become, and when it next grows.
+import random
+import ./club { Name }
+import ./growth
+import ./shape { Shape }
+import ./tree { Tree }
+
+pub const season_length = 24h
+
+// A tree comes from the nursery in its fourth spring, so its first caretaker has a full year and
+// something to prune.
+const nursery_seasons = 12
+
+pub data Bonsai {
+  name: Name,
+  shape: Shape,
+  tree: Tree,
+  seed: u32,        // It's never shown, or a player could work out the tree's future.
+  caretaker: Text,  // A member's id.
+  next_season_at: Moment,
+}
+
+pub fn from_nursery(seed: u32) -> Tree {
+  var rng = random.new(seed)
+  var sapling = tree.seedling(rng.between(-12, 12))
+  for _ in 0..nursery_seasons { growth.advance(edit sapling, seed) }
+  sapling
+}

@@ -1,0 +1,70 @@
+// The routes that plant and show a club's trees.
+import json { Json }
+import server/http { Created, Reply, Request, Response, SignedIn }
+import server/verbs { Verbs }
+import ./access
+import ./bonsai { Bonsai, season_length }
+import ./club { Name }
+import ./picture
+import ./shape { Shape }
+import ./state { database }
+import ./views { Summary, TreeView }
+
+pub fn add_routes(edit router: http.Router<Text>) {
+  router.write("POST /clubs/:club/trees", plant)
+  router.read("GET /clubs/:club/trees", list)
+  router.read("GET /clubs/:club/trees/:tree", show)
+  router.read("GET /clubs/:club/trees/:tree/picture", show_picture)
+}
+
+data NewTree is Json { name: Name, shape: Shape }
+
+fn plant(caller: SignedIn<Text>, request: Request, club: Str, new: NewTree) -> Response {
+  seed = u32(Random.below(1 << 32))
+  sapling = bonsai.from_nursery(seed)
+  database.write(request, caller, (state, tx) => {
+    viewer = access.admit(state, tx.user_id, club)
+    viewer.require_judge()
+
+    caretakers = viewer.trees(state).map(((_, other)) => other.caretaker)
+    planted = Bonsai {
+      name: new.name,
+      shape: new.shape,
+      tree: sapling,
+      seed,
+      caretaker: viewer.club.least_busy(caretakers),
+      next_season_at: tx.now + season_length,
+    }
+
+    id = tx.new_id()
+    state.save_tree(club, id, planted)
+    Created(views.tree_view(viewer.club, id, planted)).respond()
+  })
+}
+
+data TreeList is Json { trees: List<Summary> }
+
+fn list(caller: SignedIn<Text>, request: Request, club: Str) -> TreeList {
+  database.read(request, state => {
+    viewer = access.admit(state, caller.id, club)
+    TreeList {
+      trees: viewer.trees(state).map(((id, each)) => views.summary(viewer.club, id, each)),
+    }
+  })
+}
+
+fn show(caller: SignedIn<Text>, request: Request, club: Str, tree: Str) -> TreeView {
+  database.read(request, state => {
+    viewer = access.admit(state, caller.id, club)
+    views.tree_view(viewer.club, tree, viewer.tree(state, tree))
+  })
+}
+
+fn show_picture(caller: SignedIn<Text>, request: Request, club: Str, tree: Str) -> Response {
+  svg = database.read(request, state => {
+    found = access.admit(state, caller.id, club).tree(state, tree)
+    picture.draw(found.tree, found.shape)
+  })
+
+  http.bytes(200, "image/svg+xml", svg.text().bytes)
+}

@@ -1,0 +1,38 @@
+import server/scenarios
+import ./scenes { found_club, member_path, new_member, new_tree, sign_up, with_server }
+
+with scenarios
+
+test "the judge plants a sapling, which every member can see" {
+  with_server(() => {
+    ann = sign_up("ann")
+    club = found_club(ann)
+    bo = new_member(ann, club, "bo")
+    yew = `{"name":"Yew","shape":{"style":"cascade","size":300}}`
+    expect bo.post("{club}/trees", yew).text_at("error") == "not_judge"
+    expect ann.post("{club}/trees", yew.replace("300", "451")).status() == 400
+
+    tree = new_tree(ann, club)
+    seen = bo.get(tree)
+    expect seen.int_at("year") == 4 and seen.text_at("season") == "spring"
+    expect seen.int_at("limbs.size") > 5 and seen.json_at("limbs.0.start") == "[0,0]"
+    expect seen.int_at("limbs.1.parent") == seen.int_at("limbs.0.id")
+    expect seen.int_at("energy.in_wood") + seen.int_at("energy.reserve")
+      == seen.int_at("energy.gathered")
+    expect bo.get("{club}/trees").json_at("trees.0.score") == seen.json_at("score")
+    expect bo.get("{tree}/picture").header("content-type") == "image/svg+xml; charset=utf-8"
+    expect sign_up("cy").get(tree).status() == 404 and bo.get("{club}/trees/0").status() == 404
+  })
+}
+
+test "new trees are shared out, and a leaver's go to the next member" {
+  with_server(() => {
+    ann = sign_up("ann")
+    club = found_club(ann)
+    (bo, _) = (new_member(ann, club, "bo"), new_member(ann, club, "cy"))
+    trees = List.filled_by(4, _ => new_tree(ann, club))
+    expect trees.map(tree => ann.get(tree).text_at("caretaker.name")) == ["ann", "bo", "cy", "ann"]
+    expect bo.delete(member_path(bo, club, 1)).status() == 204
+    expect trees.map(tree => ann.get(tree).text_at("caretaker.name")) == ["ann", "cy", "cy", "ann"]
+  })
+}
