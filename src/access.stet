@@ -4,7 +4,7 @@ import error
 import server/private_rows { Private, Reader }
 import ./bonsai { Bonsai }
 import ./club { Club }
-import ./state { State }
+import ./state { State, TreeKey }
 
 // A member of one club, who may read all of its rows.
 pub check Viewer { reader: Reader, pub readonly member_id: Text, pub readonly club: Club }
@@ -55,4 +55,12 @@ pub fn Viewer.tree(self, state: State, id: Str) -> Bonsai {
 // The club's trees and their ids, oldest first.
 pub fn Viewer.trees(self, state: State) -> List<(Text, Bonsai)> {
   state.trees.all().under(@club_id()).keys().map(((_, id)) => (id, @tree(state, id)))
+}
+
+// A tree and its club, for the job that ages it. No route may call this.
+pub fn for_season(state: State, key: TreeKey) -> (Club, Bonsai) {
+  reader = private_rows.read_as(key.0)
+  club = copy state.clubs.get(key.0)?.read(reader) else panic("a tree has a club")
+  bonsai = copy state.trees.get(key)?.read(reader) else panic("a tree that's due is there")
+  (club, bonsai)
 }

@@ -1,6 +1,6 @@
 // A tree in a club's care: whose turn it is, what it should become, and when it next grows.
 import random
-import ./club { Name }
+import ./club { Club, Name }
 import ./growth
 import ./shape { Shape }
 import ./tree { Tree }
@@ -25,4 +25,17 @@ pub fn from_nursery(seed: u32) -> Tree {
   var sapling = tree.seedling(rng.between(-12, 12))
   for _ in 0..nursery_seasons { growth.advance(edit sapling, seed) }
   sapling
+}
+
+pub fn Bonsai.turn_season(edit self, club: Club) {
+  claim @tree.age == (old @tree).age + 1 and @next_season_at == old @next_season_at + 24h
+  claim if @tree.age % 4 == 0 {
+    @caretaker == club.next_after(old @caretaker)
+  } else {
+    @caretaker == old @caretaker
+  }
+
+  growth.advance(edit @tree, @seed)
+  @next_season_at += season_length
+  if growth.season_at(@tree.age) is :spring { @caretaker = club.next_after(@caretaker) }
 }

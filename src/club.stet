@@ -19,6 +19,11 @@ pub fn Club.has(self, member_id: Str) -> Bool { @members.any(member => member.id
 
 // Whose turn follows this member's.
 pub fn Club.next_after(self, member_id: Str) -> Str {
+  claim any i in 0..@members.size {
+    @members[i].id == member_id
+      and result == @members[if i == @members.size - 1 { 0 } else { i + 1 }].id
+  }
+
   place = @members.find_where(member => member.id == member_id) else panic("they're a member")
   @members[(place + 1) % @members.size].id
 }

@@ -16,6 +16,7 @@ import server/saved_state
 import ./access
 import ./accounts
 import ./clubs
+import ./seasons
 import ./state { database }
 import ./trees
 
@@ -23,6 +24,7 @@ import ./trees
 claim never uses private_rows.read_as except [
   access.admit,
   access.club_with_code,
+  access.for_season,
   state.State.rules,
 ]
 
@@ -30,6 +32,7 @@ fn add_routes(edit router: http.Router<Text>) {
   accounts.add_routes(edit router)
   clubs.add_routes(edit router)
   trees.add_routes(edit router)
+  seasons.add_job(edit router)
   router.health("/healthz", () => true)
 }
 

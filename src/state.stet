@@ -18,10 +18,18 @@ pub ClubIndexes is store.Indexes<Text, Private<Club>> {
 // A club's id, and the tree's.
 pub type TreeKey = (Text, Text)
 
+pub data TreeIndexes { next_season: store.Due }
+
+pub TreeIndexes is store.Indexes<TreeKey, Private<Bonsai>> {
+  fn add_keys(edit self, _key: TreeKey, stored: Private<Bonsai>) {
+    @next_season.add(stored.read_for_index(@next_season).next_season_at)
+  }
+}
+
 // Every row is owned by its club, and can only be looked into through access.stet.
 pub type State {
   pub clubs: store.Table<Text, Private<Club>, store.InMemory, ClubIndexes> = store.Table(),
-  pub trees: store.Table<TreeKey, Private<Bonsai>> = store.Table(),
+  pub trees: store.Table<TreeKey, Private<Bonsai>, store.InMemory, TreeIndexes> = store.Table(),
 }
 
 pub State is store.Tables
@@ -75,6 +83,15 @@ pub State is saved_state.Stored {
 
     tx.guard_rule("a tree's caretaker is in its club", in_care)
 
+    _ = trees.all_changes(before.trees, ((club_id, _), old_row, new_row) => {
+      reader = private_rows.read_as(club_id)
+      if old_row?.read(reader) is some(was) and new_row?.read(reader) is some(now) {
+        guard_tree_edit(was, now, clubs.get(club_id)?.read(reader), edit tx)
+      }
+
+      true
+    })
+
     // A request may break these quotas, and then gets 409 with the message.
     has_room = trees.all_changes(before.trees, ((id, _), _, _) => trees.count_under(id) <= 24)
     tx.guard_rule("a club has at most 24 trees", has_room, message: "The club has too many trees.")
@@ -86,6 +103,26 @@ pub State is saved_state.Stored {
       message: "You're in too many clubs.",
     )
   }
+}
+
+// The rules for a tree that a change has edited.
+fn guard_tree_edit(was: Bonsai, now: Bonsai, club: read Club?, edit tx: Tx) {
+  has_aged = now.tree.age != was.tree.age
+  on_time = if has_aged {
+    now.tree.age == was.tree.age + 1
+      and was.next_season_at <= tx.now
+      and now.next_season_at == was.next_season_at + 24h
+  } else {
+    now.next_season_at == was.next_season_at
+  }
+
+  tx.guard_rule("a tree ages one season a day", on_time)
+
+  turn_is_over = (has_aged and now.tree.age % 4 == 0) or club?.has(was.caretaker) != true
+  tx.guard_rule(
+    "a caretaker has a tree until spring",
+    now.caretaker == was.caretaker or turn_is_over,
+  )
 }
 
 // The ids of those who are members of the first club and not of the second.

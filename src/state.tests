@@ -19,14 +19,21 @@ fn put_tree(edit state: State, id: Str, caretaker: Str) {
   })
 }
 
+fn edit_elm(edit state: State, change: fn(edit Bonsai)) {
+  row = state.trees.get(("moss", "elm")) else panic("it was planted")
+  var elm = copy row.read(private_rows.read_as("moss")) else panic("it's the club's")
+  change(edit elm)
+  state.save_tree("moss", "elm", elm)
+}
+
 // Returns the name of the rule that stops `user_id` from making this edit, if one does. It starts
 // from a club "moss", in which Ann is the judge, and Di cares for the tree "elm". Bo is a member
 // too.
-fn broken_rule(user_id: Str, make_edit: fn(edit State)) -> Text? {
+fn broken_rule(user_id: Str, make_edit: fn(edit State), after_time: Duration = 0s) -> Text? {
   var before = State {}
   put_club(edit before, "moss", ["ann", "bo", "di"])
   put_tree(edit before, "elm", "di")
-  var after = copy before, tx = saved_state.fake_tx(user_id, Moment.epoch())
+  var after = copy before, tx = saved_state.fake_tx(user_id, Moment.epoch() + after_time)
   make_edit(edit after)
   saved_state.run_rules(before, after, edit tx)
   tx.broken_rule.map(e => "{e.text()}")
@@ -73,4 +80,31 @@ test "a club has at most 24 trees" {
   expect broken_rule("ann", state => for i in 1..24 { put_tree(edit state, "{i}", "bo") }) is none
   expect broken_rule("ann", state => for i in 0..24 { put_tree(edit state, "{i}", "bo") })
     == "The club has too many trees."
+}
+
+fn age_elm(edit state: State, seasons: Int, by_time: Duration) {
+  edit_elm(edit state, elm => {
+    for _ in 0..seasons { elm.tree.begin_season(0) }
+    elm.next_season_at += by_time
+  })
+}
+
+test "a tree ages one season a day" {
+  rule = "a tree ages one season a day"
+  expect broken_rule("", state => age_elm(edit state, 1, 24h), 1h) is none
+  expect broken_rule("", state => age_elm(edit state, 1, 24h), 1h - 1ms) == rule
+  expect broken_rule("", state => age_elm(edit state, 2, 24h), 1h) == rule
+  expect broken_rule("", state => age_elm(edit state, 1, 25h), 1h) == rule
+  expect broken_rule("di", state => age_elm(edit state, 0, 24h), 1h) == rule
+}
+
+test "a caretaker has a tree until spring" {
+  rule = "a caretaker has a tree until spring"
+  expect broken_rule("ann", state => edit_elm(edit state, elm => elm.caretaker = "bo")) == rule
+  in_summer = broken_rule("", after_time: 1h, make_edit: state => {
+    age_elm(edit state, 1, 24h)
+    edit_elm(edit state, elm => elm.caretaker = "bo")
+  })
+
+  expect in_summer == rule
 }

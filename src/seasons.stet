@@ -1,0 +1,18 @@
+// The work that ages each tree between visits. After an outage it catches up, a season at a time.
+import server/http
+import server/jobs
+import server/saved_state { Tx }
+import ./access
+import ./state { State, TreeKey, database }
+
+pub fn add_job(edit router: http.Router<Text>) {
+  router.background(() => jobs.when_due(database, s => s.trees.times(it => it.next_season), turn))
+}
+
+fn turn(edit state: State, edit _tx: Tx, key: TreeKey) {
+  (club_id, id) = key
+  (club, before) = access.for_season(state, key)
+  var bonsai = copy before
+  bonsai.turn_season(club)
+  state.save_tree(club_id, id, bonsai)
+}

@@ -1,0 +1,61 @@
+import server/scenarios { becomes_true, day, kill, move_clock, start, wait }
+import ./scenes { found_club, new_member, new_tree, sign_up, with_server }
+
+with scenarios
+
+test "a tree ages a season each day, and passes to the next member each spring" {
+  with_server(() => {
+    ann = sign_up("ann")
+    club = found_club(ann)
+    _ = [new_member(ann, club, "bo"), new_member(ann, club, "cy")]
+    tree = new_tree(ann, club)
+    limbs = ann.get(tree).int_at("limbs.size")
+    wait(day - 1m, jumps: 2)
+    expect ann.get(tree).text_at("season") == "spring"
+    wait(2m)
+
+    var diary = List<Text>()
+    for _ in 0..12 {
+      seen = ann.get(tree)
+      diary.push("{seen.text_at("season")} {seen.text_at("caretaker.name")}")
+      wait(day, jumps: 2)
+    }
+
+    expect diary.join(", ")
+      == "summer ann, autumn ann, winter ann, "
+        + "spring bo, summer bo, autumn bo, winter bo, "
+        + "spring cy, summer cy, autumn cy, winter cy, spring ann"
+    expect ann.get(tree).int_at("limbs.size") > limbs
+  })
+}
+
+test "a tree makes up the seasons that passed while the server was down" {
+  with_server(() => {
+    ann = sign_up("ann")
+    club = found_club(ann)
+    _ = new_member(ann, club, "bo")
+    tree = new_tree(ann, club)
+    kill()
+    wait(day * 13 + 1h)
+    start([])
+    expect becomes_true(10s, () => ann.get(tree).int_at("age") == 25)
+
+    // Setting the clock back doesn't make it younger, or repeat a season.
+    move_clock(-48h)
+    wait(day * 2, jumps: 4)
+    seen = ann.get(tree)
+    expect seen.int_at("age") == 25 and seen.text_at("caretaker.name") == "bo"
+    expect seen.text_at("next_season_at").starts_with("2027-03-15T09:00")
+  })
+}
+
+test "whatever fails as a season turns, it turns once" {
+  with_server(() => {
+    ann = sign_up("ann")
+    tree = new_tree(ann, found_club(ann))
+    move_clock(day - 5s)
+    simulate(() => wait(10s))
+    expect becomes_true(5m, () => ann.get(tree).int_at("age") > 12)
+    expect ann.get(tree).int_at("age") == 13
+  })
+}
