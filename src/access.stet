@@ -47,9 +47,11 @@ pub fn Viewer.require_may_remove(self, member_id: Str) {
   if member_id != @member_id { @require_judge() }
 }
 
+// Another club's row gets 404.
+pub fn Viewer.read<T: Copy>(self, row: Private<T>) -> T { error.found(copy row.read(@reader)) }
+
 pub fn Viewer.tree(self, state: State, id: Str) -> Bonsai {
-  stored = error.found(state.trees.get((@club_id(), id)))
-  error.found(stored.read(@reader))
+  @read(error.found(state.trees.get((@club_id(), id))))
 }
 
 // The club's trees and their ids, oldest first.

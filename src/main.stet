@@ -13,9 +13,11 @@ import server/http
 import server/members
 import server/private_rows
 import server/saved_state
+import server/saved_state_disk
 import ./access
 import ./accounts
 import ./clubs
+import ./records
 import ./seasons
 import ./state { database }
 import ./trees
@@ -25,6 +27,7 @@ claim never uses private_rows.read_as except [
   access.admit,
   access.club_with_code,
   access.for_season,
+  state.State.add_to_change,
   state.State.rules,
 ]
 
@@ -32,6 +35,7 @@ fn add_routes(edit router: http.Router<Text>) {
   accounts.add_routes(edit router)
   clubs.add_routes(edit router)
   trees.add_routes(edit router)
+  records.add_routes(edit router)
   seasons.add_job(edit router)
   router.health("/healthz", () => true)
 }
@@ -53,7 +57,7 @@ fn main() {
 
   // Check the settings first, since opening the data may upgrade it, and that can't be undone.
   http_config.validate(host)
-  with saved_state.Store = database.open() {
+  with saved_state.Store = saved_state_disk.open(database) {
     // Up to four cores serve requests. They share what's provided above, and each has its own
     // copy of anything that's created inside this call.
     cores.each(config.core_count(port), _ => {

@@ -9,7 +9,8 @@ fn set_up_customer(name: Str) -> Customer {
   judge = sign_up(name)
   club = found_club(judge, "{name}'s club")
   (member, spare) = (new_member(judge, club, "{name}2"), new_member(judge, club, "{name}3"))
-  _ = new_tree(judge, club, "{name}'s elm")
+  tree = new_tree(judge, club, "{name}'s elm")
+  _ = judge.get("{tree}/limbs/1/history")
   Customer {
     people: [judge, member],
     leavers: [(spare, judge.new_request("DELETE", member_path(judge, club, 2), ""))],

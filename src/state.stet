@@ -5,6 +5,8 @@ import server/saved_state { Tx }
 import server/store
 import ./bonsai { Bonsai }
 import ./club { Club }
+import ./history { Event }
+import ./records
 
 pub data ClubIndexes { code: store.Index<Text>, member: store.Index<Text> }
 
@@ -26,10 +28,17 @@ pub TreeIndexes is store.Indexes<TreeKey, Private<Bonsai>> {
   }
 }
 
+// One line of a limb's history. `by` is the member who did it, unless the tree did it by itself.
+pub data Entry { age: Int, by: Text?, event: Event }
+
+// A TreeKey, a limb's id, and an id that keeps its entries in order.
+pub type EntryKey = (Text, Text, Int, Text)
+
 // Every row is owned by its club, and can only be looked into through access.stet.
 pub type State {
   pub clubs: store.Table<Text, Private<Club>, store.InMemory, ClubIndexes> = store.Table(),
   pub trees: store.Table<TreeKey, Private<Bonsai>, store.InMemory, TreeIndexes> = store.Table(),
+  pub history: store.Table<EntryKey, Private<Entry>, store.OnDisk> = store.Table(),
 }
 
 pub State is store.Tables
@@ -43,11 +52,23 @@ pub fn State.save_tree(edit self, club_id: Str, id: Str, take bonsai: Bonsai) {
 pub State is saved_state.Stored {
   keeps_members = true
 
+  // Records are added here, so that no route or job can change a tree without them.
+  fn add_to_change(before: State, edit after: State, edit tx: Tx) {
+    var changed = List<(TreeKey, Bonsai?, Bonsai)>()
+    _ = after.trees.all_changes(before.trees, (key, was, now) => {
+      reader = private_rows.read_as(key.0)
+      if now?.read(reader) is some(bonsai) { changed.push((key, copy was?.read(reader), bonsai)) }
+      true
+    })
+
+    for (key, was, now) in changed { records.add(edit after, edit tx, key, was, now) }
+  }
+
   // This runs after every change, whichever route or job made it. If a rule is broken, nothing is
   // saved. state.tests breaks each one on purpose.
   fn rules(before: State, after: State, edit tx: Tx) {
     // A new table won't compile until it's listed here.
-    State { clubs, trees } = after
+    State { clubs, trees, history: entries } = after
 
     only_willing = clubs.all_changes(before.clubs, (id, was, now) => {
       reader = private_rows.read_as(id)
@@ -91,6 +112,9 @@ pub State is saved_state.Stored {
 
       true
     })
+
+    history_is_fixed = entries.all_old_rows(before.history, _ => false)
+    tx.guard_rule("a limb's history is never rewritten", history_is_fixed)
 
     // A request may break these quotas, and then gets 409 with the message.
     has_room = trees.all_changes(before.trees, ((id, _), _, _) => trees.count_under(id) <= 24)

@@ -19,6 +19,10 @@ fn put_tree(edit state: State, id: Str, caretaker: Str) {
   })
 }
 
+fn put_entry(edit state: State, id: Str, event: Event) {
+  state.history.put(("moss", "elm", 1, id), Private("moss", Entry { age: 12, by: none, event }))
+}
+
 fn edit_elm(edit state: State, change: fn(edit Bonsai)) {
   row = state.trees.get(("moss", "elm")) else panic("it was planted")
   var elm = copy row.read(private_rows.read_as("moss")) else panic("it's the club's")
@@ -33,6 +37,7 @@ fn broken_rule(user_id: Str, make_edit: fn(edit State), after_time: Duration = 0
   var before = State {}
   put_club(edit before, "moss", ["ann", "bo", "di"])
   put_tree(edit before, "elm", "di")
+  put_entry(edit before, "first", :scarred)
   var after = copy before, tx = saved_state.fake_tx(user_id, Moment.epoch() + after_time)
   make_edit(edit after)
   saved_state.run_rules(before, after, edit tx)
@@ -107,4 +112,11 @@ test "a caretaker has a tree until spring" {
   })
 
   expect in_summer == rule
+}
+
+test "a limb's history is never rewritten" {
+  rule = "a limb's history is never rewritten"
+  expect broken_rule("di", state => put_entry(edit state, "second", :cut)) is none
+  expect broken_rule("di", state => put_entry(edit state, "first", :cut)) == rule
+  expect broken_rule("di", state => state.history.remove(("moss", "elm", 1, "first"))) == rule
 }
