@@ -2,8 +2,9 @@
 import random
 import ./club { Club, Name }
 import ./growth
+import ./limb { Site }
 import ./shape { Shape }
-import ./tree { Tree }
+import ./tree { Bend, Tree }
 
 pub const season_length = 24h
 
@@ -18,6 +19,7 @@ pub data Bonsai {
   seed: u32,        // It's never shown, or a player could work out the tree's future.
   caretaker: Text,  // A member's id.
   next_season_at: Moment,
+  actions_this_season: Size = 0,
 }
 
 pub fn from_nursery(seed: u32) -> Tree {
@@ -37,5 +39,43 @@ pub fn Bonsai.turn_season(edit self, club: Club) {
 
   growth.advance(edit @tree, @seed)
   @next_season_at += season_length
+  @actions_this_season = 0
   if growth.season_at(@tree.age) is :spring { @caretaker = club.next_after(@caretaker) }
+}
+
+// Each action adds to a limb's history, so this limits how much one caretaker can store.
+const max_actions_a_season = 1_000
+
+pub type Action = cut | pinch(Site) | wire(Bend) | unwire
+pub type Refusal = season_is_turning | not_caretaker | enough_for_today | by_tree(tree.Refusal)
+
+// The job that ages a tree may run late. Until it has, nobody knows whose turn it is.
+pub fn Bonsai.is_behind(self, now: Moment) -> Bool { now >= @next_season_at }
+
+pub fn Bonsai.tend(edit self, member_id: Str, now: Moment, limb: Int, action: Action) {
+  claim if succeeds { member_id == old @caretaker and now < old @next_season_at }
+  claim identical(self, Bonsai {
+    ..old self,
+    tree: @tree,
+    actions_this_season: @actions_this_season,
+  })
+
+  claim if fails { identical(self, old self) }
+
+  if @is_behind(now) { fail Refusal.season_is_turning }
+  if member_id != @caretaker { fail Refusal.not_caretaker }
+  if @actions_this_season >= max_actions_a_season { fail Refusal.enough_for_today }
+
+  {
+    match action {
+      :cut => @tree.cut(limb)
+      :pinch(site) => @tree.pinch(limb, site)
+      :wire(bend) => @tree.wire(limb, bend)
+      :unwire => @tree.unwire(limb)
+    }
+  } catch reason {
+    fail Refusal.by_tree(reason)
+  }
+
+  @actions_this_season += 1
 }

@@ -16,6 +16,7 @@ import server/saved_state
 import server/saved_state_disk
 import ./access
 import ./accounts
+import ./care
 import ./clubs
 import ./records
 import ./seasons
@@ -35,6 +36,7 @@ fn add_routes(edit router: http.Router<Text>) {
   accounts.add_routes(edit router)
   clubs.add_routes(edit router)
   trees.add_routes(edit router)
+  care.add_routes(edit router)
   records.add_routes(edit router)
   seasons.add_job(edit router)
   router.health("/healthz", () => true)

@@ -36,3 +36,15 @@ pub fn new_tree(judge: TestClient, club: Str, name: Str = "Elm") -> Text {
   body = json.object().put("name", name).object("shape", shape).finish()
   "{club}/trees/{judge.post("{club}/trees", body).text_at("id")}"
 }
+
+// The id of a limb whose tip is awake.
+pub fn limb_in_leaf(client: TestClient, tree: Str) -> Int {
+  seen = client.get(tree)
+  for i in reverse 0..seen.int_at("limbs.size") {
+    if seen.json_at("limbs.{i}.buds").contains(`"site":"tip","state":"awake"`) {
+      return seen.int_at("limbs.{i}.id")
+    }
+  }
+
+  panic("a sapling has leaves")
+}

@@ -142,6 +142,14 @@ fn guard_tree_edit(was: Bonsai, now: Bonsai, club: read Club?, edit tx: Tx) {
 
   tx.guard_rule("a tree ages one season a day", on_time)
 
+  by_caretaker = has_aged or now.tree == was.tree or tx.user_id == was.caretaker
+  tx.guard_rule("only its caretaker can work on a tree", by_caretaker)
+
+  // Tree's own claims can't stop a route from saving an older copy of it.
+  stays_cut = now.tree.next_id >= was.tree.next_id
+    and now.tree.limbs.all((id, _) => was.tree.limbs.has(id) or id >= was.tree.next_id)
+  tx.guard_rule("a limb that was cut never comes back", stays_cut)
+
   turn_is_over = (has_aged and now.tree.age % 4 == 0) or club?.has(was.caretaker) != true
   tx.guard_rule(
     "a caretaker has a tree until spring",

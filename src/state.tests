@@ -2,17 +2,24 @@
 // would notice if a rule were weakened or removed.
 import ./club { Member }
 import ./shape { Shape }
+import ./tree { Tree }
 
 fn put_club(edit state: State, id: Str, member_ids: [Str]) {
   members = member_ids.map(member_id => Member { id: member_id, name: member_id })
   state.clubs.put(id, Private(id, Club { name: "Moss", code: id, members }))
 }
 
+fn pruned_sapling() -> Tree {
+  var sapling = bonsai.from_nursery(1)
+  sapling.cut(sapling.next_id - 1) catch _ { panic("that's a twig") }
+  sapling
+}
+
 fn put_tree(edit state: State, id: Str, caretaker: Str) {
   state.save_tree("moss", id, Bonsai {
     name: "Elm",
     shape: Shape { style: :broom, size: 200 },
-    tree: bonsai.from_nursery(1),
+    tree: pruned_sapling(),
     seed: 1,
     caretaker,
     next_season_at: Moment.epoch() + 1h,
@@ -119,4 +126,18 @@ test "a limb's history is never rewritten" {
   expect broken_rule("di", state => put_entry(edit state, "second", :cut)) is none
   expect broken_rule("di", state => put_entry(edit state, "first", :cut)) == rule
   expect broken_rule("di", state => state.history.remove(("moss", "elm", 1, "first"))) == rule
+}
+
+fn cut_elm(edit state: State) {
+  edit_elm(edit state, elm => elm.tree.cut(2) catch _ { panic("it has that limb") })
+}
+
+test "only its caretaker can work on a tree" {
+  expect broken_rule("di", cut_elm) is none
+  expect broken_rule(each("ann", "bo", ""), cut_elm) == "only its caretaker can work on a tree"
+}
+
+test "a limb that was cut never comes back" {
+  expect broken_rule("di", state => edit_elm(edit state, elm => elm.tree = bonsai.from_nursery(1)))
+    == "a limb that was cut never comes back"
 }

@@ -1,0 +1,96 @@
+// The routes by which a caretaker works on a tree.
+import error
+import json { Json }
+import server/http { Request, Response, SignedIn }
+import server/verbs { Verbs }
+import ./access
+import ./bonsai { Action, Refusal }
+import ./history { Event }
+import ./limb { Site }
+import ./shape { Score }
+import ./state { database }
+import ./tree { Bend }
+
+pub fn add_routes(edit router: http.Router<Text>) {
+  router.write("POST /clubs/:club/trees/:tree/limbs/:limb/cut", cut)
+  router.write("POST /clubs/:club/trees/:tree/limbs/:limb/pinch", pinch)
+  router.write("POST /clubs/:club/trees/:tree/limbs/:limb/wire", wire)
+  router.write("DELETE /clubs/:club/trees/:tree/limbs/:limb/wire", unwire)
+}
+
+type Caller = SignedIn<Text>
+
+fn cut(caller: Caller, request: Request, club: Str, tree: Str, limb: Int) -> Response {
+  tend(caller, request, club, tree, limb, :cut)
+}
+
+data Pinch is Json { site: Site }
+
+fn pinch(
+  caller: Caller,
+  request: Request,
+  club: Str,
+  tree: Str,
+  limb: Int,
+  body: Pinch,
+) -> Response {
+  tend(caller, request, club, tree, limb, :pinch(body.site))
+}
+
+data Wiring is Json { bend: Bend }
+
+fn wire(
+  caller: Caller,
+  request: Request,
+  club: Str,
+  tree: Str,
+  limb: Int,
+  body: Wiring,
+) -> Response {
+  tend(caller, request, club, tree, limb, :wire(body.bend))
+}
+
+fn unwire(caller: Caller, request: Request, club: Str, tree: Str, limb: Int) -> Response {
+  tend(caller, request, club, tree, limb, :unwire)
+}
+
+data Change is Json { limb: Int, event: Event }
+data Outcome is Json { changes: List<Change>, score: Score }
+
+fn tend(
+  caller: Caller,
+  request: Request,
+  club: Str,
+  id: Str,
+  limb: Int,
+  action: Action,
+) -> Response {
+  database.write(request, caller, (state, tx) => {
+    before = access.admit(state, tx.user_id, club).tree(state, id)
+    var after = copy before
+    after.tend(tx.user_id, tx.now, limb, action) catch refusal { fail explain(refusal) }
+    state.save_tree(club, id, after)
+
+    happenings = history.between(before.tree, after.tree)
+    http.json_of(200, Outcome {
+      changes: happenings.map(each => Change { limb: each.limb, event: each.event }),
+      score: shape.score(after.tree, after.shape),
+    })
+  })
+}
+
+pub fn explain(refusal: Refusal) -> error.Error {
+  match refusal {
+    :season_is_turning => error.with_retry_after(error.unavailable("a season is turning"), 1s)
+    :not_caretaker => error.forbidden("It isn't your turn with this tree.", code: "not_caretaker")
+    :enough_for_today =>
+      error.conflict("Let the tree rest until next season.", code: "enough_for_today")
+    :by_tree(:no_such_limb) => error.not_found()
+    :by_tree(:is_trunk) => error.conflict("The trunk can't be cut.", code: "is_trunk")
+    :by_tree(:bud_not_awake) => error.conflict("That bud isn't awake.", code: "bud_not_awake")
+    :by_tree(:already_wired) => error.conflict("That limb has a wire.", code: "already_wired")
+    :by_tree(:bend_too_sharp) =>
+      error.conflict("That limb won't bend so far.", code: "bend_too_sharp")
+    :by_tree(:not_wired) => error.conflict("That limb has no wire.", code: "not_wired")
+  }
+}

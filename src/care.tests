@@ -1,0 +1,130 @@
+import tasks
+import time
+import server/scenarios { Reply, TestClient, checkpoint, day, kill, move_clock, start, wait }
+import ./scenes { found_club, limb_in_leaf, new_member, new_tree, sign_up, with_server }
+
+with scenarios
+
+// Ann has the tree first, and Bo is next.
+fn ann_and_bo() -> (TestClient, TestClient, Text) {
+  ann = sign_up("ann")
+  club = found_club(ann)
+  (ann, new_member(ann, club, "bo"), new_tree(ann, club))
+}
+
+fn days_pass(days: Int) { wait(day * days + 1m, jumps: 2 * days) }
+
+fn last_entry(client: TestClient, limb: Str) -> Text {
+  page = client.get("{limb}/history")
+  at = "entries.{page.int_at("entries.size") - 1}"
+  "{page.text_at("{at}.event.kind")} by {page.text_at("{at}.by.name")}"
+}
+
+data Link is Json { id: Int, parent: Int? }
+data Links is Json { limbs: List<Link> }
+
+fn links(client: TestClient, tree: Str) -> List<Link> {
+  json.decode<Links>(client.get(tree).body).limbs
+}
+
+test "a cut removes a whole branch for good, and its history remains" {
+  with_server(() => {
+    (ann, bo, tree) = ann_and_bo()
+    before = links(ann, tree)
+    var branch = Set.of([3])
+    for link in before {
+      if link.parent is some(parent) and branch.has(parent) { branch.add(link.id) }
+    }
+
+    expect branch.size > 1
+
+    expect ann.post("{tree}/limbs/3/cut", "").text_at("changes.0.event.kind") == "cut"
+    kill()
+    start([])
+    expect links(bo, tree) == before.filter(link => not branch.has(link.id))
+    days_pass(5)
+    expect links(bo, tree).all(link => not branch.has(link.id))
+    for id in branch {
+      expect last_entry(bo, "{tree}/limbs/{id}")
+        == if id == 3 { "cut by ann" } else { "fell_with by ann" }
+    }
+
+    expect bo.post("{tree}/limbs/3/cut", "").status() == 404
+    expect bo.post("{tree}/limbs/1/cut", "").text_at("error") == "is_trunk"
+  })
+}
+
+test "a wire that one caretaker puts on can be left for the next" {
+  with_server(() => {
+    (ann, bo, tree) = ann_and_bo()
+    trunk = "{tree}/limbs/1"
+    angle = ann.get(tree).int_at("limbs.0.angle")
+    expect bo.post("{trunk}/wire", `{"bend":20}`).text_at("error") == "not_caretaker"
+    expect ann.post("{trunk}/wire", `{"bend":0}`).status() == 400
+    expect ann.post("{trunk}/wire", `{"bend":90}`).text_at("error") == "bend_too_sharp"
+    expect ann.post("{trunk}/wire", `{"bend":20}`).status() == 200
+    expect ann.post("{trunk}/wire", `{"bend":20}`).text_at("error") == "already_wired"
+    expect ann.get(tree).int_at("limbs.0.angle") == angle + 20
+
+    days_pass(1)
+    expect ann.delete("{trunk}/wire").text_at("changes.0.event.kind") == "sprang_back"
+    expect ann.get(tree).int_at("limbs.0.angle") == angle
+    expect ann.delete("{trunk}/wire").text_at("error") == "not_wired"
+    expect ann.post("{trunk}/wire", `{"bend":-15}`).status() == 200
+
+    days_pass(3)
+    expect ann.delete("{trunk}/wire").text_at("error") == "not_caretaker"
+    expect bo.delete("{trunk}/wire").status() == 200 and last_entry(ann, trunk) == "kept_bend by bo"
+    expect ann.get(tree).int_at("limbs.0.angle") == angle - 15
+  })
+}
+
+test "a bud can be pinched once" {
+  with_server(() => {
+    (ann, _, tree) = ann_and_bo()
+    twig = "{tree}/limbs/{limb_in_leaf(ann, tree)}"
+    expect ann.post("{twig}/pinch", `{"site":"tip"}`).status() == 200
+    expect last_entry(ann, twig) == "pinched by ann" and ann.get(tree).contains(`"rests_until":20`)
+    expect ann.post("{twig}/pinch", `{"site":"tip"}`).text_at("error") == "bud_not_awake"
+  })
+}
+
+test "when both members cut at the moment of handover, only that year's caretaker can" {
+  with_server(() => {
+    (ann, bo, tree) = ann_and_bo()
+    days_pass(3)
+    spring = time.parse(ann.get(tree).text_at("next_season_at")) else panic("it's a time")
+    move_clock(spring - Moment.from_ms(checkpoint().at) + each(-1s, 0s, 1s))
+    clients = [ann, bo, ann, bo]
+    statuses = simulate(only: [], () => tasks.map_index(4, i => {
+      clients[i].post("{tree}/limbs/2/cut", "").status()
+    }))
+
+    // Whoever was told to try again does.
+    wait(5s)
+    retry = bo.post("{tree}/limbs/2/cut", "").status()
+    expect (statuses + [retry]).count(status => status == 200) == 1
+    page = bo.get("{tree}/limbs/2/history")
+    cut = "entries.{page.int_at("entries.size") - 1}"
+    expect [(15, "ann"), (16, "bo")].has((page.int_at("{cut}.age"), page.text_at("{cut}.by.name")))
+  })
+}
+
+fn wire_with_key(client: TestClient, tree: Str, limb: Int) -> Reply {
+  client.with_header("idempotency-key", "key-{limb}").post("{tree}/limbs/{limb}/wire", `{"bend":5}`)
+}
+
+test "whatever fails, an acknowledged action is kept, and a retry isn't recorded twice" {
+  with_server(() => {
+    (ann, _, tree) = ann_and_bo()
+    replies = simulate(() => tasks.map_index(2, i => wire_with_key(ann, tree, i + 1)))
+    for i, reply in replies {
+      if reply.end is :status(200) { expect ann.get(tree).int_at("limbs.{i}.wire.bend") == 5 }
+    }
+
+    for limb in 1..=2 {
+      expect wire_with_key(ann, tree, limb).status() == 200
+      expect ann.get("{tree}/limbs/{limb}/history").body.count(`"wired"`) == 1
+    }
+  })
+}
