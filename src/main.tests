@@ -18,6 +18,7 @@ fn set_up_customer(name: Str) -> Customer {
   _ = judge.delete("{twig}/wire")
   _ = judge.post("{twig}/cut", "")
   _ = judge.get("{tree}/limbs/2/history")
+  _ = judge.put("{tree}/shape", `{"style":"slanting","size":250}`)
   Customer {
     people: [judge, member],
     leavers: [(spare, judge.new_request("DELETE", member_path(judge, club, 2), ""))],

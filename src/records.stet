@@ -1,4 +1,4 @@
-// Keeps each limb's history, and has the route that shows it.
+// Keeps each limb's history and each year's score, and has the routes that show them.
 import error
 import json { Json }
 import server/http { Request, SignedIn }
@@ -9,11 +9,13 @@ import ./access
 import ./bonsai { Bonsai }
 import ./growth { Season, season_at, year_at }
 import ./history { Event }
-import ./state { Entry, State, TreeKey, database }
+import ./shape { Score, Shape }
+import ./state { Entry, State, TreeKey, Year, database }
 import ./views { Person }
 
 pub fn add_routes(edit router: http.Router<Text>) {
   router.read("GET /clubs/:club/trees/:tree/limbs/:limb/history", show_history)
+  router.read("GET /clubs/:club/trees/:tree/years", show_years)
 }
 
 // Adds to the records of a tree that this change has planted or edited.
@@ -34,6 +36,12 @@ pub fn add(edit state: State, edit tx: Tx, key: TreeKey, was: Bonsai?, now: Bons
     }
 
     state.history.insert((club_id, tree_id, each.limb, tx.new_id()), Private(club_id, entry))
+  }
+
+  if was is some(before) and year_at(before.tree.age) < year_at(now.tree.age) {
+    score = shape.score(before.tree, before.shape)
+    year = Year { caretaker: before.caretaker, shape: before.shape, score }
+    state.years.insert((club_id, tree_id, year_at(before.tree.age)), Private(club_id, year))
   }
 }
 
@@ -65,5 +73,30 @@ fn show_history(
       })
 
     HistoryPage { entries: page.items, next: page.next }
+  })
+}
+
+data YearView is Json { year: Int, caretaker: Person, shape: Shape, score: Score }
+data YearsPage is Json { years: List<YearView>, next: Text? }
+
+fn show_years(
+  caller: SignedIn<Text>,
+  request: Request,
+  club: Str,
+  tree: Str,
+  wanted: Wanted,
+) -> YearsPage {
+  database.read(request, state => {
+    viewer = access.admit(state, caller.id, club)
+    if not state.trees.has((club, tree)) { fail error.not_found() }
+
+    rows = state.years.all().under((club, tree))
+    page = rows.page(wanted.from, wanted.limit, ((_, _, year), row) => {
+      past = viewer.read(row)
+      caretaker = views.person(viewer.club, past.caretaker)
+      YearView { year, caretaker, shape: past.shape, score: past.score }
+    })
+
+    YearsPage { years: page.items, next: page.next }
   })
 }

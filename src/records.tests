@@ -1,5 +1,5 @@
 import server/scenarios { day, wait }
-import ./scenes { found_club, new_tree, sign_up, with_server }
+import ./scenes { found_club, member_path, new_member, new_tree, sign_up, with_server }
 
 with scenarios
 
@@ -20,5 +20,48 @@ test "a limb's history begins in the nursery, and goes on between visits" {
     for limb in [0, 1000] {
       expect ann.get("{tree}/limbs/{limb}/history").status() == 404
     }
+  })
+}
+
+test "each year keeps its caretaker, and the score that they left against the shape of the time" {
+  with_server(() => {
+    ann = sign_up("ann")
+    club = found_club(ann)
+    bo = new_member(ann, club, "bo")
+    tree = new_tree(ann, club)
+    wait(day * 3 + 1m, jumps: 6)
+    in_winter = ann.get(tree).json_at("score")
+    expect ann.get("{tree}/years").int_at("years.size") == 0
+
+    wait(day, jumps: 2)
+    cascade = `{"style":"cascade","size":300}`
+    expect bo.put("{tree}/shape", cascade).text_at("error") == "not_judge"
+    expect ann.put("{tree}/shape", cascade).json_at("shape") == cascade
+    wait(day * 4, jumps: 8)
+
+    years = bo.get("{tree}/years")
+    expect years.int_at("years.size") == 2 and years.int_at("years.0.year") == 4
+    expect years.text_at("years.0.caretaker.name") == "ann"
+    expect years.text_at("years.0.shape.style") == "broom"
+    expect years.json_at("years.0.score") == in_winter
+    expect years.text_at("years.1.caretaker.name") == "bo"
+    expect years.json_at("years.1.shape") == cascade
+
+    // The record outlasts its caretaker's membership, but their name doesn't.
+    expect bo.delete(member_path(bo, club, 1)).status() == 204
+    later = ann.get("{tree}/years")
+    expect later.int_at("years.size") == 2 and not later.contains(`"bo"`)
+  })
+}
+
+// The access test in main.tests doesn't wait for a year to end.
+test "another club can't see a tree's years" {
+  with_server(() => {
+    (ann, cy) = (sign_up("ann"), sign_up("cy"))
+    (moss, fern) = (found_club(ann), found_club(cy, "Fern"))
+    years = "{new_tree(ann, moss)}/years"
+    wait(day * 4 + 1m, jumps: 8)
+    expect ann.get(years).int_at("years.size") == 1
+    expect cy.get(years).status() == 404 and cy.get(years.replace(moss, fern)).status() == 404
   })
 }

@@ -7,6 +7,7 @@ import ./bonsai { Bonsai }
 import ./club { Club }
 import ./history { Event }
 import ./records
+import ./shape { Score, Shape }
 
 pub data ClubIndexes { code: store.Index<Text>, member: store.Index<Text> }
 
@@ -34,11 +35,18 @@ pub data Entry { age: Int, by: Text?, event: Event }
 // A TreeKey, a limb's id, and an id that keeps its entries in order.
 pub type EntryKey = (Text, Text, Int, Text)
 
+// How a caretaker left a tree at the end of its winter.
+pub data Year { caretaker: Text, shape: Shape, score: Score }
+
+// A TreeKey, and the year's number.
+pub type YearKey = (Text, Text, Int)
+
 // Every row is owned by its club, and can only be looked into through access.stet.
 pub type State {
   pub clubs: store.Table<Text, Private<Club>, store.InMemory, ClubIndexes> = store.Table(),
   pub trees: store.Table<TreeKey, Private<Bonsai>, store.InMemory, TreeIndexes> = store.Table(),
   pub history: store.Table<EntryKey, Private<Entry>, store.OnDisk> = store.Table(),
+  pub years: store.Table<YearKey, Private<Year>, store.OnDisk> = store.Table(),
 }
 
 pub State is store.Tables
@@ -68,7 +76,7 @@ pub State is saved_state.Stored {
   // saved. state.tests breaks each one on purpose.
   fn rules(before: State, after: State, edit tx: Tx) {
     // A new table won't compile until it's listed here.
-    State { clubs, trees, history: entries } = after
+    State { clubs, trees, history: entries, years } = after
 
     only_willing = clubs.all_changes(before.clubs, (id, was, now) => {
       reader = private_rows.read_as(id)
@@ -116,6 +124,8 @@ pub State is saved_state.Stored {
     history_is_fixed = entries.all_old_rows(before.history, _ => false)
     tx.guard_rule("a limb's history is never rewritten", history_is_fixed)
 
+    tx.guard_rule("a year's score is final", years.all_old_rows(before.years, _ => false))
+
     // A request may break these quotas, and then gets 409 with the message.
     has_room = trees.all_changes(before.trees, ((id, _), _, _) => trees.count_under(id) <= 24)
     tx.guard_rule("a club has at most 24 trees", has_room, message: "The club has too many trees.")
@@ -144,6 +154,9 @@ fn guard_tree_edit(was: Bonsai, now: Bonsai, club: read Club?, edit tx: Tx) {
 
   by_caretaker = has_aged or now.tree == was.tree or tx.user_id == was.caretaker
   tx.guard_rule("only its caretaker can work on a tree", by_caretaker)
+
+  by_judge = now.shape == was.shape or club?.judge() == tx.user_id
+  tx.guard_rule("only the judge can set a tree's shape", by_judge)
 
   // Tree's own claims can't stop a route from saving an older copy of it.
   stays_cut = now.tree.next_id >= was.tree.next_id

@@ -30,6 +30,12 @@ fn put_entry(edit state: State, id: Str, event: Event) {
   state.history.put(("moss", "elm", 1, id), Private("moss", Entry { age: 12, by: none, event }))
 }
 
+fn put_year(edit state: State, year: Int, caretaker: Str) {
+  broom = Shape { style: :broom, size: 200 }
+  score = shape.score(pruned_sapling(), broom)
+  state.years.put(("moss", "elm", year), Private("moss", Year { caretaker, shape: broom, score }))
+}
+
 fn edit_elm(edit state: State, change: fn(edit Bonsai)) {
   row = state.trees.get(("moss", "elm")) else panic("it was planted")
   var elm = copy row.read(private_rows.read_as("moss")) else panic("it's the club's")
@@ -45,6 +51,7 @@ fn broken_rule(user_id: Str, make_edit: fn(edit State), after_time: Duration = 0
   put_club(edit before, "moss", ["ann", "bo", "di"])
   put_tree(edit before, "elm", "di")
   put_entry(edit before, "first", :scarred)
+  put_year(edit before, 3, "ann")
   var after = copy before, tx = saved_state.fake_tx(user_id, Moment.epoch() + after_time)
   make_edit(edit after)
   saved_state.run_rules(before, after, edit tx)
@@ -140,4 +147,15 @@ test "only its caretaker can work on a tree" {
 test "a limb that was cut never comes back" {
   expect broken_rule("di", state => edit_elm(edit state, elm => elm.tree = bonsai.from_nursery(1)))
     == "a limb that was cut never comes back"
+}
+
+test "a year's score is final" {
+  expect broken_rule("", state => put_year(edit state, 4, "di")) is none
+  expect broken_rule("di", state => put_year(edit state, 3, "di")) == "a year's score is final"
+}
+
+test "only the judge can set a tree's shape" {
+  expect broken_rule("ann", state => edit_elm(edit state, elm => elm.shape.size = 300)) is none
+  expect broken_rule("di", state => edit_elm(edit state, elm => elm.shape.size = 300))
+    == "only the judge can set a tree's shape"
 }

@@ -1,9 +1,10 @@
-// The routes that plant and show a club's trees.
+// The routes that plant, shape and show a club's trees.
 import json { Json }
 import server/http { Created, Reply, Request, Response, SignedIn }
 import server/verbs { Verbs }
 import ./access
 import ./bonsai { Bonsai, season_length }
+import ./care
 import ./club { Name }
 import ./picture
 import ./shape { Shape }
@@ -15,6 +16,7 @@ pub fn add_routes(edit router: http.Router<Text>) {
   router.read("GET /clubs/:club/trees", list)
   router.read("GET /clubs/:club/trees/:tree", show)
   router.read("GET /clubs/:club/trees/:tree/picture", show_picture)
+  router.write("PUT /clubs/:club/trees/:tree/shape", set_shape)
 }
 
 data NewTree is Json { name: Name, shape: Shape }
@@ -67,4 +69,24 @@ fn show_picture(caller: SignedIn<Text>, request: Request, club: Str, tree: Str) 
   })
 
   http.bytes(200, "image/svg+xml", svg.text().bytes)
+}
+
+fn set_shape(
+  caller: SignedIn<Text>,
+  request: Request,
+  club: Str,
+  tree: Str,
+  shape: Shape,
+) -> Response {
+  database.write(request, caller, (state, tx) => {
+    viewer = access.admit(state, tx.user_id, club)
+    viewer.require_judge()
+    reshaped = Bonsai { ..viewer.tree(state, tree), shape }
+
+    // Otherwise a year that's over could be scored against the new shape.
+    if reshaped.is_behind(tx.now) { fail care.explain(:season_is_turning) }
+
+    state.save_tree(club, tree, reshaped)
+    http.json_of(200, views.summary(viewer.club, tree, reshaped))
+  })
 }
