@@ -95,7 +95,7 @@ fn remove(caller: SignedIn<Text>, request: Request, club: Str, member: Str) -> R
     viewer.require_may_remove(member)
     if not viewer.club.has(member) { fail error.not_found() }
 
-    remove_member(edit state, viewer, member)
+    remove_member(edit state, viewer, member, tx.now)
     tx.withhold_stored_responses(member)
     http.empty(204)
   })
@@ -104,15 +104,15 @@ fn remove(caller: SignedIn<Text>, request: Request, club: Str, member: Str) -> R
 // Takes a deleted account out of its clubs. The library calls it as that member.
 pub fn leave_every_club(edit state: State, edit tx: Tx, _member_id: Str) {
   for id in state.clubs.all_with_key(it => it.member, tx.user_id).keys() {
-    remove_member(edit state, access.admit(state, tx.user_id, id), tx.user_id)
+    remove_member(edit state, access.admit(state, tx.user_id, id), tx.user_id, tx.now)
   }
 }
 
-fn remove_member(edit state: State, viewer: Viewer, member_id: Str) {
+fn remove_member(edit state: State, viewer: Viewer, member_id: Str, now: Moment) {
   id = viewer.club_id()
   members = viewer.club.members.filter(member => member.id != member_id)
   if members.is_empty() {
-    _ = state.trees.remove_range(:under(id))
+    for key in state.trees.all().under(id).keys() { state.discard_tree(key, now) }
     return state.clubs.remove(id)
   }
 

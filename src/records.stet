@@ -2,6 +2,7 @@
 import error
 import json { Json }
 import server/http { Request, SignedIn }
+import server/jobs
 import server/private_rows { Private }
 import server/saved_state { Tx }
 import server/verbs { Verbs }
@@ -16,6 +17,9 @@ import ./views { Person }
 pub fn add_routes(edit router: http.Router<Text>) {
   router.read("GET /clubs/:club/trees/:tree/limbs/:limb/history", show_history)
   router.read("GET /clubs/:club/trees/:tree/years", show_years)
+  router.background(
+    () => jobs.when_due(database, s => s.discarded.times(it => it.next_sweep), sweep)
+  )
 }
 
 // Adds to the records of a tree that this change has planted or edited.
@@ -42,6 +46,19 @@ pub fn add(edit state: State, edit tx: Tx, key: TreeKey, was: Bonsai?, now: Bons
     score = shape.score(before.tree, before.shape)
     year = Year { caretaker: before.caretaker, shape: before.shape, score }
     state.years.insert((club_id, tree_id, year_at(before.tree.age)), Private(club_id, year))
+  }
+}
+
+const sweep_size = 1_000
+
+// Removes some of a discarded tree's records, and comes back for the rest.
+fn sweep(edit state: State, edit _tx: Tx, key: TreeKey) {
+  entries = state.history.remove_range(:under(key), sweep_size)
+  years = state.years.remove_range(:under(key), sweep_size)
+  if entries.is_empty() and years.is_empty() {
+    state.discarded.remove(key)
+  } else {
+    _ = state.discarded.update(key, at => at += 1ms)
   }
 }
 

@@ -65,3 +65,31 @@ test "another club can't see a tree's years" {
     expect cy.get(years).status() == 404 and cy.get(years.replace(moss, fern)).status() == 404
   })
 }
+
+test "sweeping removes all of a discarded tree's records, and no other tree's" {
+  var state = State {}, tx = saved_state.fake_tx("", Moment.epoch())
+  shape = Shape { style: :broom, size: 200 }
+  year = Year {
+    caretaker: "ann",
+    shape,
+    score: Score { total: 0, fill: 0, neatness: 0, lean: 0, scars: 0 },
+  }
+
+  for tree in ["elm", "elm2"] {
+    state.years.insert(("moss", tree, 4), Private("moss", year))
+    for limb in 0..=sweep_size {
+      state.history.insert(("moss", tree, limb, ""), Private("moss", Entry {
+        age: 0,
+        by: none,
+        event: :cut,
+      }))
+    }
+  }
+
+  state.discard_tree(("moss", "elm"), Moment.epoch())
+  for _ in 0..3 { sweep(edit state, edit tx, ("moss", "elm")) }
+  expect state.discarded.size() == 0
+  expect state.history.size() == sweep_size + 1
+    and state.years.keys_in(:all) == [("moss", "elm2", 4)]
+  expect state.history.count_under(("moss", "elm2")) == sweep_size + 1
+}

@@ -41,12 +41,20 @@ pub data Year { caretaker: Text, shape: Shape, score: Score }
 // A TreeKey, and the year's number.
 pub type YearKey = (Text, Text, Int)
 
-// Every row is owned by its club, and can only be looked into through access.stet.
+pub data DiscardIndexes { next_sweep: store.Due }
+
+pub DiscardIndexes is store.Indexes<TreeKey, Moment> {
+  fn add_keys(edit self, _key: TreeKey, at: Moment) { @next_sweep.add(at) }
+}
+
+// A `Private` row is owned by its club, and can only be looked into through access.stet.
 pub type State {
   pub clubs: store.Table<Text, Private<Club>, store.InMemory, ClubIndexes> = store.Table(),
   pub trees: store.Table<TreeKey, Private<Bonsai>, store.InMemory, TreeIndexes> = store.Table(),
   pub history: store.Table<EntryKey, Private<Entry>, store.OnDisk> = store.Table(),
   pub years: store.Table<YearKey, Private<Year>, store.OnDisk> = store.Table(),
+  // The trees that are gone, and whose records have yet to be removed.
+  pub discarded: store.Table<TreeKey, Moment, store.InMemory, DiscardIndexes> = store.Table(),
 }
 
 pub State is store.Tables
@@ -55,6 +63,12 @@ pub const database = saved_state.Database<State>.new()
 
 pub fn State.save_tree(edit self, club_id: Str, id: Str, take bonsai: Bonsai) {
   @trees.put((club_id, id), Private(club_id, bonsai))
+}
+
+// An old tree has too many records for one change, so a job removes those afterwards.
+pub fn State.discard_tree(edit self, key: TreeKey, now: Moment) {
+  @trees.remove(key)
+  @discarded.insert(key, now)
 }
 
 pub State is saved_state.Stored {
@@ -76,7 +90,7 @@ pub State is saved_state.Stored {
   // saved. state.tests breaks each one on purpose.
   fn rules(before: State, after: State, edit tx: Tx) {
     // A new table won't compile until it's listed here.
-    State { clubs, trees, history: entries, years } = after
+    State { clubs, trees, history: entries, years, discarded: _ } = after
 
     only_willing = clubs.all_changes(before.clubs, (id, was, now) => {
       reader = private_rows.read_as(id)
@@ -121,10 +135,18 @@ pub State is saved_state.Stored {
       true
     })
 
-    history_is_fixed = entries.all_old_rows(before.history, _ => false)
+    // A record can only be added, until its tree is discarded.
+    history_is_fixed = entries.all_changes(before.history, ((club_id, tree_id, _, _), was, now) => {
+      was is none or (now is none and not trees.has((club_id, tree_id)))
+    })
+
     tx.guard_rule("a limb's history is never rewritten", history_is_fixed)
 
-    tx.guard_rule("a year's score is final", years.all_old_rows(before.years, _ => false))
+    years_are_fixed = years.all_changes(before.years, ((club_id, tree_id, _), was, now) => {
+      was is none or (now is none and not trees.has((club_id, tree_id)))
+    })
+
+    tx.guard_rule("a year's score is final", years_are_fixed)
 
     // A request may break these quotas, and then gets 409 with the message.
     has_room = trees.all_changes(before.trees, ((id, _), _, _) => trees.count_under(id) <= 24)

@@ -1,4 +1,5 @@
-// The routes that plant, shape and show a club's trees.
+// The routes that plant, show, shape and discard a club's trees.
+import error
 import json { Json }
 import server/http { Created, Reply, Request, Response, SignedIn }
 import server/verbs { Verbs }
@@ -17,6 +18,7 @@ pub fn add_routes(edit router: http.Router<Text>) {
   router.read("GET /clubs/:club/trees/:tree", show)
   router.read("GET /clubs/:club/trees/:tree/picture", show_picture)
   router.write("PUT /clubs/:club/trees/:tree/shape", set_shape)
+  router.write("DELETE /clubs/:club/trees/:tree", discard)
 }
 
 data NewTree is Json { name: Name, shape: Shape }
@@ -88,5 +90,15 @@ fn set_shape(
 
     state.save_tree(club, tree, reshaped)
     http.json_of(200, views.summary(viewer.club, tree, reshaped))
+  })
+}
+
+fn discard(caller: SignedIn<Text>, request: Request, club: Str, tree: Str) -> Response {
+  database.write(request, caller, (state, tx) => {
+    access.admit(state, tx.user_id, club).require_judge()
+    if not state.trees.has((club, tree)) { fail error.not_found() }
+
+    state.discard_tree((club, tree), tx.now)
+    http.empty(204)
   })
 }

@@ -1,4 +1,5 @@
-import server/scenarios
+import server/scenarios { becomes_true, day, stored_rows, wait }
+import server/scenarios_disk { disk_store_rows }
 import ./scenes { found_club, member_path, new_member, new_tree, sign_up, with_server }
 
 with scenarios
@@ -34,5 +35,27 @@ test "new trees are shared out, and a leaver's go to the next member" {
     expect trees.map(tree => ann.get(tree).text_at("caretaker.name")) == ["ann", "bo", "cy", "ann"]
     expect bo.delete(member_path(bo, club, 1)).status() == 204
     expect trees.map(tree => ann.get(tree).text_at("caretaker.name")) == ["ann", "cy", "cy", "ann"]
+  })
+}
+
+test "the judge can discard a tree, and the rest go when the club ends" {
+  with_server(() => {
+    ann = sign_up("ann")
+    club = found_club(ann)
+    bo = new_member(ann, club, "bo")
+    (elm, _) = (new_tree(ann, club), new_tree(ann, club, "Yew"))
+    wait(day * 4 + 1m, jumps: 8)
+    expect disk_store_rows("years").size == 2
+    expect bo.delete(elm).text_at("error") == "not_judge"
+    expect ann.delete(elm).status() == 204 and ann.delete(elm).status() == 404
+    expect ann.get("{elm}/limbs/1/history").status() == 404
+    expect bo.get("{club}/trees").text_at("trees.0.name") == "Yew"
+
+    for member in [ann, bo] {
+      expect member.delete(member_path(member, club, 0)).status() == 204
+    }
+
+    tables = ["clubs", "trees", "history", "years", "discarded"]
+    expect becomes_true(10s, () => tables.all(name => disk_store_rows(name).is_empty()))
   })
 }
