@@ -1,7 +1,9 @@
 import tasks
 import time
 import server/scenarios { Reply, TestClient, checkpoint, day, kill, move_clock, start, wait }
-import ./scenes { found_club, limb_in_leaf, new_member, new_tree, sign_up, with_server }
+import ./scenes {
+  found_club, limb_in_leaf, member_path, new_member, new_tree, sign_up, with_server,
+}
 
 with scenarios
 
@@ -126,5 +128,30 @@ test "whatever fails, an acknowledged action is kept, and a retry isn't recorded
       expect wire_with_key(ann, tree, limb).status() == 200
       expect ann.get("{tree}/limbs/{limb}/history").body.count(`"wired"`) == 1
     }
+  })
+}
+
+test "a caretaker who has been removed can't touch the tree, even through a club of their own" {
+  with_server(() => {
+    ann = sign_up("ann")
+    club = found_club(ann)
+    bo = new_member(ann, club, "bo")
+    tree = [new_tree(ann, club), new_tree(ann, club)][1]
+    expect bo.post("{tree}/limbs/2/wire", `{"bend":5}`).status() == 200
+    expect ann.delete(member_path(ann, club, 1)).status() == 204
+
+    before = ann.get(tree).body
+    for path in [tree, tree.replace(club, found_club(bo, "Fern"))] {
+      replies = [
+        bo.post("{path}/limbs/2/cut", ""),
+        bo.post("{path}/limbs/{limb_in_leaf(ann, tree)}/pinch", `{"site":"tip"}`),
+        bo.post("{path}/limbs/1/wire", `{"bend":5}`),
+        bo.delete("{path}/limbs/2/wire"),
+      ]
+
+      expect replies.all(reply => reply.status() == 404)
+    }
+
+    expect ann.get(tree).body == before
   })
 }

@@ -3,7 +3,7 @@
 import random { Rng }
 import ./canopy { Canopy, Percent, Tuft }
 import ./limb { Angle, Length, Site, longest_shoot, shoot_area, shortest_shoot }
-import ./tree { Tree }
+import ./tree { Tree, trunk }
 
 // `sun` is the energy that a tuft gathers in full light. `flush` is the most that goes into shoots,
 // which leaves a vigorous tree something for its trunk, and lets a caretaker keep up with it.
@@ -91,10 +91,11 @@ fn shoot_angle(bud: Tuft, parent_heading: Int, edit rng: Rng) -> Angle {
   facing + rng.between(-14, 14) - parent_heading / 10
 }
 
-// Some of the side buds on young wood wake by themselves, and more of them in good light.
+// Some of the side buds on young wood wake by themselves, and more of them in good light. Those
+// on the trunk wait for a cut, since their shoots would trail in the pot.
 fn wake_sunny_buds(edit tree: Tree, canopy: Canopy, edit rng: Rng) {
   for id, segment in canopy.segments {
-    if tree.age - tree.limbs[id].born > 4 { continue }
+    if id == trunk or tree.age - tree.limbs[id].born > 4 { continue }
     for site in Site.all {
       if tree.limbs[id].bud(site) is :dormant
           and rng.below(220) < canopy.light_at(segment.at(site)) {

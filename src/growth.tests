@@ -1,5 +1,5 @@
 import ./limb { Bud }
-import ./tree { max_limbs, seedling, trunk }
+import ./tree { max_limbs, seedling }
 
 fn grown(seed: u32, seasons: Int) -> Tree {
   var tree = seedling(0)
@@ -128,4 +128,8 @@ test "however it's treated, a tree keeps some leaves and grows only as they allo
       expect Site.all.all(site => (limb.bud(site) is :grown) == taken.has((id, site)))
     }
   }
+}
+
+test "a sapling has a clear trunk" (seed: u32) {
+  expect grown(seed, 12).limbs[trunk].buds == [:grown, :dormant, :dormant]
 }

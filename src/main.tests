@@ -1,33 +1,43 @@
 // Tests that find every route by themselves.
 import server/access_test { Customer }
 import server/request_search
-import server/scenarios
+import server/scenarios { TestClient }
 import ./scenes {
   found_club, limb_in_leaf, member_path, new_member, new_tree, sign_up, with_server,
 }
 
-// A customer is a club.
-fn set_up_customer(name: Str) -> Customer {
-  judge = sign_up(name)
-  club = found_club(judge, "{name}'s club")
-  (member, spare) = (new_member(judge, club, "{name}2"), new_member(judge, club, "{name}3"))
+// Plants a tree, and uses each route that changes it.
+fn work_on_a_tree(judge: TestClient, club: Str, name: Str) {
   tree = new_tree(judge, club, "{name}'s elm")
   twig = "{tree}/limbs/{limb_in_leaf(judge, tree)}"
   _ = judge.post("{twig}/pinch", `{"site":"tip"}`)
-  _ = judge.post("{twig}/wire", `{"bend":20}`)
-  _ = judge.delete("{twig}/wire")
+  _ = judge.post("{tree}/limbs/2/wire", `{"bend":20}`)
+  _ = judge.delete("{tree}/limbs/2/wire")
   _ = judge.post("{twig}/cut", "")
   _ = judge.get("{tree}/limbs/2/history")
   _ = judge.put("{tree}/shape", `{"style":"slanting","size":250}`)
+}
+
+fn club_of_three(name: Str) -> Customer {
+  judge = sign_up(name)
+  club = found_club(judge, "{name}'s club")
+  (member, spare) = (new_member(judge, club, "{name}2"), new_member(judge, club, "{name}3"))
+  work_on_a_tree(judge, club, name)
   Customer {
     people: [judge, member],
     leavers: [(spare, judge.new_request("DELETE", member_path(judge, club, 2), ""))],
   }
 }
 
-test "each route keeps clubs apart" with scenarios {
+fn club_of_one(name: Str) -> Customer {
+  judge = sign_up(name)
+  work_on_a_tree(judge, found_club(judge, "{name}'s club"), name)
+  Customer { people: [judge] }
+}
+
+test "each route keeps clubs apart, and shuts out someone who has left" with scenarios {
   set_time_limit(5m)
-  access_test.run(with_server, set_up_customer, [
+  access_test.run(with_server, club_of_three, [
     // A code is an invitation, so it works for whoever has it.
     :shared_input("POST /memberships", "code"),
     // Limbs are numbered within their tree, so every club has a limb 2 of its own.
@@ -35,11 +45,24 @@ test "each route keeps clubs apart" with scenarios {
     // Someone who leaves one club keeps any others, which the same people may be in. clubs.tests
     // checks that the one they left is no longer listed.
     :outlives_removal("GET /clubs"),
+    // This test can't tell whose turn it is with a new tree, so the next one tries these.
+    :untested("POST /clubs/:club/trees/:tree/limbs/*"),
+  ])
+}
+
+test "a caretaker's routes keep clubs apart" with scenarios {
+  set_time_limit(5m)
+  access_test.run(with_server, club_of_one, [
+    :shared_input("/clubs/:club/trees/:tree/limbs/*", "limb"),
+    // These are left to the test above.
+    :untested("POST /memberships"),
+    :untested("GET /clubs/:club/trees/:tree/limbs/:limb/history"),
+    :untested("GET /clubs/:club/trees/:tree/years"),
   ])
 }
 
 // This sends thousands of generated requests, and fails if one breaks a rule in state.stet, causes
 // a panic or gets a 500.
 test "no sequence of requests breaks a rule" (seed: request_search.Seed) with scenarios {
-  request_search.run(with_server, seed, set_up_customer)
+  request_search.run(with_server, seed, club_of_three)
 }
