@@ -9,6 +9,11 @@ pub fn sign_up(name: Str) -> TestClient {
   as_user(name).with_login(anonymous().post("/join", "name={name}&password={name}+password", :form))
 }
 
+pub fn log_in(name: Str) -> TestClient {
+  as_user(name)
+    .with_login(anonymous().post("/login", "name={name}&password={name}+password", :form))
+}
+
 // Founds a club, and returns its path.
 pub fn found_club(judge: TestClient, name: Str = "Moss") -> Text {
   "/clubs/{judge.post("/clubs", json.object().put("name", name).finish()).text_at("id")}"

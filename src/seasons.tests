@@ -1,5 +1,5 @@
 import server/scenarios { becomes_true, day, kill, move_clock, start, wait }
-import ./scenes { found_club, new_member, new_tree, sign_up, with_server }
+import ./scenes { found_club, log_in, new_member, new_tree, sign_up, with_server }
 
 with scenarios
 
@@ -57,5 +57,23 @@ test "whatever fails as a season turns, it turns once" {
     simulate(() => wait(10s))
     expect becomes_true(5m, () => ann.get(tree).int_at("age") > 12)
     expect ann.get(tree).int_at("age") == 13
+  })
+}
+
+test "the largest tree can be seen, scored and cut back" {
+  set_time_limit(120s)
+  with_server(() => {
+    var ann = sign_up("ann")
+    tree = new_tree(ann, found_club(ann))
+    kill()
+    wait(day * 80 + 1h)
+    start([])
+    ann = log_in("ann")  // Her session has expired.
+    expect becomes_true(1m, () => ann.get("{tree}/years").int_at("years.size") == 20)
+    expect ann.get(tree).int_at("limbs.size") == 400 and ann.get("{tree}/picture").status() == 200
+
+    // The trunk's only child is limb 2, so 399 limbs go, and the trunk records its loss.
+    expect ann.post("{tree}/limbs/2/cut", "").int_at("changes.size") == 400
+    expect ann.get(tree).int_at("limbs.size") == 1
   })
 }

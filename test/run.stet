@@ -8,7 +8,19 @@ import web
 
 data Login is Json { name: Text, password: Text }
 data Joined is Json { token: Text }
-data Club is Json { id: Text, name: Text }
+data Made is Json { id: Text }
+data Limb is Json { id: Int, parent: Int?, angle: Int }
+data Tree is Json { limbs: List<Limb> }
+data Trees is Json { trees: List<Made> }
+data Entry is Json { age: Int }
+data History is Json { entries: List<Entry>, next: Text = "" }
+
+const max_trees = 24
+const max_actions = 1_000
+
+fn check(holds: Bool, what: Str) {
+  if not holds { panic("it isn't true that {what}") }
+}
 
 // Starts the server, and waits until it says that it's ready.
 fn start() -> exec.Child {
@@ -25,8 +37,44 @@ fn main() {
   login = Login { name: "ann", password: "a long password" }
   token = api.post_json<Joined>("/join", json.encode(login)).token
   api.auth = web.bearer_from_secret(copy token, url)
-  club = api.post_json<Club>("/clubs", `{"name":"Moss"}`)
-  if club.name != "Moss" { panic("the club has the wrong name") }
+  club = api.post_json<Made>("/clubs", json.object().put("name", "木".repeat(80)).finish()).id
+
+  // A club with all the trees that it may have, each with the largest shape.
+  elm = `{"name":"Elm","shape":{"style":"broom","size":450}}`
+  for _ in 0..max_trees { _ = api.post("/clubs/{club}/trees", :json(elm)) }
+  trees = api.get_json<Trees>("/clubs/{club}/trees").trees
+  check(trees.size == max_trees, "every tree is listed")
+
+  // A whole season's actions, ending with a cut.
+  tree = trees[0].id
+  for i in 1..max_actions {
+    call = if i % 2 == 1 {
+      web.Request { method: "POST", body: :json(`{"bend":10}`) }
+    } else {
+      web.Request { method: "DELETE" }
+    }
+
+    _ = api.request("/clubs/{club}/trees/{tree}/limbs/1/wire", call)
+  }
+
+  _ = api.request("/clubs/{club}/trees/{tree}/limbs/2/cut", web.Request { method: "POST" })
+  before = api.get_json<Tree>("/clubs/{club}/trees/{tree}")
+  check(before.limbs.size == 1, "only the trunk is left")
+
+  // It's all really on the disk.
+  _ = exec.stop(server, :kill, 0s)
+  server = start()
+  check(api.get_json<Tree>("/clubs/{club}/trees/{tree}") == before, "the tree is as it was")
+  var entries = 0, from = ""
+  loop {
+    page = api.get_json<History>("/clubs/{club}/trees/{tree}/limbs/1/history?limit=500&from={from}")
+    entries += page.entries.size
+    from = page.next
+    if from.is_empty() { break }
+  }
+
+  // In the nursery, the trunk sprouted and branched.
+  check(entries == 2 + max_actions, "the trunk's history has every action")
 
   // On Windows, :term is a kill.
   stopped = exec.stop(server, :term, 10s)
