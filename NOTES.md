@@ -17,3 +17,27 @@ SPEC.md is a short brief, so these were decided here. The owner may want them ot
    the next member each spring.
 6. A limb's history is never rewritten, and outlasts the limb.
 7. Nobody outside a club can see or change its trees.
+
+## Other rules
+- A tree is planted as a sapling in its fourth spring. Its history from the nursery only says when
+  each limb grew.
+- A new tree goes to the member with the fewest trees, or of several, the first to have joined.
+- Turns follow the order of joining. In a club of one, the tree stays with that member.
+- When a caretaker leaves, their trees go to the next member at once, and still pass on in spring. A
+  year's score goes to whoever has the tree as its winter ends.
+- When the judge leaves, the longest-standing member takes over. When the last member leaves, the
+  club and its trees are deleted.
+- A club's code changes whenever someone leaves. Records keep a leaver's id, but not their name.
+- Discarding a tree deletes its history and its years.
+- A wire's time is counted in changes of season, winter included, and is fixed when it goes on: two,
+  and one more for each 6 mm of thickness. It scars four seasons after it has set. Time under
+  separate wires doesn't add up, and an unset bend is lost entirely.
+- A limb can't be bent past 120 degrees from its parent, nor the trunk past 70 from upright.
+- A tree never dies, and never sheds a limb by itself. At 400 limbs its pot is full, and it grows no
+  shoots until it's pruned. It stores at most 40,000 units of energy.
+- Side buds on young wood sometimes wake by themselves, except on the trunk.
+- A bare twig counts against neatness, as a stray tuft does.
+- While a tree's season is overdue, as for a moment after an outage, working on it or changing its
+  shape gets 503 with Retry-After. Reads show it as it was last saved.
+- A club has at most 12 members and 24 trees, a person is in at most 20 clubs, and a tree takes at
+  most 1,000 actions a season. A club's or a tree's name has 1 to 80 characters.

@@ -1,8 +1,13 @@
 // A slow bonsai game, whose trees pass from one member of a club to the next.
 //
 // What must never happen, and what stops it:
-// - Someone outside a club sees its rows. They're `Private`, and the claim below lists their
-//   readers.
+// - A cut takes too much or too little, a tree grows wood that it hasn't paid for, or a bend sets
+//   too soon. The claims in tree.stet rule those out, and only that module can change a tree.
+// - The wrong member works on a tree, a season comes early, or a record is rewritten.
+//   `State.rules` refuses those, whichever route or job tries.
+// - A limb changes without a record of it. `State.add_to_change` writes one in the same change.
+// - Someone outside a club sees its rows. They're `Private`, and the claim below lists what can
+//   look inside them.
 
 import cores
 import settings
