@@ -61,12 +61,15 @@ test "a wire that one caretaker puts on can be left for the next" {
     (ann, bo, tree) = ann_and_bo()
     trunk = "{tree}/limbs/1"
     angle = ann.get(tree).int_at("limbs.0.angle")
+    lean = ann.get(tree).int_at("lean.now")
     expect bo.post("{trunk}/wire", `{"bend":20}`).text_at("error") == "not_caretaker"
     expect ann.post("{trunk}/wire", `{"bend":0}`).status() == 400
     expect ann.post("{trunk}/wire", `{"bend":90}`).text_at("error") == "bend_too_sharp"
     expect ann.post("{trunk}/wire", `{"bend":20}`).status() == 200
     expect ann.post("{trunk}/wire", `{"bend":20}`).text_at("error") == "already_wired"
     expect ann.get(tree).int_at("limbs.0.angle") == angle + 20
+    expect ann.get(tree).json_at("lean")
+      == json.object().put("now", lean + 20).put("wanted", 0).finish()
 
     days_pass(1)
     expect ann.delete("{trunk}/wire").text_at("changes.0.event.kind") == "sprang_back"

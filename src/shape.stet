@@ -76,7 +76,7 @@ fn total(fill: Percent, neatness: Percent, lean: Percent, scars: Size) -> Percen
 
 // The trunk's lean is that of a line from its foot to the end of its third limb, following the
 // thickest at each fork.
-fn trunk_lean(tree: Tree, canopy: Canopy) -> Int {
+pub fn trunk_lean(tree: Tree, canopy: Canopy) -> Int {
   var id = trunk
   for _ in 0..2 {
     children = tree.limbs.keys().filter(child => tree.limbs[child].parent == id)

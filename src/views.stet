@@ -105,9 +105,12 @@ fn limb_view(id: Int, limb: Limb, canopy: Canopy, age: Int) -> LimbView {
 // What has become of all that the tree has gathered.
 data EnergyView is Json { gathered: Int, in_wood: Int, pruned: Int, reserve: Int }
 
+data LeanView is Json { now: Int, wanted: Int }
+
 pub data TreeView is Json {
   summary: format.Flat<Summary>,
   energy: EnergyView,
+  lean: LeanView,
   pads: List<Pad>,
   limbs: List<LimbView>,
 }
@@ -123,6 +126,7 @@ pub fn tree_view(club: Club, id: Str, bonsai: Bonsai) -> TreeView {
       pruned: tree.pruned,
       reserve: tree.reserve,
     },
+    lean: LeanView { now: shape.trunk_lean(tree, canopy), wanted: bonsai.shape.style.lean },
     pads: bonsai.shape.pads(),
     limbs: tree.limbs.map((limb_id, limb) => limb_view(limb_id, limb, canopy, tree.age)),
   }
