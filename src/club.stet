@@ -17,12 +17,21 @@ pub fn Club.judge(self) -> Str { @members[0].id }
 
 pub fn Club.has(self, member_id: Str) -> Bool { @members.any(member => member.id == member_id) }
 
+spec fn Club.lists_nobody_twice(self) -> Bool {
+  every i in 0..@members.size {
+    every j in 0..i { @members[i].id != @members[j].id }
+  }
+}
+
 // Whose turn follows this member's.
 pub fn Club.next_after(self, member_id: Str) -> Str {
   claim any i in 0..@members.size {
     @members[i].id == member_id
       and result == @members[if i == @members.size - 1 { 0 } else { i + 1 }].id
   }
+
+  // Nobody keeps a tree for a second year while someone else is waiting.
+  claim if @members.size > 1 and @lists_nobody_twice() { result != member_id }
 
   place = @members.find_where(member => member.id == member_id) else panic("they're a member")
   @members[(place + 1) % @members.size].id
