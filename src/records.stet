@@ -52,11 +52,12 @@ pub fn add(edit state: State, edit tx: Tx, key: TreeKey, was: Bonsai?, now: Bons
 const sweep_size = 1_000
 
 // Removes some of a discarded tree's records, and comes back for the rest.
-fn sweep(edit state: State, edit _tx: Tx, key: TreeKey) {
+fn sweep(edit state: State, edit tx: Tx, key: TreeKey) {
   entries = state.history.remove_range(:under(key), sweep_size)
   years = state.years.remove_range(:under(key), sweep_size)
   if entries.is_empty() and years.is_empty() {
     state.discarded.remove(key)
+    tx.log_after_commit("swept the records of tree {key.1}")
   } else {
     _ = state.discarded.update(key, at => at += 1ms)
   }

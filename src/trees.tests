@@ -1,5 +1,4 @@
-import server/scenarios { becomes_true, day, stored_rows, wait }
-import server/scenarios_disk { disk_store_rows }
+import server/scenarios { becomes_true, checkpoint, day, wait }
 import ./scenes { found_club, member_path, new_member, new_tree, sign_up, with_server }
 
 with scenarios
@@ -45,7 +44,7 @@ test "the judge can discard a tree, and the rest go when the club ends" {
     bo = new_member(ann, club, "bo")
     (elm, _) = (new_tree(ann, club), new_tree(ann, club, "Yew"))
     wait(day * 4 + 1m, jumps: 8)
-    expect disk_store_rows("years").size == 2
+    since = checkpoint()
     expect bo.delete(elm).text_at("error") == "not_judge"
     expect ann.delete(elm).status() == 204 and ann.delete(elm).status() == 404
     expect ann.get("{elm}/limbs/1/history").status() == 404
@@ -55,7 +54,8 @@ test "the judge can discard a tree, and the rest go when the club ends" {
       expect member.delete(member_path(member, club, 0)).status() == 204
     }
 
-    tables = ["clubs", "trees", "history", "years", "discarded"]
-    expect becomes_true(10s, () => tables.all(name => disk_store_rows(name).is_empty()))
+    expect becomes_true(10s, () => {
+      since.log_lines().count(line => line.contains("swept the records of tree")) == 2
+    })
   })
 }
