@@ -54,8 +54,17 @@ pub data Limb {
 
 pub fn Limb.bud(self, site: Site) -> Bud { @buds[Int(site)] }
 
-// Its diameter, in whole millimetres. 355 / 113 stands for pi.
-pub fn Limb.thickness(self) -> Size { (4 * @wood * 113 / (@length * 355)).isqrt() }
+// Whether it has the wood for a cylinder of this diameter. 355 / 113 stands for pi.
+pub spec fn Limb.is_as_thick_as(self, diameter: Int) -> Bool {
+  355 * diameter * diameter * @length <= 113 * 4 * @wood
+}
+
+// Its diameter, in whole millimetres.
+pub fn Limb.thickness(self) -> Size {
+  claim @is_as_thick_as(result) and not @is_as_thick_as(result + 1)
+
+  (4 * @wood * 113 / (@length * 355)).isqrt()
+}
 
 // The angle that it stands at now.
 pub fn Limb.held_angle(self) -> Angle { @wire?.angle else @angle }
@@ -63,7 +72,17 @@ pub fn Limb.held_angle(self) -> Angle { @wire?.angle else @angle }
 // Thick wood bends less, and takes longer to set.
 pub fn Limb.max_bend(self) -> Int { max(90 - 3 * @thickness(), 15) }
 
-pub fn Limb.seasons_to_set(self) -> Size { fewest_seasons_to_set + @thickness() / 6 }
+// A wire needs two seasons, and one more for each whole 6 mm of thickness. This shares nothing with
+// `seasons_to_set`, so that a slip there can't change the rule too.
+pub spec fn Limb.needs_wire_for(self, seasons: Int) -> Bool {
+  seasons >= 2 and @is_as_thick_as(6 * (seasons - 2)) and not @is_as_thick_as(6 * (seasons - 1))
+}
+
+pub fn Limb.seasons_to_set(self) -> Size {
+  claim @needs_wire_for(result)
+
+  fewest_seasons_to_set + @thickness() / 6
+}
 
 pub fn Limb.is_scarred(self, age: Int) -> Bool {
   @has_old_scar or (@wire is some(wire) and age >= wire.bites_at())

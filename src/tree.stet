@@ -73,7 +73,7 @@ spec fn bends_fairly(was: Limb, now: Limb, age: Int) -> Bool {
   has_set =
     was.wire is some(wire) and age - wire.put_on >= wire.seasons_to_set and now.angle == wire.angle
   is_honest = if now.wire is some(wire) and now.wire != was.wire {
-    wire.put_on == age and wire.seasons_to_set == was.seasons_to_set()
+    wire.put_on == age and was.needs_wire_for(wire.seasons_to_set)
   } else {
     true
   }
