@@ -52,8 +52,38 @@ pub type Refusal = season_is_turning | not_caretaker | enough_for_today | by_tre
 // The job that ages a tree may run late. Until it has, nobody knows whose turn it is.
 pub fn Bonsai.is_behind(self, now: Moment) -> Bool { now >= @next_season_at }
 
+spec fn is_possible(on: Tree, limb: Int, action: Action) -> Bool {
+  match action {
+    :cut => on.can_cut(limb)
+    :pinch(site) => on.can_pinch(limb, site)
+    :wire(bend) => on.can_wire(limb, bend)
+    :unwire => on.can_unwire(limb)
+  }
+}
+
+spec fn was_done(before: Tree, after: Tree, limb: Int, action: Action) -> Bool {
+  match action {
+    :cut => tree.was_cut(before, after, limb)
+    :pinch(site) => tree.was_pinched(before, after, limb, site)
+    :wire(bend) => tree.was_wired(before, after, limb, bend)
+    :unwire => tree.was_unwired(before, after, limb)
+  }
+}
+
 pub fn Bonsai.tend(edit self, member_id: Str, now: Moment, limb: Int, action: Action) {
-  claim if succeeds { member_id == old @caretaker and now < old @next_season_at }
+  // It accepts all that the caretaker may do today, and nothing else.
+  claim succeeds
+    == (member_id == old @caretaker
+      and now < old @next_season_at
+      and old @actions_this_season < 1_000
+      and is_possible(old @tree, limb, action))
+
+  // It does just what was asked, to the limb that was named.
+  claim if succeeds {
+    was_done(old @tree, @tree, limb, action)
+      and @actions_this_season == old @actions_this_season + 1
+  }
+
   claim identical(self, Bonsai {
     ..old self,
     tree: @tree,

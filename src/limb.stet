@@ -69,8 +69,13 @@ pub fn Limb.thickness(self) -> Size {
 // The angle that it stands at now.
 pub fn Limb.held_angle(self) -> Angle { @wire?.angle else @angle }
 
-// Thick wood bends less, and takes longer to set.
-pub fn Limb.max_bend(self) -> Int { max(90 - 3 * @thickness(), 15) }
+// Thick wood bends less.
+pub fn Limb.max_bend(self) -> Int {
+  // No limb is too old to be wired.
+  claim 15 <= result <= 90
+
+  max(90 - 3 * @thickness(), 15)
+}
 
 // A wire needs two seasons, and one more for each whole 6 mm of thickness. This shares nothing with
 // `seasons_to_set`, so that a slip there can't change the rule too.
@@ -85,6 +90,9 @@ pub fn Limb.seasons_to_set(self) -> Size {
 }
 
 pub fn Limb.is_scarred(self, age: Int) -> Bool {
+  claim result
+    == (@has_old_scar or (@wire is some(wire) and age - wire.put_on >= wire.seasons_to_set + 4))
+
   @has_old_scar or (@wire is some(wire) and age >= wire.bites_at())
 }
 

@@ -64,6 +64,12 @@ pub type Tree {
       }
     }
   }
+  // A scar never heals, and only comes from a wire that was left on too long.
+  claim every method {
+    every id, limb in @limbs {
+      limb.is_scarred(@age) == ((old @limbs).get(id) is some(was) and was.is_scarred(@age))
+    }
+  }
   // Energy only comes with a new season.
   claim every method { @gathered == old @gathered or @age == old @age + 1 }
 
@@ -167,26 +173,46 @@ fn Tree.branch(self, base: Int) -> Set<Int> {
   ids
 }
 
+pub spec fn Tree.can_cut(self, base: Int) -> Bool { @limbs.has(base) and base != trunk }
+
+// Exactly that branch is gone. What's left is as it was, apart from its buds, and the cut wood
+// isn't turned back into energy.
+pub spec fn was_cut(before: Tree, after: Tree, base: Int) -> Bool {
+  is_exact = every id: Int {
+    after.limbs.has(id) == (before.limbs.has(id) and not is_in_branch(before.limbs, id, base))
+  }
+
+  rest_is_kept = every id, limb in after.limbs {
+    before.limbs.get(id) is some(was) and Limb { ..was, buds: limb.buds } == limb
+  }
+
+  is_exact and rest_is_kept and after.reserve == before.reserve and after.age == before.age
+}
+
 // Removes a branch. The dormant buds on the two limbs below it stir, as does one at the cut itself,
 // so even a bare stump recovers.
 pub fn Tree.cut(edit self, base: Int) {
-  claim succeeds == ((old @limbs).has(base) and base != trunk)
-  claim if fails { identical(self, old self) }
-  claim if succeeds {
-    every id: Int {
-      @limbs.has(id) == ((old @limbs).has(id) and not is_in_branch(old @limbs, id, base))
-    }
-  }
-
-  // What's left is as it was, apart from its buds, and the cut wood isn't turned back into energy.
-  claim every id, limb in @limbs { Limb { ..(old @limbs)[id], buds: limb.buds } == limb }
-  claim @reserve == old @reserve
+  claim succeeds == (old self).can_cut(base)
+  claim if succeeds { was_cut(old self, self, base) } else { identical(self, old self) }
 
   Limb { parent, site, .. } = @limbs.get(base) else fail Refusal.no_such_limb
   stump = parent else fail Refusal.is_trunk
   branch = @branch(base)
+  prove every id, limb in @limbs {
+    if limb.parent is some(below) and branch.has(below) { branch.has(id) }
+  }
+
   wood_before = @limbs.values().sum(limb => limb.wood)
   @limbs.retain((id, _) => not branch.has(id))
+  prove every id: Int {
+    @limbs.has(id) == ((old @limbs).has(id) and not branch.has(id))
+  }
+
+  prove every id, limb in @limbs { (old @limbs).get(id) == limb }
+  prove every _, limb in @limbs {
+    if limb.parent is some(below) { @limbs.has(below) }
+  }
+
   @pruned += wood_before - @limbs.values().sum(limb => limb.wood)
 
   @limbs[stump].buds[Int(site)] = :dormant
@@ -194,9 +220,32 @@ pub fn Tree.cut(edit self, base: Int) {
   if @limbs[stump].parent is some(below) { @limbs[below].stir_dormant_buds() }
 }
 
-// Rests a bud for two years, and stirs the dormant ones beside it.
+spec fn differs_only_at(before: Tree, after: Tree, id: Int) -> Bool {
+  after.age == before.age and after.reserve == before.reserve and every other: Int {
+    other == id or after.limbs.get(other) == before.limbs.get(other)
+  }
+}
+
+pub spec fn Tree.can_pinch(self, id: Int, site: Site) -> Bool {
+  @limbs.get(id) is some(limb) and limb.bud(site) is :awake
+}
+
+// That bud rests for two years, the dormant ones beside it stir, and nothing else has changed.
+pub spec fn was_pinched(before: Tree, after: Tree, id: Int, site: Site) -> Bool {
+  was = before.limbs.get(id) else return false
+  now = after.limbs.get(id) else return false
+  differs_only_at(before, after, id) and now == Limb { ..was, buds: now.buds } and every i in 0..3 {
+    if i == Int(site) {
+      now.buds[i] is :pinched(until) and until == before.age + 8
+    } else {
+      now.buds[i] == if was.buds[i] is :dormant { Bud.stirring } else { was.buds[i] }
+    }
+  }
+}
+
 pub fn Tree.pinch(edit self, id: Int, site: Site) {
-  claim if fails { identical(self, old self) }
+  claim succeeds == (old self).can_pinch(id, site)
+  claim if succeeds { was_pinched(old self, self, id, site) } else { identical(self, old self) }
 
   edit limb = @limbs.get(id) else fail Refusal.no_such_limb
   if limb.bud(site) is not :awake { fail Refusal.bud_not_awake }
@@ -206,10 +255,28 @@ pub fn Tree.pinch(edit self, id: Int, site: Site) {
 
 pub type Bend = Int where -90 <= it <= 90 and it != 0
 
+pub spec fn Tree.can_wire(self, id: Int, bend: Int) -> Bool {
+  limb = @limbs.get(id) else return false
+  furthest = if id == trunk { 70 } else { 120 }
+  limb.wire is none and bend.abs() <= limb.max_bend() and (limb.angle + bend).abs() <= furthest
+}
+
+// That limb has a wire with that bend, dated today, and nothing else has changed.
+pub spec fn was_wired(before: Tree, after: Tree, id: Int, bend: Int) -> Bool {
+  was = before.limbs.get(id) else return false
+  now = after.limbs.get(id) else return false
+  wire = now.wire else return false
+  differs_only_at(before, after, id)
+    and now == Limb { ..was, wire }
+    and wire.angle == was.angle + bend
+    and wire.put_on == before.age
+    and was.needs_wire_for(wire.seasons_to_set)
+}
+
 // Holds a limb, and so all that grows from it, `bend` degrees further clockwise.
 pub fn Tree.wire(edit self, id: Int, bend: Bend) {
-  claim if fails { identical(self, old self) }
-  claim if succeeds { @limbs[id].wire?.angle == (old @limbs)[id].angle + bend }
+  claim succeeds == (old self).can_wire(id, bend)
+  claim if succeeds { was_wired(old self, self, id, bend) } else { identical(self, old self) }
 
   edit limb = @limbs.get(id) else fail Refusal.no_such_limb
   if limb.wire is not none { fail Refusal.already_wired }
@@ -219,15 +286,23 @@ pub fn Tree.wire(edit self, id: Int, bend: Bend) {
   limb.wire = Wire { angle, put_on: @age, seasons_to_set: limb.seasons_to_set() }
 }
 
+pub spec fn Tree.can_unwire(self, id: Int) -> Bool { @limbs.get(id)?.wire is not none }
+
+// That limb has lost its wire, and has the wire's angle only if it was on for long enough. Nothing
+// else has changed, except that it now bears any scar by itself.
+pub spec fn was_unwired(before: Tree, after: Tree, id: Int) -> Bool {
+  was = before.limbs.get(id) else return false
+  wire = was.wire else return false
+  angle = if before.age - wire.put_on >= wire.seasons_to_set { wire.angle } else { was.angle }
+  differs_only_at(before, after, id)
+    and after.limbs.get(id)
+      == Limb { ..was, wire: none, angle, has_old_scar: was.is_scarred(before.age) }
+}
+
 // Takes a wire off. If that's too soon, the limb springs all the way back.
 pub fn Tree.unwire(edit self, id: Int) {
-  claim succeeds == ((old @limbs).get(id)?.wire is not none)
-  claim if fails { identical(self, old self) }
-  claim if (old @limbs).get(id) is some(was) and was.wire is some(wire) {
-    @limbs[id].wire is none
-      and @limbs[id].angle
-        == if @age - wire.put_on >= wire.seasons_to_set { wire.angle } else { was.angle }
-  }
+  claim succeeds == (old self).can_unwire(id)
+  claim if succeeds { was_unwired(old self, self, id) } else { identical(self, old self) }
 
   // Nobody can bend a limb for good in a single day.
   claim if (old @limbs).get(id) is some(was) and was.wire is some(wire) and @age < wire.put_on + 2 {
