@@ -3,7 +3,7 @@
 import random { Rng }
 import ./canopy { Canopy, Percent, Tuft }
 import ./limb { Angle, Length, Site, longest_shoot, shoot_area, shortest_shoot }
-import ./tree { Tree, trunk }
+import ./tree { Tree, only_grew, trunk }
 
 // `sun` is the energy that a tuft gathers in full light. `flush` is the most that goes into shoots,
 // which leaves a vigorous tree something for its trunk, and lets a caretaker keep up with it.
@@ -23,25 +23,41 @@ data LitTuft { tuft: Tuft, light: Percent }
 
 // Moves a tree on to its next season. The same tree and seed always give the same result.
 pub fn advance(edit tree: Tree, seed: u32) {
-  claim tree.age == (old tree).age + 1
+  claim tree.age == (old tree).age + 1 and only_grew(old tree, tree)
 
   canopy = Canopy(tree)
   tufts = canopy.tufts.map(tuft => LitTuft { tuft, light: canopy.light_at(tuft.at) })
   season = season_at(tree.age + 1)
   tree.begin_season(tufts.sum(lit => lit.light) * season.sun / 100)
+  spec at_dawn = tree
 
   var rng = random.stream(seed, tree.age)
   match season {
     :spring | :summer => {
       grow_shoots(edit tree, season.flush, canopy, tufts, edit rng)
+      spec with_shoots = tree
       wake_sunny_buds(edit tree, canopy, edit rng)
+      proof growth_adds_up(at_dawn, with_shoots, tree)
     }
     :autumn => thicken_wood(edit tree, tufts)
     :winter => drop_shaded_leaves(edit tree, tufts)
   }
 
   // This comes last, so that the caretaker sees a bud awake before it grows.
+  spec before_waking = tree
   wake_waiting_buds(edit tree)
+  proof growth_adds_up(old tree, at_dawn, before_waking)
+  proof growth_adds_up(old tree, before_waking, tree)
+}
+
+// What each part of a season may do, once the tree has aged and gathered its energy.
+spec fn grew_in_season(before: Tree, after: Tree) -> Bool {
+  only_grew(before, after) and after.age == before.age and after.gathered == before.gathered
+}
+
+proof fn growth_adds_up(first: Tree, second: Tree, third: Tree) {
+  require only_grew(first, second), only_grew(second, third)
+  claim only_grew(first, third)
 }
 
 fn share_of(energy: Size, part: Int, whole: Int) -> Int {
@@ -62,12 +78,16 @@ fn vigour(lit: LitTuft, canopy: Canopy) -> Int {
 // Shares a flush of growth among the awake buds, strongest first. What one can't use goes to the
 // rest, and when there isn't enough for all of them, the weakest wait.
 fn grow_shoots(edit tree: Tree, flush: Size, canopy: Canopy, tufts: [LitTuft], edit rng: Rng) {
+  claim grew_in_season(old tree, tree)
+
   buds = tufts
     .filter(lit => tree.limbs[lit.tuft.limb].bud(lit.tuft.site) is :awake)
     .sorted_by(lit => -vigour(lit, canopy))
 
   var budget = min(tree.reserve, flush), vigour_left = buds.sum(lit => vigour(lit, canopy))
   for lit in buds {
+    invariant grew_in_season(old tree, tree)
+
     share = share_of(budget, vigour(lit, canopy), vigour_left)
     vigour_left -= vigour(lit, canopy)
     length: Length = (share / shoot_area).clamp(shortest_shoot, longest_shoot)
@@ -94,9 +114,15 @@ fn shoot_angle(bud: Tuft, parent_heading: Int, edit rng: Rng) -> Angle {
 // Some of the side buds on young wood wake by themselves, and more of them in good light. Those
 // on the trunk wait for a cut, since their shoots would trail in the pot.
 fn wake_sunny_buds(edit tree: Tree, canopy: Canopy, edit rng: Rng) {
+  claim grew_in_season(old tree, tree)
+
   for id, segment in canopy.segments {
+    invariant grew_in_season(old tree, tree)
+
     if id == trunk or tree.age - tree.limbs[id].born > 4 { continue }
     for site in Site.all {
+      invariant grew_in_season(old tree, tree)
+
       if tree.limbs[id].bud(site) is :dormant
           and rng.below(220) < canopy.light_at(segment.at(site)) {
         tree.set_bud(id, site, :awake)
@@ -111,6 +137,8 @@ const area_per_tuft = 40
 // Each limb grows a ring that takes it a sixth of the way to the size that its leaves call for. If
 // the reserve can't pay for that, all of the rings are thinner.
 fn thicken_wood(edit tree: Tree, tufts: [LitTuft]) {
+  claim grew_in_season(old tree, tree)
+
   var light_fed = Map.of(tree.limbs.keys(), id => (id, 0))
   for lit in tufts { light_fed[lit.tuft.limb] += lit.light }
   for id in reverse tree.limbs.keys() {
@@ -124,6 +152,8 @@ fn thicken_wood(edit tree: Tree, tufts: [LitTuft]) {
 
   var wanted = rings.sum(((_, ring)) => ring)
   for (id, ring) in rings {
+    invariant grew_in_season(old tree, tree)
+
     if ring <= 0 { continue }
     tree.thicken(id, min(ring, share_of(tree.reserve, ring, wanted)))
     wanted -= ring
@@ -134,14 +164,24 @@ fn thicken_wood(edit tree: Tree, tufts: [LitTuft]) {
 const least_light = 25
 
 fn drop_shaded_leaves(edit tree: Tree, tufts: [LitTuft]) {
+  claim grew_in_season(old tree, tree)
+
   for lit in tufts {
+    invariant grew_in_season(old tree, tree)
+
     if lit.light < least_light { tree.set_bud(lit.tuft.limb, lit.tuft.site, :dormant) }
   }
 }
 
 fn wake_waiting_buds(edit tree: Tree) {
+  claim grew_in_season(old tree, tree)
+
   for id in tree.limbs.keys() {
+    invariant grew_in_season(old tree, tree)
+
     for site in Site.all {
+      invariant grew_in_season(old tree, tree)
+
       bud = tree.limbs[id].bud(site)
       if bud is :stirring or (bud is :pinched(until) and until <= tree.age) {
         tree.set_bud(id, site, :awake)

@@ -70,6 +70,8 @@ pub type Tree {
       limb.is_scarred(@age) == ((old @limbs).get(id) is some(was) and was.is_scarred(@age))
     }
   }
+  // Only these four do a caretaker's work.
+  claim every method except [cut, pinch, wire, unwire] { only_grew(old self, self) }
   // Energy only comes with a new season.
   claim every method { @gathered == old @gathered or @age == old @age + 1 }
 
@@ -85,6 +87,41 @@ spec fn bends_fairly(was: Limb, now: Limb, age: Int) -> Bool {
   }
 
   (now.angle == was.angle or has_set) and is_honest
+}
+
+// Whether the tree could have changed like this with nobody's hand on it: nothing was cut, pinched,
+// wired, unwired, bent or moved, and no wood was lost.
+pub fn only_grew(before: Tree, after: Tree) -> Bool {
+  keeps_every_limb = every id, was in before.limbs {
+    after.limbs.get(id) is some(now) and is_untouched(was, now)
+  }
+
+  adds_only_shoots = every id, limb in after.limbs {
+    before.limbs.has(id) or (id >= before.next_id and is_pristine(limb))
+  }
+
+  keeps_every_limb
+    and adds_only_shoots
+    and after.next_id >= before.next_id
+    and after.pruned == before.pruned
+}
+
+fn is_untouched(was: Limb, now: Limb) -> Bool {
+  now.parent == was.parent
+    and now.site == was.site
+    and now.angle == was.angle
+    and now.length == was.length
+    and now.born == was.born
+    and now.wire == was.wire
+    and now.has_old_scar == was.has_old_scar
+    and now.wood >= was.wood
+    and every i in 0..3 { now.buds[i] is not :pinched(_) or now.buds[i] == was.buds[i] }
+}
+
+fn is_pristine(limb: Limb) -> Bool {
+  limb.wire is none
+    and not limb.has_old_scar
+    and every i in 0..3 { limb.buds[i] is not :pinched(_) }
 }
 
 pub fn seedling(angle: Angle) -> Tree {
@@ -131,7 +168,7 @@ pub fn Tree.thicken(edit self, id: Int, wood: Wood) {
 
 // Wakes a bud, or lets it sleep.
 pub fn Tree.set_bud(edit self, id: Int, site: Site, bud: Bud) {
-  require @limbs.has(id) and @limbs[id].bud(site) is not :grown and bud is not :grown
+  require @limbs.has(id) and @limbs[id].bud(site) is not :grown and bud is :awake | :dormant
 
   @limbs[id].buds[Int(site)] = bud
 }
