@@ -29,9 +29,21 @@ pub data Canopy { segments: Map<Int, Segment>, tufts: List<Tuft> }
 // The same direction, from -180 to 179.
 fn normalized(heading: Int) -> Int { (heading + 180).floor_mod(360) - 180 }
 
+spec fn is_in_leaf(tree: Tree, tuft: Tuft) -> Bool {
+  tree.limbs.get(tuft.limb) is some(limb) and limb.bud(tuft.site) is :awake | :pinched(_)
+}
+
 pub fn Canopy.new(tree: Tree) -> Canopy {
+  // There's one tuft for each bud in leaf, and no others.
+  claim result.tufts.size == tree.tuft_count()
+  claim every tuft in result.tufts { is_in_leaf(tree, tuft) }
+
   var segments = Map<Int, Segment>(), tufts = List<Tuft>()
   for id, limb in tree.limbs {
+    invariant tufts.size + _rest.entry_list().sum(entry => entry.value.tuft_count())
+      == tree.tuft_count()
+    invariant every tuft in tufts { is_in_leaf(tree, tuft) }
+
     (start, parent_heading) = if limb.parent is some(parent) {
       (segments[parent].at(limb.site), segments[parent].heading)
     } else {
@@ -43,7 +55,11 @@ pub fn Canopy.new(tree: Tree) -> Canopy {
     end = Point { x: start.x + length * radians.sin(), y: start.y + length * radians.cos() }
     segment = Segment { start, end, heading }
     segments[id] = segment
-    for site in Site.all {
+    spec earlier = tufts.size
+    for i, site in Site.all {
+      invariant tufts.size == earlier + limb.buds[..i].count(bud => bud is :awake | :pinched(_))
+      invariant every tuft in tufts { is_in_leaf(tree, tuft) }
+
       if limb.bud(site) is :awake | :pinched(_) {
         tufts.push(Tuft { limb: id, site, at: segment.at(site) })
       }
@@ -66,8 +82,16 @@ fn shade_from(tuft: Point, point: Point) -> F64 {
 }
 
 pub fn Canopy.light_at(self, point: Point) -> Percent {
+  // Shade only falls downward.
+  claim if every tuft in @tufts { tuft.at.y <= point.y } { result == 100 }
+
   var light = 100.0
-  for tuft in @tufts { light *= 1.0 - 0.3 * shade_from(tuft.at, point) }
+  for tuft in @tufts {
+    invariant if every each in @tufts { each.at.y <= point.y } { light == 100.0 }
+
+    light *= 1.0 - 0.3 * shade_from(tuft.at, point)
+  }
+
   light.round().to_int(0, 100) else panic("shade only dims the light")
 }
 

@@ -21,12 +21,38 @@ pub fn year_at(age: Size) -> Int { age / 4 + 1 }
 
 data LitTuft { tuft: Tuft, light: Percent }
 
+fn lit_tufts(canopy: Canopy) -> List<LitTuft> {
+  claim result.size == canopy.tufts.size
+  claim every i, tuft in canopy.tufts { result[i].light == canopy.light_at(tuft.at) }
+
+  canopy.tufts.map(tuft => LitTuft { tuft, light: canopy.light_at(tuft.at) })
+}
+
+// What a tuft in full light yields as a tree reaches this age. It doesn't read the table above, so
+// that a slip there can't change the rule too.
+pub fn full_yield(age: Int) -> Int {
+  match age % 4 {
+    1 => 240
+    3 => 0
+    else => 160
+  }
+}
+
 // Moves a tree on to its next season. The same tree and seed always give the same result.
 pub fn advance(edit tree: Tree, seed: u32) {
   claim tree.age == (old tree).age + 1 and only_grew(old tree, tree)
 
+  // It gathers what the leaves that it had yield in their light, as far as it can store that.
+  claim if lit_tufts(Canopy(old tree)) returns leaves {
+    offered = leaves.sum(lit => lit.light) * full_yield(tree.age) / 100
+    tree.gathered - (old tree).gathered == min(offered, 40_000 - (old tree).reserve)
+  }
+
+  // However light is worked out, nothing comes in winter, or from a bud with no leaves.
+  claim 0 <= tree.gathered - (old tree).gathered <= (old tree).tuft_count() * full_yield(tree.age)
+
   canopy = Canopy(tree)
-  tufts = canopy.tufts.map(tuft => LitTuft { tuft, light: canopy.light_at(tuft.at) })
+  tufts = lit_tufts(canopy)
   season = season_at(tree.age + 1)
   tree.begin_season(tufts.sum(lit => lit.light) * season.sun / 100)
   spec at_dawn = tree

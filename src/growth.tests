@@ -38,9 +38,8 @@ fn rival_shoots(angle: Angle) -> (Int, Int) {
   tree.sprout(trunk, :tip, 30, 12)
   tree.sprout(trunk, :upper, angle, 12)
   canopy = Canopy(tree)
-  tufts = canopy.tufts.map(tuft => LitTuft { tuft, light: canopy.light_at(tuft.at) })
   var rng = random.new(1)
-  grow_shoots(edit tree, 150, canopy, tufts, edit rng)
+  grow_shoots(edit tree, 150, canopy, lit_tufts(canopy), edit rng)
   length_on = [2, 3].map(id => tree.limbs[child_at(tree, id, :tip) else panic("it grew")].length)
   (length_on[0], length_on[1])
 }

@@ -131,6 +131,9 @@ pub fn seedling(angle: Angle) -> Tree {
   Tree { limbs, next_id: trunk + 1, gathered: seed_energy, reserve: seed_energy - stem.wood }
 }
 
+// How many of its buds have leaves.
+pub fn Tree.tuft_count(self) -> Int { @limbs.values().sum(limb => limb.tuft_count()) }
+
 // Ages the tree by a season, in which it gathers as much of `sunlight` as it can store.
 pub fn Tree.begin_season(edit self, sunlight: Size) {
   claim @age == old @age + 1 and identical(@limbs, old @limbs)
