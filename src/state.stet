@@ -8,6 +8,8 @@ import ./club { Club }
 import ./history { Event }
 import ./records
 import ./shape { Score, Shape }
+import ./tree { only_grew }
+import ./tree_rules
 
 pub data ClubIndexes { code: store.Index<Text>, member: store.Index<Text> }
 
@@ -174,16 +176,27 @@ fn guard_tree_edit(was: Bonsai, now: Bonsai, club: read Club?, edit tx: Tx) {
 
   tx.guard_rule("a tree ages one season a day", on_time)
 
-  by_caretaker = has_aged or now.tree == was.tree or tx.user_id == was.caretaker
+  by_caretaker = if has_aged {
+    only_grew(was.tree, now.tree)
+  } else {
+    now.tree == was.tree or (tx.user_id == was.caretaker and tx.now < was.next_season_at)
+  }
+
   tx.guard_rule("only its caretaker can work on a tree", by_caretaker)
 
   by_judge = now.shape == was.shape or club?.judge() == tx.user_id
   tx.guard_rule("only the judge can set a tree's shape", by_judge)
 
-  // Tree's own claims can't stop a route from saving an older copy of it.
-  stays_cut = now.tree.next_id >= was.tree.next_id
-    and now.tree.limbs.all((id, _) => was.tree.limbs.has(id) or id >= was.tree.next_id)
-  tx.guard_rule("a limb that was cut never comes back", stays_cut)
+  tx.guard_rule("a limb that was cut never comes back", tree_rules.stays_cut(was.tree, now.tree))
+  tx.guard_rule(
+    "energy comes from leaves, and is spent once",
+    tree_rules.energy_is_earned(was.tree, now.tree),
+  )
+  tx.guard_rule(
+    "a bend lasts just if its wire had set",
+    tree_rules.bends_are_earned(was.tree, now.tree),
+  )
+  tx.guard_rule("a scar is for life", tree_rules.scars_last(was.tree, now.tree))
 
   turn_is_over = (has_aged and now.tree.age % 4 == 0) or club?.has(was.caretaker) != true
   tx.guard_rule(

@@ -2,7 +2,9 @@
 // would notice if a rule were weakened or removed.
 import ./club { Member }
 import ./shape { Shape }
-import ./tree { Tree }
+import ./tree { Refusal, Tree, seedling, trunk }
+import ./canopy
+import ./growth
 
 fn put_club(edit state: State, id: Str, member_ids: [Str]) {
   members = member_ids.map(member_id => Member { id: member_id, name: member_id })
@@ -43,15 +45,23 @@ fn edit_elm(edit state: State, change: fn(edit Bonsai)) {
   state.save_tree("moss", "elm", elm)
 }
 
+fn leave_alone(edit _state: State) {}
+
 // Returns the name of the rule that stops `user_id` from making this edit, if one does. It starts
 // from a club "moss", in which Ann is the judge, and Di cares for the tree "elm". Bo is a member
-// too.
-fn broken_rule(user_id: Str, make_edit: fn(edit State), after_time: Duration = 0s) -> Text? {
+// too. `prepare` changes that starting point.
+fn broken_rule(
+  user_id: Str,
+  make_edit: fn(edit State),
+  after_time: Duration = 0s,
+  prepare: fn(edit State) = leave_alone,
+) -> Text? {
   var before = State {}
   put_club(edit before, "moss", ["ann", "bo", "di"])
   put_tree(edit before, "elm", "di")
   put_entry(edit before, "first", :scarred)
   put_year(edit before, 3, "ann")
+  prepare(edit before)
   var after = copy before, tx = saved_state.fake_tx(user_id, Moment.epoch() + after_time)
   make_edit(edit after)
   saved_state.run_rules(before, after, edit tx)
@@ -158,4 +168,101 @@ test "only the judge can set a tree's shape" {
   expect broken_rule("ann", state => edit_elm(edit state, elm => elm.shape.size = 300)) is none
   expect broken_rule("di", state => edit_elm(edit state, elm => elm.shape.size = 300))
     == "only the judge can set a tree's shape"
+}
+
+// The rule that stops Di from saving `now` over `was`. If it has aged, that's when its season is
+// due.
+fn broken_by_saving(was: Tree, now: Tree) -> Text? {
+  has_aged = now.age != was.age
+  broken_rule(
+    "di",
+    state => edit_elm(edit state, elm => {
+      elm.tree = now
+      if has_aged { elm.next_season_at += 24h }
+    }),
+    after_time: if has_aged { 1h } else { 0s },
+    prepare: state => edit_elm(edit state, elm => elm.tree = was),
+  )
+}
+
+fn changed(take start: Tree, change: fn(edit Tree) fails Refusal) -> Tree {
+  change(edit start)
+  start
+}
+
+fn aged(take start: Tree, seasons: Int, sunlight: Size = 0) -> Tree {
+  for _ in 0..seasons { start.begin_season(sunlight) }
+  start
+}
+
+test "nobody can work on a tree under cover of its season" {
+  was = changed(pruned_sapling(), t => t.wire(2, 10))
+  in_leaf = canopy.Canopy(was).tufts[0]
+  expect broken_by_saving(was, changed(was, t => growth.advance(edit t, 1))) is none
+  for worked in [
+    changed(was, t => t.cut(3)),
+    changed(was, t => t.pinch(in_leaf.limb, in_leaf.site)),
+    changed(was, t => t.wire(3, 10)),
+    changed(was, t => t.unwire(2)),
+  ] {
+    expect broken_by_saving(was, worked) is none
+    expect broken_by_saving(was, aged(worked, 1)) == "only its caretaker can work on a tree"
+  }
+
+  expect broken_rule("di", cut_elm, after_time: 1h) == "only its caretaker can work on a tree"
+}
+
+test "energy comes from leaves, and is spent once" {
+  rule = "energy comes from leaves, and is spent once"
+  in_spring = seedling(0)
+  expect broken_by_saving(in_spring, aged(in_spring, 1, sunlight: 240)) is none
+  expect broken_by_saving(in_spring, aged(in_spring, 1, sunlight: 241)) == rule
+  expect broken_by_saving(aged(in_spring, 2), aged(aged(in_spring, 2), 1, sunlight: 1)) == rule
+  expect broken_by_saving(aged(in_spring, 1), aged(in_spring, 1, sunlight: 1)) == rule
+  expect broken_by_saving(aged(in_spring, 1, sunlight: 1), aged(in_spring, 1)) == rule
+
+  // Wood goes back to the reserve, to another limb, or from the floor to the tree.
+  forked = changed(in_spring, t => t.sprout(trunk, :tip, 0, 12))
+  (stout_trunk, stout_twig) =
+    (changed(forked, t => t.thicken(trunk, 9)), changed(forked, t => t.thicken(2, 9)))
+  expect broken_by_saving(stout_trunk, forked) == rule
+  expect broken_by_saving(stout_trunk, stout_twig) == rule
+  expect broken_by_saving(stout_twig, changed(forked, t => t.cut(2))) == rule
+  expect broken_by_saving(changed(stout_twig, t => t.cut(2)), changed(stout_trunk, t => t.cut(2)))
+    == rule
+}
+
+fn wired(start: Tree) -> Tree { changed(start, t => t.wire(trunk, 30)) }
+fn unwired(start: Tree) -> Tree { changed(start, t => t.unwire(trunk)) }
+
+test "a bend lasts just if its wire had set" {
+  rule = "a bend lasts just if its wire had set"
+  (straight, set) = (aged(seedling(0), 2), aged(wired(seedling(0)), 2))
+  not_set = aged(wired(aged(seedling(0), 1)), 1)
+  expect broken_by_saving(set, unwired(set)) is none
+  expect broken_by_saving(not_set, unwired(not_set)) is none
+
+  expect broken_by_saving(not_set, unwired(set)) == rule
+  expect broken_by_saving(straight, unwired(set)) == rule
+  expect broken_by_saving(straight, set) == rule
+  expect broken_by_saving(set, straight) == rule
+  expect broken_by_saving(unwired(set), straight) == rule
+  expect broken_by_saving(unwired(not_set), not_set) == rule
+}
+
+test "thick wood can't be given a thin limb's wire" {
+  thin = aged(seedling(0), 1, sunlight: 2_000)
+  expect broken_by_saving(
+    changed(thin, t => t.thicken(trunk, 2_000)),
+    changed(wired(thin), t => t.thicken(trunk, 2_000)),
+  ) == "a bend lasts just if its wire had set"
+}
+
+test "a scar is for life" {
+  bitten = aged(wired(seedling(0)), 6)
+  freed_in_time = aged(unwired(aged(wired(seedling(0)), 5)), 1)
+  expect broken_by_saving(aged(wired(seedling(0)), 5), bitten) is none
+  expect broken_by_saving(bitten, unwired(bitten)) is none
+  expect broken_by_saving(each(bitten, unwired(bitten)), freed_in_time) == "a scar is for life"
+  expect broken_by_saving(freed_in_time, unwired(bitten)) == "a scar is for life"
 }
