@@ -15,6 +15,7 @@ pub fn admit(state: State, member_id: Str, club_id: Str) -> Viewer {
     result.reader.owner == club_id and result.member_id == member_id
   }
 
+  claim if succeeds { state.club_at(club_id) == result.club }
   claim if succeeds { result.club.members.any(member => member.id == member_id) }
 
   reader = private_rows.read_as(club_id)
@@ -51,6 +52,8 @@ pub fn Viewer.require_may_remove(self, member_id: Str) {
 pub fn Viewer.read<T: Copy>(self, row: Private<T>) -> T { error.found(copy row.read(@reader)) }
 
 pub fn Viewer.tree(self, state: State, id: Str) -> Bonsai {
+  claim if succeeds { identical(state.tree_at((@reader.owner, id)), some(result)) }
+
   @read(error.found(state.trees.get((@club_id(), id))))
 }
 

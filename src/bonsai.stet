@@ -4,7 +4,8 @@ import ./club { Club, Name }
 import ./growth
 import ./limb { Site }
 import ./shape { Shape }
-import ./tree { Bend, Tree }
+import ./tree { Bend, Tree, only_grew }
+import ./tree_rules
 
 pub const season_length = 24h
 
@@ -31,6 +32,8 @@ pub fn from_nursery(seed: u32) -> Tree {
 
 pub fn Bonsai.turn_season(edit self, club: Club) {
   claim @tree.age == (old @tree).age + 1 and @next_season_at == old @next_season_at + 24h
+  claim only_grew(old @tree, @tree) and tree_rules.all_hold(old @tree, @tree)
+  claim @shape == old @shape
   claim if @tree.age % 4 == 0 {
     @caretaker == club.next_after(old @caretaker)
   } else {
@@ -61,7 +64,7 @@ spec fn is_possible(on: Tree, limb: Int, action: Action) -> Bool {
   }
 }
 
-spec fn was_done(before: Tree, after: Tree, limb: Int, action: Action) -> Bool {
+pub spec fn was_done(before: Tree, after: Tree, limb: Int, action: Action) -> Bool {
   match action {
     :cut => tree.was_cut(before, after, limb)
     :pinch(site) => tree.was_pinched(before, after, limb, site)
@@ -84,6 +87,7 @@ pub fn Bonsai.tend(edit self, member_id: Str, now: Moment, limb: Int, action: Ac
       and @actions_this_season == old @actions_this_season + 1
   }
 
+  claim @tree.age == (old @tree).age and tree_rules.all_hold(old @tree, @tree)
   claim identical(self, Bonsai {
     ..old self,
     tree: @tree,

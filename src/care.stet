@@ -2,14 +2,16 @@
 import error
 import json { Json }
 import server/http { Request, Response, SignedIn }
+import server/saved_state { Tx }
 import server/verbs { Verbs }
 import ./access
-import ./bonsai { Action, Refusal }
+import ./bonsai { Action, Bonsai, Refusal }
 import ./history { Event }
 import ./limb { Site }
 import ./shape { Score }
-import ./state { database }
+import ./state { State, database }
 import ./tree { Bend }
+import ./tree_rules
 
 pub fn add_routes(edit router: http.Router<Text>) {
   router.write("POST /clubs/:club/trees/:tree/limbs/:limb/cut", cut)
@@ -66,17 +68,49 @@ fn tend(
   action: Action,
 ) -> Response {
   database.write(request, caller, (state, tx) => {
-    before = access.admit(state, tx.user_id, club).tree(state, id)
-    var after = copy before
-    after.tend(tx.user_id, tx.now, limb, action) catch refusal { fail explain(refusal) }
-    state.save_tree(club, id, after)
-
-    happenings = history.between(before.tree, after.tree)
-    http.json_of(200, Outcome {
-      changes: happenings.map(each => Change { limb: each.limb, event: each.event }),
-      score: shape.score(after.tree, after.shape),
-    })
+    http.json_of(200, save_action(edit state, tx, club, id, limb, action))
   })
+}
+
+fn save_action(
+  edit state: State,
+  tx: Tx,
+  club: Str,
+  id: Str,
+  limb: Int,
+  action: Action,
+) -> Outcome {
+  // What's saved is the tree that was named, with just that done to it by its caretaker.
+  claim if succeeds {
+    (old state).tree_at((club, id)) is some(was)
+      and state.tree_at((club, id)) is some(now)
+      and was.caretaker == tx.user_id
+      and tx.now < was.next_season_at
+      and bonsai.was_done(was.tree, now.tree, limb, action)
+      and now.tree.age == was.tree.age
+      and tree_rules.all_hold(was.tree, now.tree)
+      and identical(now, Bonsai {
+        ..was,
+        tree: now.tree,
+        actions_this_season: now.actions_this_season,
+      })
+  }
+
+  claim state.trees.differs_only_at((old state).trees, (club, id))
+
+  before = access.admit(state, tx.user_id, club).tree(state, id)
+  var after = copy before
+  after.tend(tx.user_id, tx.now, limb, action) catch refusal { fail explain(refusal) }
+  state.save_tree(club, id, after)
+  outcome(before, after)
+}
+
+fn outcome(before: Bonsai, after: Bonsai) -> Outcome {
+  happenings = history.between(before.tree, after.tree)
+  Outcome {
+    changes: happenings.map(each => Change { limb: each.limb, event: each.event }),
+    score: shape.score(after.tree, after.shape),
+  }
 }
 
 pub fn explain(refusal: Refusal) -> error.Error {

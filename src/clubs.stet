@@ -1,4 +1,6 @@
 // The routes for clubs and their members.
+part leaving
+
 import codec
 import error
 import json { Json }
@@ -9,7 +11,7 @@ import server/verbs { Verbs }
 import ./access { Viewer }
 import ./bonsai { Bonsai }
 import ./club { Club, Member, Name, max_members }
-import ./state { State, database }
+import ./state { State, TreeKey, database }
 
 pub fn add_routes(edit router: http.Router<Text>) {
   router.write("POST /clubs", found)
@@ -99,28 +101,4 @@ fn remove(caller: SignedIn<Text>, request: Request, club: Str, member: Str) -> R
     tx.withhold_stored_responses(member)
     http.empty(204)
   })
-}
-
-// Takes a deleted account out of its clubs. The library calls it as that member.
-pub fn leave_every_club(edit state: State, edit tx: Tx, _member_id: Str) {
-  for id in state.clubs.all_with_key(it => it.member, tx.user_id).keys() {
-    remove_member(edit state, access.admit(state, tx.user_id, id), tx.user_id, tx.now)
-  }
-}
-
-fn remove_member(edit state: State, viewer: Viewer, member_id: Str, now: Moment) {
-  id = viewer.club_id()
-  members = viewer.club.members.filter(member => member.id != member_id)
-  if members.is_empty() {
-    for key in state.trees.all().under(id).keys() { state.discard_tree(key, now) }
-    return state.clubs.remove(id)
-  }
-
-  for (tree_id, bonsai) in viewer.trees(state) {
-    if bonsai.caretaker != member_id { continue }
-    state.save_tree(id, tree_id, Bonsai { ..bonsai, caretaker: viewer.club.next_after(member_id) })
-  }
-
-  // The code changes, or the old one would let them back in.
-  state.clubs.put(id, Private(id, Club { ..viewer.club, members, code: new_code() }))
 }

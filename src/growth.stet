@@ -50,6 +50,7 @@ pub fn advance(edit tree: Tree, seed: u32) {
 
   // However light is worked out, nothing comes in winter, or from a bud with no leaves.
   claim 0 <= tree.gathered - (old tree).gathered <= (old tree).tuft_count() * full_yield(tree.age)
+  claim tree.reserve - (old tree).reserve <= tree.gathered - (old tree).gathered
 
   canopy = Canopy(tree)
   tufts = lit_tufts(canopy)
@@ -78,7 +79,10 @@ pub fn advance(edit tree: Tree, seed: u32) {
 
 // What each part of a season may do, once the tree has aged and gathered its energy.
 spec fn grew_in_season(before: Tree, after: Tree) -> Bool {
-  only_grew(before, after) and after.age == before.age and after.gathered == before.gathered
+  only_grew(before, after)
+    and after.age == before.age
+    and after.gathered == before.gathered
+    and after.reserve <= before.reserve
 }
 
 proof fn growth_adds_up(first: Tree, second: Tree, third: Tree) {

@@ -87,6 +87,9 @@ pub spec fn Limb.needs_wire_for(self, seasons: Int) -> Bool {
 
 pub fn Limb.seasons_to_set(self) -> Size {
   claim @needs_wire_for(result)
+  claim every seasons: Int {
+    if @needs_wire_for(seasons) { seasons == result }
+  }
 
   fewest_seasons_to_set + @thickness() / 6
 }

@@ -11,7 +11,7 @@ import ./bonsai { Bonsai }
 import ./growth { Season, season_at, year_at }
 import ./history { Event }
 import ./shape { Score, Shape }
-import ./state { Entry, State, TreeKey, Year, database }
+import ./state { Entry, EntryKey, State, TreeKey, Year, YearKey, database }
 import ./views { Person }
 
 pub fn add_routes(edit router: http.Router<Text>) {
@@ -22,8 +22,29 @@ pub fn add_routes(edit router: http.Router<Text>) {
   )
 }
 
+// The only changes are new records, of trees that are there.
+pub spec fn only_added_to(before: State, after: State) -> Bool {
+  keeps_history = every key: EntryKey {
+    identical(after.history.row(key), before.history.row(key))
+      or (before.history.row(key) is none and after.trees.row((key.0, key.1)) is not none)
+  }
+
+  keeps_years = every key: YearKey {
+    identical(after.years.row(key), before.years.row(key))
+      or (before.years.row(key) is none and after.trees.row((key.0, key.1)) is not none)
+  }
+
+  keeps_history
+    and keeps_years
+    and identical(after.clubs, before.clubs)
+    and identical(after.trees, before.trees)
+}
+
 // Adds to the records of a tree that this change has planted or edited.
 pub fn add(edit state: State, edit tx: Tx, key: TreeKey, was: Bonsai?, now: Bonsai) {
+  require state.trees.has(key)
+  claim only_added_to(old state, state)
+
   (club_id, tree_id) = key
   happenings = if was is some(before) {
     history.between(before.tree, now.tree)
@@ -53,6 +74,8 @@ const sweep_size = 1_000
 
 // Removes some of a discarded tree's records, and comes back for the rest.
 fn sweep(edit state: State, edit tx: Tx, key: TreeKey) {
+  if state.trees.has(key) { panic("a discarded tree's id isn't used again") }
+
   entries = state.history.remove_range(:under(key), sweep_size)
   years = state.years.remove_range(:under(key), sweep_size)
   if entries.is_empty() and years.is_empty() {

@@ -9,9 +9,11 @@ pub fn add_job(edit router: http.Router<Text>) {
   router.background(() => jobs.when_due(database, s => s.trees.times(it => it.next_season), turn))
 }
 
-fn turn(edit state: State, edit _tx: Tx, key: TreeKey) {
+fn turn(edit state: State, edit tx: Tx, key: TreeKey) {
   (club_id, id) = key
   (club, before) = access.for_season(state, key)
+  if not before.is_behind(tx.now) { panic("the job only runs for a tree that's due") }
+
   var bonsai = copy before
   bonsai.turn_season(club)
   state.save_tree(club_id, id, bonsai)

@@ -63,6 +63,18 @@ pub State is store.Tables
 
 pub const database = saved_state.Database<State>.new()
 
+pub spec fn State.club_at(self, id: Text) -> Club? {
+  @clubs.row(id)?.read(private_rows.read_as(id))
+}
+
+pub spec fn State.tree_at(self, key: TreeKey) -> Bonsai? {
+  @trees.row(key)?.read(private_rows.read_as(key.0))
+}
+
+pub fn State.plant_tree(edit self, club_id: Str, id: Str, take bonsai: Bonsai) {
+  @trees.insert((club_id, id), Private(club_id, bonsai))
+}
+
 pub fn State.save_tree(edit self, club_id: Str, id: Str, take bonsai: Bonsai) {
   @trees.put((club_id, id), Private(club_id, bonsai))
 }
@@ -78,6 +90,8 @@ pub State is saved_state.Stored {
 
   // Records are added here, so that no route or job can change a tree without them.
   fn add_to_change(before: State, edit after: State, edit tx: Tx) {
+    claim records.only_added_to(old after, after)
+
     var changed = List<(TreeKey, Bonsai?, Bonsai)>()
     _ = after.trees.all_changes(before.trees, (key, was, now) => {
       reader = private_rows.read_as(key.0)
@@ -85,7 +99,11 @@ pub State is saved_state.Stored {
       true
     })
 
-    for (key, was, now) in changed { records.add(edit after, edit tx, key, was, now) }
+    for (key, was, now) in changed {
+      invariant records.only_added_to(old after, after)
+
+      records.add(edit after, edit tx, key, was, now)
+    }
   }
 
   // This runs after every change, whichever route or job made it. If a rule is broken, nothing is
@@ -96,25 +114,30 @@ pub State is saved_state.Stored {
 
     only_willing = clubs.all_changes(before.clubs, (id, was, now) => {
       reader = private_rows.read_as(id)
-      only_in(now?.read(reader), was?.read(reader)).all(joiner => joiner == tx.user_id)
+      all_are_in(now?.read(reader), was?.read(reader), apart_from: tx.user_id)
     })
 
-    tx.guard_rule("nobody else can add you to a club", only_willing)
+    kept_only_willing = tx.keeps_rule("nobody else can add you to a club", only_willing)
+    proved require kept_only_willing
 
     only_judge_removes = clubs.all_changes(before.clubs, (id, was, now) => {
       reader = private_rows.read_as(id)
       was?.read(reader)?.judge() == tx.user_id
-        or only_in(was?.read(reader), now?.read(reader)).all(leaver => leaver == tx.user_id)
+        or all_are_in(was?.read(reader), now?.read(reader), apart_from: tx.user_id)
     })
 
-    tx.guard_rule("only the judge can remove someone else", only_judge_removes)
+    kept_only_judge_removes =
+      tx.keeps_rule("only the judge can remove someone else", only_judge_removes)
+    proved require kept_only_judge_removes
 
     only_judge_plants = trees.all_changes(before.trees, ((club_id, _), was, now) => {
       (was is none) == (now is none)
         or before.clubs.get(club_id)?.read(private_rows.read_as(club_id))?.judge() == tx.user_id
     })
 
-    tx.guard_rule("only the judge can plant or discard a tree", only_judge_plants)
+    kept_only_judge_plants =
+      tx.keeps_rule("only the judge can plant or discard a tree", only_judge_plants)
+    proved require kept_only_judge_plants
 
     // This can be broken by saving a tree, or by changing its club.
     in_care = trees.all_changes(before.trees, ((club_id, _), _, now) => {
@@ -128,27 +151,22 @@ pub State is saved_state.Stored {
 
     tx.guard_rule("a tree's caretaker is in its club", in_care)
 
-    _ = trees.all_changes(before.trees, ((club_id, _), old_row, new_row) => {
-      reader = private_rows.read_as(club_id)
-      if old_row?.read(reader) is some(was) and new_row?.read(reader) is some(now) {
-        guard_tree_edit(was, now, clubs.get(club_id)?.read(reader), edit tx)
-      }
-
-      true
-    })
+    tree_edit_rules(before, after, edit tx)
 
     // A record can only be added, until its tree is discarded.
     history_is_fixed = entries.all_changes(before.history, ((club_id, tree_id, _, _), was, now) => {
       was is none or (now is none and not trees.has((club_id, tree_id)))
     })
 
-    tx.guard_rule("a limb's history is never rewritten", history_is_fixed)
+    kept_history_is_fixed = tx.keeps_rule("a limb's history is never rewritten", history_is_fixed)
+    proved require kept_history_is_fixed
 
     years_are_fixed = years.all_changes(before.years, ((club_id, tree_id, _), was, now) => {
       was is none or (now is none and not trees.has((club_id, tree_id)))
     })
 
-    tx.guard_rule("a year's score is final", years_are_fixed)
+    kept_years_are_fixed = tx.keeps_rule("a year's score is final", years_are_fixed)
+    proved require kept_years_are_fixed
 
     // A request may break these quotas, and then gets 409 with the message.
     has_room = trees.all_changes(before.trees, ((id, _), _, _) => trees.count_under(id) <= 24)
@@ -163,52 +181,87 @@ pub State is saved_state.Stored {
   }
 }
 
-// The rules for a tree that a change has edited.
-fn guard_tree_edit(was: Bonsai, now: Bonsai, club: read Club?, edit tx: Tx) {
-  has_aged = now.tree.age != was.tree.age
-  on_time = if has_aged {
+// Whether `rule` holds for each tree that a change has edited. It's given the tree as it was, as it
+// is now, and its club.
+inline fn all_tree_edits(
+  before: State,
+  after: State,
+  rule: fn(Bonsai, Bonsai, read Club?) -> Bool,
+) -> Bool {
+  after.trees.all_changes(before.trees, ((club_id, _), old_row, new_row) => {
+    reader = private_rows.read_as(club_id)
+    was = old_row?.read(reader) else return true
+    now = new_row?.read(reader) else return true
+    rule(was, now, after.clubs.get(club_id)?.read(reader))
+  })
+}
+
+fn tree_edit_rules(before: State, after: State, edit tx: Tx) {
+  on_time = all_tree_edits(before, after, (was, now, _) => {
+    if now.tree.age == was.tree.age { return now.next_season_at == was.next_season_at }
     now.tree.age == was.tree.age + 1
       and was.next_season_at <= tx.now
       and now.next_season_at == was.next_season_at + 24h
-  } else {
-    now.next_season_at == was.next_season_at
-  }
+  })
 
-  tx.guard_rule("a tree ages one season a day", on_time)
+  kept_on_time = tx.keeps_rule("a tree ages one season a day", on_time)
+  proved require kept_on_time
 
-  by_caretaker = if has_aged {
-    only_grew(was.tree, now.tree)
-  } else {
+  by_caretaker = all_tree_edits(before, after, (was, now, _) => {
+    if now.tree.age != was.tree.age { return only_grew(was.tree, now.tree) }
     now.tree == was.tree or (tx.user_id == was.caretaker and tx.now < was.next_season_at)
-  }
+  })
 
-  tx.guard_rule("only its caretaker can work on a tree", by_caretaker)
+  kept_by_caretaker = tx.keeps_rule("only its caretaker can work on a tree", by_caretaker)
+  proved require kept_by_caretaker
 
-  by_judge = now.shape == was.shape or club?.judge() == tx.user_id
-  tx.guard_rule("only the judge can set a tree's shape", by_judge)
+  by_judge = all_tree_edits(before, after, (was, now, club) => {
+    now.shape == was.shape or club?.judge() == tx.user_id
+  })
 
-  tx.guard_rule("a limb that was cut never comes back", tree_rules.stays_cut(was.tree, now.tree))
-  tx.guard_rule(
-    "energy comes from leaves, and is spent once",
-    tree_rules.energy_is_earned(was.tree, now.tree),
-  )
-  tx.guard_rule(
-    "a bend lasts just if its wire had set",
-    tree_rules.bends_are_earned(was.tree, now.tree),
-  )
-  tx.guard_rule("a scar is for life", tree_rules.scars_last(was.tree, now.tree))
+  kept_by_judge = tx.keeps_rule("only the judge can set a tree's shape", by_judge)
+  proved require kept_by_judge
 
-  turn_is_over = (has_aged and now.tree.age % 4 == 0) or club?.has(was.caretaker) != true
-  tx.guard_rule(
-    "a caretaker has a tree until spring",
-    now.caretaker == was.caretaker or turn_is_over,
-  )
+  stays_cut =
+    all_tree_edits(before, after, (was, now, _) => { tree_rules.stays_cut(was.tree, now.tree) })
+
+  kept_stays_cut = tx.keeps_rule("a limb that was cut never comes back", stays_cut)
+  proved require kept_stays_cut
+
+  energy = all_tree_edits(before, after, (was, now, _) => {
+    tree_rules.energy_is_earned(was.tree, now.tree)
+  })
+
+  kept_energy = tx.keeps_rule("energy comes from leaves, and is spent once", energy)
+  proved require kept_energy
+
+  bends = all_tree_edits(before, after, (was, now, _) => {
+    tree_rules.bends_are_earned(was.tree, now.tree)
+  })
+
+  kept_bends = tx.keeps_rule("a bend lasts just if its wire had set", bends)
+  proved require kept_bends
+
+  scars = all_tree_edits(before, after, (was, now, _) => tree_rules.scars_last(was.tree, now.tree))
+  kept_scars = tx.keeps_rule("a scar is for life", scars)
+  proved require kept_scars
+
+  until_spring = all_tree_edits(before, after, (was, now, club) => {
+    now.caretaker == was.caretaker or is_new_year(was, now) or club?.has(was.caretaker) != true
+  })
+
+  kept_until_spring = tx.keeps_rule("a caretaker has a tree until spring", until_spring)
+  proved require kept_until_spring
 }
 
-// The ids of those who are members of the first club and not of the second.
-fn only_in(first: read Club?, second: read Club?) -> List<Text> {
-  club = first else return []
-  club.members.map(member => member.id).filter(id => second?.has(id) != true)
+fn is_new_year(was: Bonsai, now: Bonsai) -> Bool {
+  now.tree.age != was.tree.age and now.tree.age % 4 == 0
+}
+
+// Whether every member of the first club is in the second too, with that one exception.
+fn all_are_in(first: read Club?, second: read Club?, apart_from: Str) -> Bool {
+  club = first else return true
+  club.members.all(member => member.id == apart_from or second?.has(member.id) == true)
 }
 
 fn is_in_care(bonsai: read Bonsai?, club: read Club?) -> Bool {

@@ -72,6 +72,8 @@ pub type Tree {
   }
   // Only these four do a caretaker's work.
   claim every method except [cut, pinch, wire, unwire] { only_grew(old self, self) }
+  // Wood that was cut off stays cut off.
+  claim every method { @pruned >= old @pruned }
   // Energy only comes with a new season.
   claim every method { @gathered == old @gathered or @age == old @age + 1 }
 
@@ -132,7 +134,11 @@ pub fn seedling(angle: Angle) -> Tree {
 }
 
 // How many of its buds have leaves.
-pub fn Tree.tuft_count(self) -> Int { @limbs.values().sum(limb => limb.tuft_count()) }
+pub fn Tree.tuft_count(self) -> Int {
+  claim never panics
+
+  @limbs.values().sum(limb => limb.tuft_count())
+}
 
 // Ages the tree by a season, in which it gathers as much of `sunlight` as it can store.
 pub fn Tree.begin_season(edit self, sunlight: Size) {

@@ -52,3 +52,10 @@ pub fn scars_last(before: Tree, after: Tree) -> Bool {
     now.is_scarred(after.age) == (before.limbs.get(id) is some(was) and was.is_scarred(after.age))
   }
 }
+
+pub spec fn all_hold(before: Tree, after: Tree) -> Bool {
+  stays_cut(before, after)
+    and energy_is_earned(before, after)
+    and bends_are_earned(before, after)
+    and scars_last(before, after)
+}

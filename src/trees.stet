@@ -41,7 +41,7 @@ fn plant(caller: SignedIn<Text>, request: Request, club: Str, new: NewTree) -> R
     }
 
     id = tx.new_id()
-    state.save_tree(club, id, planted)
+    state.plant_tree(club, id, planted)
     Created(views.tree_view(viewer.club, id, planted)).respond()
   })
 }

@@ -1,0 +1,92 @@
+// What becomes of a club and its trees when a member leaves.
+part of clubs
+
+// Neither the club nor any of its trees has changed.
+spec fn is_left_alone(before: State, after: State, id: Text) -> Bool {
+  identical(after.clubs.row(id), before.clubs.row(id)) and every key: TreeKey {
+    key.0 != id or identical(after.trees.row(key), before.trees.row(key))
+  }
+}
+
+// The tree is as it was, unless it was the leaver's and has gone to the next member.
+spec fn is_handed_on(before: State, after: State, key: TreeKey, leaver: Str) -> Bool {
+  was = before.tree_at(key) else return identical(after.trees.row(key), before.trees.row(key))
+  now = after.tree_at(key) else return false
+  identical(now, Bonsai { ..was, caretaker: now.caretaker })
+    and (was.caretaker == leaver or now.caretaker == was.caretaker)
+}
+
+// The club has lost just that member, or has ended, with its trees, if they were the last.
+spec fn has_left(before: State, after: State, id: Text, leaver: Str) -> Bool {
+  was = before.club_at(id) else return false
+  if after.clubs.row(id) is none {
+    return every member in was.members { member.id == leaver }
+      and every key: TreeKey { key.0 != id or after.trees.row(key) is none }
+  }
+
+  now = after.club_at(id) else return false
+  every member in now.members { member.id != leaver and was.has(member.id) }
+    and every member in was.members { member.id == leaver or now.has(member.id) }
+    and every key: TreeKey { key.0 != id or is_handed_on(before, after, key, leaver) }
+}
+
+// Takes a deleted account out of its clubs. The library calls it as that member.
+pub fn leave_every_club(edit state: State, edit tx: Tx, _member_id: Str) {
+  claim if succeeds {
+    every id: Text {
+      is_left_alone(old state, state, id) or has_left(old state, state, id, tx.user_id)
+    }
+  }
+
+  for id in state.clubs.all_with_key(it => it.member, tx.user_id).keys() {
+    invariant every each: Text {
+      is_left_alone(old state, state, each) or has_left(old state, state, each, tx.user_id)
+    }
+
+    remove_member(edit state, access.admit(state, tx.user_id, id), tx.user_id, tx.now)
+  }
+}
+
+fn remove_member(edit state: State, viewer: Viewer, member_id: Str, now: Moment) {
+  proved require state.club_at(viewer.club_id()) == viewer.club
+  claim if succeeds { has_left(old state, state, viewer.club_id(), member_id) }
+  claim every other: Text {
+    other == viewer.club_id() or is_left_alone(old state, state, other)
+  }
+
+  id = viewer.club_id()
+  keys = state.trees.all().under(id).keys()
+  members = viewer.club.members.filter(member => member.id != member_id)
+  if members.is_empty() {
+    for done, key in keys {
+      invariant every each: TreeKey {
+        each.0 == id or identical(state.trees.row(each), (old state).trees.row(each))
+      }
+
+      invariant every each: TreeKey {
+        if each.0 == id and state.trees.row(each) is not none { keys[done..].has(each) }
+      }
+
+      state.discard_tree(key, now)
+    }
+
+    return state.clubs.remove(id)
+  }
+
+  for (_, tree_id) in keys {
+    invariant every each: TreeKey {
+      each.0 == id or identical(state.trees.row(each), (old state).trees.row(each))
+    }
+
+    invariant every each: TreeKey {
+      each.0 != id or is_handed_on(old state, state, each, member_id)
+    }
+
+    bonsai = viewer.tree(state, tree_id)
+    if bonsai.caretaker != member_id { continue }
+    state.save_tree(id, tree_id, Bonsai { ..bonsai, caretaker: viewer.club.next_after(member_id) })
+  }
+
+  // The code changes, or the old one would let them back in.
+  state.clubs.put(id, Private(id, Club { ..viewer.club, members, code: new_code() }))
+}
