@@ -36,6 +36,7 @@ pub fn Bonsai.turn_season(edit self, club: Club) {
   claim @shape == old @shape
   claim if @tree.age % 4 == 0 {
     @caretaker == club.next_after(old @caretaker)
+      and club.is_followed_by(old @caretaker, @caretaker)
   } else {
     @caretaker == old @caretaker
   }

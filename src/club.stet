@@ -13,22 +13,45 @@ pub data Club { name: Name, code: Text, members: List<Member> }
   where 1 <= members.size <= max_members
 
 // The judge is whoever has been a member for longest.
-pub fn Club.judge(self) -> Str { @members[0].id }
+pub fn Club.judge(self) -> Str {
+  // The routes and the rules both call this and `has`, so only their claims would notice a slip.
+  claim result == @members[0].id
 
-pub fn Club.has(self, member_id: Str) -> Bool { @members.any(member => member.id == member_id) }
+  @members[0].id
+}
 
-spec fn Club.lists_nobody_twice(self) -> Bool {
-  every i in 0..@members.size {
-    every j in 0..i { @members[i].id != @members[j].id }
+pub fn Club.has(self, member_id: Str) -> Bool {
+  claim result == any member in @members { member.id == member_id }
+
+  @members.any(member => member.id == member_id)
+}
+
+spec fn all_differ(members: [Member]) -> Bool {
+  every i in 0..members.size {
+    every j in 0..i { members[i].id != members[j].id }
+  }
+}
+
+pub spec fn Club.lists_nobody_twice(self) -> Bool { all_differ(@members) }
+
+pub fn Club.members_without(self, member_id: Str) -> List<Member> {
+  claim every member in result { member.id != member_id and @has(member.id) }
+  claim every member in @members { member.id == member_id or result.has(member) }
+  claim if @lists_nobody_twice() { all_differ(result) }
+
+  @members.filter(member => member.id != member_id)
+}
+
+pub spec fn Club.is_followed_by(self, member_id: Str, next_id: Str) -> Bool {
+  any i in 0..@members.size {
+    @members[i].id == member_id
+      and next_id == @members[if i == @members.size - 1 { 0 } else { i + 1 }].id
   }
 }
 
 // Whose turn follows this member's.
 pub fn Club.next_after(self, member_id: Str) -> Str {
-  claim any i in 0..@members.size {
-    @members[i].id == member_id
-      and result == @members[if i == @members.size - 1 { 0 } else { i + 1 }].id
-  }
+  claim @is_followed_by(member_id, result)
 
   // Nobody keeps a tree for a second year while someone else is waiting.
   claim if @members.size > 1 and @lists_nobody_twice() { result != member_id }

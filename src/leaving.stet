@@ -12,8 +12,13 @@ spec fn is_left_alone(before: State, after: State, id: Text) -> Bool {
 spec fn is_handed_on(before: State, after: State, key: TreeKey, leaver: Str) -> Bool {
   was = before.tree_at(key) else return identical(after.trees.row(key), before.trees.row(key))
   now = after.tree_at(key) else return false
+  club = before.club_at(key.0) else return false
   identical(now, Bonsai { ..was, caretaker: now.caretaker })
-    and (was.caretaker == leaver or now.caretaker == was.caretaker)
+    and if was.caretaker == leaver {
+      club.is_followed_by(leaver, now.caretaker)
+    } else {
+      now.caretaker == was.caretaker
+    }
 }
 
 // The club has lost just that member, or has ended, with its trees, if they were the last.
@@ -27,6 +32,7 @@ spec fn has_left(before: State, after: State, id: Text, leaver: Str) -> Bool {
   now = after.club_at(id) else return false
   every member in now.members { member.id != leaver and was.has(member.id) }
     and every member in was.members { member.id == leaver or now.has(member.id) }
+    and (now.lists_nobody_twice() or not was.lists_nobody_twice())
     and every key: TreeKey { key.0 != id or is_handed_on(before, after, key, leaver) }
 }
 
@@ -38,10 +44,14 @@ pub fn leave_every_club(edit state: State, edit tx: Tx, _member_id: Str) {
     }
   }
 
+  claim if succeeds and (old state).is_valid() { state.is_valid() }
+
   for id in state.clubs.all_with_key(it => it.member, tx.user_id).keys() {
     invariant every each: Text {
       is_left_alone(old state, state, each) or has_left(old state, state, each, tx.user_id)
     }
+
+    invariant if (old state).is_valid() { state.is_valid() }
 
     remove_member(edit state, access.admit(state, tx.user_id, id), tx.user_id, tx.now)
   }
@@ -50,43 +60,94 @@ pub fn leave_every_club(edit state: State, edit tx: Tx, _member_id: Str) {
 fn remove_member(edit state: State, viewer: Viewer, member_id: Str, now: Moment) {
   proved require state.club_at(viewer.club_id()) == viewer.club
   claim if succeeds { has_left(old state, state, viewer.club_id(), member_id) }
+  claim if succeeds and (old state).is_valid() { state.is_valid() }
   claim every other: Text {
     other == viewer.club_id() or is_left_alone(old state, state, other)
   }
 
   id = viewer.club_id()
-  keys = state.trees.all().under(id).keys()
-  members = viewer.club.members.filter(member => member.id != member_id)
+  members = viewer.club.members_without(member_id)
   if members.is_empty() {
-    for done, key in keys {
-      invariant every each: TreeKey {
-        each.0 == id or identical(state.trees.row(each), (old state).trees.row(each))
-      }
+    discard_trees(edit state, id, now)
+    state.clubs.remove(id)
+  } else {
+    hand_on_trees(edit state, viewer, member_id)
 
-      invariant every each: TreeKey {
-        if each.0 == id and state.trees.row(each) is not none { keys[done..].has(each) }
-      }
-
-      state.discard_tree(key, now)
-    }
-
-    return state.clubs.remove(id)
+    // The code changes, or the old one would let them back in.
+    state.clubs.put(id, Private(id, Club { ..viewer.club, members, code: new_code() }))
   }
 
-  for (_, tree_id) in keys {
+  proof leaving_keeps_it_valid(old state, state, id, member_id)
+}
+
+spec fn changes_only_trees_of(before: State, after: State, id: Str) -> Bool {
+  identical(after.clubs, before.clubs) and every key: TreeKey {
+    key.0 == id or identical(after.trees.row(key), before.trees.row(key))
+  }
+}
+
+fn discard_trees(edit state: State, id: Str, now: Moment) {
+  claim changes_only_trees_of(old state, state, id)
+  claim every key: TreeKey { key.0 != id or state.trees.row(key) is none }
+
+  keys = state.trees.all().under(id).keys()
+  for done, key in keys {
+    invariant changes_only_trees_of(old state, state, id)
     invariant every each: TreeKey {
-      each.0 == id or identical(state.trees.row(each), (old state).trees.row(each))
+      if each.0 == id and state.trees.row(each) is not none { keys[done..].has(each) }
     }
 
-    invariant every each: TreeKey {
-      each.0 != id or is_handed_on(old state, state, each, member_id)
-    }
+    state.discard_tree(key, now)
+  }
+}
 
-    bonsai = viewer.tree(state, tree_id)
-    if bonsai.caretaker != member_id { continue }
-    state.save_tree(id, tree_id, Bonsai { ..bonsai, caretaker: viewer.club.next_after(member_id) })
+fn hand_on_trees(edit state: State, viewer: Viewer, leaver: Str) {
+  proved require state.club_at(viewer.club_id()) == viewer.club
+  claim changes_only_trees_of(old state, state, viewer.club_id())
+  claim if succeeds {
+    every key: TreeKey {
+      key.0 != viewer.club_id() or is_handed_on(old state, state, key, leaver)
+    }
   }
 
-  // The code changes, or the old one would let them back in.
-  state.clubs.put(id, Private(id, Club { ..viewer.club, members, code: new_code() }))
+  id = viewer.club_id()
+  keys = state.trees.all().under(id).keys()
+  prove every each in keys { each.0 == id }
+  prove every j in 0..keys.size {
+    every i in 0..j { keys[i] != keys[j] }
+  }
+
+  for done, key in keys {
+    invariant changes_only_trees_of(old state, state, id)
+    invariant every each: TreeKey {
+      keys[..done].has(each) or identical(state.trees.row(each), (old state).trees.row(each))
+    }
+
+    invariant every i in 0..done { is_handed_on(old state, state, keys[i], leaver) }
+
+    prove not keys[..done].has(key)
+    bonsai = viewer.tree(state, key.1)
+    prove identical((old state).tree_at(key), some(bonsai))
+    if bonsai.caretaker == leaver {
+      state.save_tree(id, key.1, Bonsai { ..bonsai, caretaker: viewer.club.next_after(leaver) })
+    }
+
+    prove is_handed_on(old state, state, key, leaver)
+  }
+}
+
+proof fn leaving_keeps_it_valid(before: State, after: State, id: Text, leaver: Str) {
+  require has_left(before, after, id, leaver)
+  require every other: Text { other == id or is_left_alone(before, after, other) }
+  claim if before.is_valid() { after.is_valid() }
+
+  if before.is_valid() {
+    prove every key: TreeKey { after.is_cared_for(key) } by {
+      prove before.is_cared_for(key)
+      prove key.0 == id or is_left_alone(before, after, key.0)
+      prove if key.0 == id and after.clubs.row(id) is not none {
+        is_handed_on(before, after, key, leaver)
+      }
+    }
+  }
 }

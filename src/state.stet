@@ -71,6 +71,22 @@ pub spec fn State.tree_at(self, key: TreeKey) -> Bonsai? {
   @trees.row(key)?.read(private_rows.read_as(key.0))
 }
 
+pub spec fn State.is_cared_for(self, key: TreeKey) -> Bool {
+  @trees.row(key) is none
+    or (@tree_at(key) is some(bonsai)
+      and @club_at(key.0) is some(club)
+      and club.has(bonsai.caretaker))
+}
+
+// What a proof may assume of the rows that a change doesn't read. Every change keeps it true.
+pub spec fn State.is_valid(self) -> Bool {
+  every key: TreeKey { @is_cared_for(key) } and every id: Text {
+    if @club_at(id) is some(club) { club.lists_nobody_twice() }
+  }
+}
+
+pub proof fn new_state_is_valid() { claim State {}.is_valid() }
+
 pub fn State.plant_tree(edit self, club_id: Str, id: Str, take bonsai: Bonsai) {
   @trees.insert((club_id, id), Private(club_id, bonsai))
 }
@@ -150,6 +166,10 @@ pub State is saved_state.Stored {
       })
 
     tx.guard_rule("a tree's caretaker is in its club", in_care)
+    if not tx.skips_proof {
+      proved require if before.is_valid() { after.is_valid() }
+      proved require if before.is_valid() { in_care }
+    }
 
     tree_edit_rules(before, after, edit tx)
 
@@ -223,8 +243,7 @@ fn tree_edit_rules(before: State, after: State, edit tx: Tx) {
   proved require kept_by_judge
 
   stays_cut =
-    all_tree_edits(before, after, (was, now, _) => { tree_rules.stays_cut(was.tree, now.tree) })
-
+    all_tree_edits(before, after, (was, now, _) => tree_rules.stays_cut(was.tree, now.tree))
   kept_stays_cut = tx.keeps_rule("a limb that was cut never comes back", stays_cut)
   proved require kept_stays_cut
 
@@ -252,6 +271,14 @@ fn tree_edit_rules(before: State, after: State, edit tx: Tx) {
 
   kept_until_spring = tx.keeps_rule("a caretaker has a tree until spring", until_spring)
   proved require kept_until_spring
+
+  passes_on = all_tree_edits(before, after, (was, now, club) => {
+    not is_new_year(was, now)
+      or (club?.has(was.caretaker) == true and club?.next_after(was.caretaker) == now.caretaker)
+  })
+
+  kept_passes_on = tx.keeps_rule("a tree passes to the next member each spring", passes_on)
+  proved require kept_passes_on
 }
 
 fn is_new_year(was: Bonsai, now: Bonsai) -> Bool {

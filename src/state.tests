@@ -138,6 +138,24 @@ test "a caretaker has a tree until spring" {
   expect in_summer == rule
 }
 
+// The rule that stops Di's tree from going to this member as its winter ends.
+fn broken_by_passing_to(member_id: Str) -> Text? {
+  broken_rule(
+    "",
+    after_time: 1h,
+    prepare: state => age_elm(edit state, 3, 0s),
+    make_edit: state => {
+      age_elm(edit state, 1, 24h)
+      edit_elm(edit state, elm => elm.caretaker = member_id)
+    },
+  )
+}
+
+test "a tree passes to the next member each spring" {
+  expect broken_by_passing_to("ann") is none
+  expect broken_by_passing_to(each("bo", "di")) == "a tree passes to the next member each spring"
+}
+
 test "a limb's history is never rewritten" {
   rule = "a limb's history is never rewritten"
   expect broken_rule("di", state => put_entry(edit state, "second", :cut)) is none
