@@ -17,13 +17,13 @@ pub data Bonsai {
   name: Name,
   shape: Shape,
   tree: Tree,
-  seed: u32,        // It's never shown, or a player could work out the tree's future.
+  seed: u64,        // It's never shown, or a player could work out the tree's future.
   caretaker: Text,  // A member's id.
   next_season_at: Moment,
   actions_this_season: Size = 0,
 }
 
-pub fn from_nursery(seed: u32) -> Tree {
+pub fn from_nursery(seed: u64) -> Tree {
   var rng = random.new(seed)
   var sapling = tree.seedling(rng.between(-12, 12))
   for _ in 0..nursery_seasons { growth.advance(edit sapling, seed) }

@@ -39,7 +39,7 @@ pub fn full_yield(age: Int) -> Int {
 }
 
 // Moves a tree on to its next season. The same tree and seed always give the same result.
-pub fn advance(edit tree: Tree, seed: u32) {
+pub fn advance(edit tree: Tree, seed: u64) {
   claim tree.age == (old tree).age + 1 and only_grew(old tree, tree)
 
   // It gathers what the leaves that it had yield in their light, as far as it can store that.

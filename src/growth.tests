@@ -1,7 +1,7 @@
 import ./limb { Bud }
 import ./tree { max_limbs, seedling }
 
-fn grown(seed: u32, seasons: Int) -> Tree {
+fn grown(seed: u64, seasons: Int) -> Tree {
   var tree = seedling(0)
   for _ in 0..seasons { advance(edit tree, seed) }
   tree
@@ -29,6 +29,8 @@ test "shoots grow in spring and summer, wood thickens in autumn, and winter is a
 test "the seed decides how a tree grows" {
   expect grown(1, 12) == grown(1, 12) and grown(1, 12) != grown(2, 12)
 }
+
+test "every bit of the seed counts" { expect grown(u64(1) << each(0..64), 12) != grown(0, 12) }
 
 // A trunk with a short shoot to each side, whose buds are the only ones awake. Limb 2 points up and
 // right, and limb 3 has the given angle. Returns how much each then grows in a small flush.
@@ -74,7 +76,7 @@ test "a pinched bud doesn't grow for two years, and then does" {
   expect tree.limbs[trunk].bud(:tip) is :grown
 }
 
-test "a tree that's cut back to a stump wakes its buds, and grows again" (seed: u32) {
+test "a tree that's cut back to a stump wakes its buds, and grows again" (seed: u64) {
   var tree = grown(seed, 11)
   for site in Site.all {
     if child_at(tree, trunk, site) is some(id) { tree.cut(id) }
@@ -97,7 +99,7 @@ type Steps = List<Step> where it.size <= 24
 fn pick(tree: Tree, choice: u8) -> Int { tree.limbs.key_at(Int(choice) % tree.limbs.size) }
 
 // No leaves could gather more than this, in a season of full sun with nothing in their way.
-fn checked_advance(edit tree: Tree, seed: u32) {
+fn checked_advance(edit tree: Tree, seed: u64) {
   before = copy tree
   advance(edit tree, seed)
   in_leaf = before.limbs.values().sum(limb => limb.buds.count(bud => bud is :awake | :pinched(_)))
@@ -106,7 +108,7 @@ fn checked_advance(edit tree: Tree, seed: u32) {
 }
 
 test "however it's treated, a tree keeps some leaves and grows only as they allow" (
-  seed: u32,
+  seed: u64,
   steps: Steps,
 ) {
   var tree = grown(seed, 8)
@@ -129,6 +131,6 @@ test "however it's treated, a tree keeps some leaves and grows only as they allo
   }
 }
 
-test "a sapling has a clear trunk" (seed: u32) {
+test "a sapling has a clear trunk" (seed: u64) {
   expect grown(seed, 12).limbs[trunk].buds == [:grown, :dormant, :dormant]
 }
