@@ -1,11 +1,18 @@
 // Tests that the server keeps its secrets. No route shows or sets a seed, so an operator's programs
 // do that while the server is down.
+import server/private_rows { Private }
+import server/rules
 import server/saved_state
 import server/saved_state_disk
-import server/scenarios { run_command, send_sigterm, start }
+import server/scenarios {
+  Reply, TestClient, anonymous, checkpoint, day, main_host, move_clock, run_command, send_sigterm,
+  served_routes, start, wait,
+}
 import ./access
+import ./bonsai { Bonsai }
+import ./club { Club }
 import ./main
-import ./scenes { found_club, new_tree, sign_up }
+import ./scenes { found_club, join_with, limb_in_leaf, member_path, new_member, new_tree, sign_up }
 import ./state { database }
 
 with scenarios
@@ -15,10 +22,30 @@ fn print_seeds() {
   for key in state.trees.all().keys() { Console.print("{access.for_season(state, key).1.seed}") }
 }
 
+fn set_seeds(seed: u64) {
+  database.change(
+    rules.no_caller(),
+    (state, _) => for key in state.trees.all().keys() {
+      state.save_tree(key.0, key.1, Bonsai { ..access.for_season(state, key).1, seed })
+    },
+  )
+}
+
+fn replace_code(code: Str, new_code: Str) {
+  database.change(rules.no_caller(), (state, _) => {
+    (id, club) = access.club_with_code(state, code)
+    state.clubs.put(id, Private(id, Club { ..club, code: new_code }))
+  })
+}
+
+fn argument(at: Size) -> Text { Env.args()[at].text() }
+
 fn operator(program: Str) -> u8 {
   with saved_state.Store = saved_state_disk.open(database) {
     match program {
       "print-seeds" => print_seeds()
+      "set-seeds" => set_seeds(argument(0).to_u64() else panic("it's a number"))
+      "replace-code" => replace_code(argument(0), argument(1))
       else => panic("there's no such program")
     }
   }
@@ -34,9 +61,9 @@ fn with_operator(scene: fn()) {
   )
 }
 
-fn offline(program: Str, argument: Str = "") -> Text {
+fn offline(program: Str, arguments: Str = "") -> Text {
   send_sigterm()
-  ran = run_command(argument, program: program)
+  ran = run_command(arguments, program: program)
   expect ran.exit_code == 0
   start([])
   ran.stdout
@@ -53,5 +80,158 @@ test "there are too many seeds to try them all" {
     for bit in 0..64 {
       expect 0 < seeds.count(seed => ((seed >> bit) & 1) == 1) < 24
     }
+  })
+}
+
+test "neither the reply to planting nor the log has a seed in it" {
+  with_operator(() => {
+    (since, ann) = (checkpoint(), sign_up("ann"))
+    planted =
+      ann.post("{found_club(ann)}/trees", `{"name":"Yew","shape":{"style":"broom","size":200}}`)
+    expect planted.status() == 201
+    wait(day + 1m, jumps: 2)
+    log = since.log_lines().join("\n")
+    seed = offline("print-seeds").trim().to_u64() else panic("it's a number")
+    for spelling in ["{seed}", seed.hex(1)] {
+      expect not planted.contains(spelling) and not log.contains(spelling)
+    }
+  })
+}
+
+// Ann judges a club whose tree has a past year, and is now in Bo's care. Cy has been removed from
+// it, and Di has only a club of her own.
+data Grove {
+  ann: TestClient,
+  bo: TestClient,
+  cy: TestClient,
+  di: TestClient,
+  club: Text,
+  dis_club: Text,
+  tree: Text,
+  twig: Int,
+  bos_id: Text,
+}
+
+fn grove() -> Grove {
+  (ann, di) = (sign_up("ann"), sign_up("di"))
+  (club, dis_club) = (found_club(ann), found_club(di, "Fern"))
+  (bo, cy) = (new_member(ann, club, "bo"), new_member(ann, club, "cy"))
+  tree = new_tree(ann, club)
+  wait(day * 4 + 1m, jumps: 8)
+  expect ann.delete(member_path(ann, club, 2)).status() == 204
+  (twig, bos_id) = (limb_in_leaf(ann, tree), ann.get(club).text_at("members.1.id"))
+  Grove { ann, bo, cy, di, club, dis_club, tree, twig, bos_id }
+}
+
+// Every route that writes, in an order that lets each of them work.
+const writes: List<(Text, Text, Text)> = [
+  ("POST", "/join", `{"name":"eve","password":"eve password"}`),
+  ("POST", "/login", `{"name":"eve","password":"eve password"}`),
+  ("POST", "/clubs", `{"name":"Lichen"}`),
+  ("POST", "/memberships", `{"code":"0000000000000000000000000000000"}`),
+  ("POST", "/clubs/:club/trees", `{"name":"Yew","shape":{"style":"broom","size":200}}`),
+  ("PUT", "/clubs/:club/trees/:tree/shape", `{"style":"cascade","size":300}`),
+  ("POST", "/clubs/:club/trees/:tree/limbs/:limb/pinch", `{"site":"tip"}`),
+  ("POST", "/clubs/:club/trees/:tree/limbs/:limb/wire", `{"bend":10}`),
+  ("DELETE", "/clubs/:club/trees/:tree/limbs/:limb/wire", ""),
+  ("POST", "/clubs/:club/trees/:tree/limbs/:limb/cut", ""),
+  ("DELETE", "/clubs/:club/trees/:tree", ""),
+  ("DELETE", "/clubs/:club/members/:member", ""),
+  ("DELETE", "/me", ""),
+  ("POST", "/logout", ""),
+]
+
+// Has each client call every route, through both clubs, and returns what they were sent. They call
+// each twice, so that a write that has worked is then refused.
+fn Grove.call_every_route(self, clients: [TestClient]) -> List<Text> {
+  reads = served_routes().filter(((method, _)) => method == "GET")
+  requests = reads.map(((method, pattern)) => (method, pattern, Text())) + writes
+  expect requests.map(((method, pattern, _)) => (method, pattern)).sorted()
+    == served_routes().sorted()
+
+  var seen = List<Text>()
+  for (method, pattern, body) in requests {
+    path = pattern
+      .replace("/clubs/:club/trees/:tree", @tree)
+      .replace("/clubs/:club", @club)
+      .replace(":limb", "{@twig}")
+      .replace(":member", @bos_id)
+    expect not path.contains(":")
+    for client in clients + clients {
+      for target in [path, path.replace(@club, @dis_club)] {
+        seen.push("{client.name} {method} {pattern} {describe(client.call(method, target, body))}")
+      }
+    }
+  }
+
+  seen
+}
+
+// All of a reply that's the same from one run to the next. For a new session, club or tree, that's
+// only the status.
+fn describe(reply: Reply) -> Text {
+  if reply.status() == 201 or reply.contains(`"token":`) { return "{reply.status()}" }
+  headers = reply.header_text.lines().filter(line => not line.starts_with("date:"))
+  "{reply.status()} {headers} {reply.body}"
+}
+
+// Goes on from the same disk in two worlds, and expects these clients to be sent the same in both,
+// which it returns. `set_secret` is told whether it's in the first. The library's `two_worlds` runs
+// out of memory on this server once a scene has a tree.
+fn Grove.expect_hidden_from(
+  self,
+  clients: [TestClient],
+  set_secret: fn(Bool),
+) -> ignorable List<Text> {
+  send_sigterm()
+  files = main_host().edit_disk(disk => copy disk.files)
+  seen = [true, false].map(is_first => {
+    main_host().edit_disk(disk => disk.files = files)
+    start([])
+    set_secret(is_first)
+    replies = @call_every_route(clients)
+    send_sigterm()
+    replies
+  })
+
+  for i, reply in seen[0] { expect reply == seen[1][i] }
+  seen[0]
+}
+
+test "until a tree next grows, no reply to anyone depends on its seed" {
+  with_operator(() => {
+    moss = grove()
+    seen = moss.expect_hidden_from([moss.di, moss.bo, moss.ann], is_first => {
+      _ = offline("set-seeds", "{if is_first { 0 } else { u64.max_value() }}")
+    })
+
+    // Every route worked for someone, but for those that need a password or a code.
+    refused = served_routes().filter(
+      ((method, pattern)) => not seen.any(reply => reply.contains(" {method} {pattern} 20"))
+    )
+    expect refused.map(((_, pattern)) => pattern).sorted() == ["/me", "/memberships"]
+  })
+}
+
+// In the first world, the code that they try is only one digit short.
+test "no reply to anyone but its judge depends on a club's code" {
+  with_operator(() => {
+    moss = grove()
+    moss.expect_hidden_from([anonymous(), moss.di, moss.cy, moss.bo], is_first => {
+      code = (if is_first { "0" } else { "f" }).repeat(32)
+      _ = offline("replace-code", "{moss.ann.get(moss.club).text_at("code")} {code}")
+      expect moss.ann.get(moss.club).text_at("code") == code
+    })
+  })
+}
+
+test "nobody outside a club can tell whether it or its tree is still there" {
+  with_operator(() => {
+    moss = grove()
+    moss.expect_hidden_from([anonymous(), moss.di, moss.cy], is_first => if is_first {
+      for member in [moss.ann, moss.bo] {
+        expect member.delete(member_path(member, moss.club, 0)).status() == 204
+      }
+    })
   })
 }
