@@ -18,6 +18,10 @@ pub fn admit(state: State, member_id: Str, club_id: Str) -> Viewer {
   claim if succeeds { state.club_at(club_id) == result.club }
   claim if succeeds { result.club.members.any(member => member.id == member_id) }
 
+  // Every member gets in, and everyone else gets the same refusal, whether or not the club exists.
+  claim succeeds == (state.club_at(club_id)?.has(member_id) == true)
+  claim if fails refusal { identical(refusal, error.not_found()) }
+
   reader = private_rows.read_as(club_id)
   stored = error.found(state.clubs.get(club_id))
   club = error.found(stored.read(reader))

@@ -56,8 +56,8 @@ fn unwire(caller: Caller, request: Request, club: Str, tree: Str, limb: Int) -> 
   tend(caller, request, club, tree, limb, :unwire)
 }
 
-data Change is Json { limb: Int, event: Event }
-data Outcome is Json { changes: List<Change>, score: Score }
+pub data Change is Json { limb: Int, event: Event }
+pub data Outcome is Json { changes: List<Change>, score: Score }
 
 fn tend(
   caller: Caller,
@@ -105,7 +105,7 @@ fn save_action(
   outcome(before, after)
 }
 
-fn outcome(before: Bonsai, after: Bonsai) -> Outcome {
+pub fn outcome(before: Bonsai, after: Bonsai) -> Outcome {
   happenings = history.between(before.tree, after.tree)
   Outcome {
     changes: happenings.map(each => Change { limb: each.limb, event: each.event }),

@@ -37,6 +37,16 @@ fn club_view(viewer: Viewer) -> ClubView {
   }
 }
 
+pub proof fn only_the_judge_sees_the_code(one: Viewer, other: Viewer) {
+  require one.member_id == other.member_id, one.club_id() == other.club_id()
+  require other.club == Club { ..one.club, code: other.club.code }
+  claim if one.member_id == one.club.members[0].id {
+    club_view(one).code == one.club.code
+  } else {
+    club_view(one) == club_view(other)
+  }
+}
+
 fn new_code() -> Text { codec.hex(Random.bytes(16)) }
 
 fn caller_as_member(tx: Tx) -> Member {

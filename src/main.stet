@@ -25,6 +25,7 @@ import ./care
 import ./clubs
 import ./records
 import ./seasons
+import ./secrets
 import ./state { database }
 import ./trees
 

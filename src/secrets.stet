@@ -1,0 +1,50 @@
+// Proves that what members are shown of a tree doesn't depend on its seed, or on its club's code.
+// Nothing calls this. secrets.tests tries the routes themselves.
+import error
+import ./bonsai { Action, Bonsai }
+import ./care { Outcome }
+import ./club { Club }
+import ./views
+
+spec fn differs_only_in_seed(a: Bonsai, b: Bonsai) -> Bool {
+  identical(b, Bonsai { ..a, seed: b.seed })
+}
+
+spec fn differs_only_in_code(a: Club, b: Club) -> Bool { b == Club { ..a, code: b.code } }
+
+pub proof fn views_show_no_secret(
+  club: Club,
+  other_club: Club,
+  id: Str,
+  one: Bonsai,
+  other: Bonsai,
+) {
+  require differs_only_in_code(club, other_club), differs_only_in_seed(one, other)
+  claim views.person(club, id) == views.person(other_club, id)
+  claim views.summary(club, id, one) == views.summary(other_club, id, other)
+  claim identical(views.tree_view(club, id, one), views.tree_view(other_club, id, other))
+}
+
+type Answer = done(Outcome) | refused(error.Error)
+
+fn answer(before: Bonsai, member_id: Str, now: Moment, limb: Int, action: Action) -> Answer {
+  var after = copy before
+  after.tend(member_id, now, limb, action) catch refusal { return :refused(care.explain(refusal)) }
+  :done(care.outcome(before, after))
+}
+
+// A caretaker can't probe for the seed, even by being refused.
+pub fn actions_show_no_seed(
+  one: Bonsai,
+  other_seed: u64,
+  member_id: Str,
+  now: Moment,
+  limb: Int,
+  action: Action,
+) -> ProofOnly<Bool> fails nothing {
+  claim result
+
+  first = answer(one, member_id, now, limb, action)
+  second = answer(Bonsai { ..one, seed: other_seed }, member_id, now, limb, action)
+  proof_only(identical(first, second))
+}
