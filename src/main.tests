@@ -1,9 +1,10 @@
 // Tests that find every route by themselves.
+import arrays
 import server/access_test { Customer }
 import server/request_search
-import server/scenarios { TestClient }
+import server/scenarios { TestClient, day, wait }
 import ./scenes {
-  found_club, limb_in_leaf, member_path, new_member, new_tree, sign_up, with_server,
+  found_club, limb_in_leaf, log_in, member_path, new_member, new_tree, sign_up, with_server,
 }
 
 // Plants a tree, and uses each route that changes it.
@@ -29,15 +30,40 @@ fn club_of_three(name: Str) -> Customer {
   }
 }
 
-fn club_of_one(name: Str) -> Customer {
+// A club in which every route has something to show or change.
+fn established_club(name: Str) -> Customer {
   judge = sign_up(name)
-  work_on_a_tree(judge, found_club(judge, "{name}'s club"), name)
-  Customer { people: [judge] }
+  club = found_club(judge, "{name}'s club")
+
+  // In three years, the other club's trees go right round its three members.
+  old_tree = new_tree(judge, club, "{name}'s oak")
+  wait(day * 12 + 1m, jumps: 24)
+  _ = judge.get("{old_tree}/years")
+
+  // The access test can't tell whose turn it is with a tree that it plants. So the others inherit
+  // enough trees, from two people who leave, that the next few go to the judge.
+  [first, member, second, spare] =
+    arrays.map([2, 3, 4, 5], n => new_member(judge, club, "{name}{n}"))
+  for _ in 0..14 { _ = new_tree(judge, club, "{name}'s yew") }
+  for leaver in [first, second] { _ = leaver.delete("/me") }
+  wait(10s)
+
+  work_on_a_tree(judge, club, name)
+  judges_routes = [
+    "POST /clubs/:club/trees",
+    "PUT /clubs/:club/trees/:tree/shape",
+    "DELETE /clubs/:club/trees/:tree",
+  ]
+  Customer {
+    people: [log_in(name), member],
+    refused: judges_routes.map(route => (member, "{route}")),
+    leavers: [(spare, judge.new_request("DELETE", member_path(judge, club, 2), ""))],
+  }
 }
 
 test "each route keeps clubs apart, and shuts out someone who has left" with scenarios {
   set_time_limit(5m)
-  access_test.run(with_server, club_of_three, [
+  access_test.run(with_server, established_club, [
     // A code is an invitation, so it works for whoever has it.
     :shared_input("POST /memberships", "code"),
     // Limbs are numbered within their tree, so every club has a limb 2 of its own.
@@ -45,19 +71,6 @@ test "each route keeps clubs apart, and shuts out someone who has left" with sce
     // Someone who leaves one club keeps any others, which the same people may be in. clubs.tests
     // checks that the one they left is no longer listed.
     :outlives_removal("GET /clubs"),
-    // This test can't tell whose turn it is with a new tree, so the next one tries these.
-    :untested("POST /clubs/:club/trees/:tree/limbs/*"),
-  ])
-}
-
-test "a caretaker's routes keep clubs apart" with scenarios {
-  set_time_limit(5m)
-  access_test.run(with_server, club_of_one, [
-    :shared_input("/clubs/:club/trees/:tree/limbs/*", "limb"),
-    // These are left to the test above.
-    :untested("POST /memberships"),
-    :untested("GET /clubs/:club/trees/:tree/limbs/:limb/history"),
-    :untested("GET /clubs/:club/trees/:tree/years"),
   ])
 }
 

@@ -54,7 +54,6 @@ test "each year keeps its caretaker, and the score that they left against the sh
   })
 }
 
-// The access test in main.tests doesn't wait for a year to end.
 test "another club can't see a tree's years" {
   with_server(() => {
     (ann, cy) = (sign_up("ann"), sign_up("cy"))
