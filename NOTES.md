@@ -37,7 +37,8 @@ SPEC.md is a short brief, so these were decided here. The owner may want them ot
   shoots until it's pruned. It stores at most 40,000 units of energy.
 - Side buds on young wood sometimes wake by themselves, except on the trunk.
 - A bare twig counts against neatness, as a stray tuft does.
-- While a tree's season is overdue, as for a moment after an outage, working on it or changing its
-  shape gets 503 with Retry-After. Reads show it as it was last saved.
+- While a tree's season is overdue, as for a moment after an outage, working on it, changing its
+  shape or changing who is in its club gets 503 with Retry-After, and a deleted account leaves the
+  club afterwards. Reads show the tree as it was last saved.
 - A club has at most 12 members and 24 trees, a person is in at most 20 clubs, and a tree takes at
   most 1,000 actions a season. A club's or a tree's name has 1 to 80 characters.

@@ -10,6 +10,7 @@ import server/saved_state { Tx }
 import server/verbs { Verbs }
 import ./access { Viewer }
 import ./bonsai { Bonsai }
+import ./care
 import ./club { Club, Member, Name, max_members }
 import ./state { State, TreeKey, database }
 
@@ -66,6 +67,13 @@ fn found(caller: SignedIn<Text>, request: Request, new: NewClub) -> Response {
   })
 }
 
+// Overdue seasons have to turn with the members of their time, or a year goes to the wrong one.
+fn require_up_to_date(state: State, viewer: Viewer, now: Moment) {
+  if viewer.trees(state).any(((_, bonsai)) => bonsai.is_behind(now)) {
+    fail care.explain(:season_is_turning)
+  }
+}
+
 data Invitation is Json { code: Text }
 
 fn join(caller: SignedIn<Text>, request: Request, invitation: Invitation) -> Response {
@@ -84,7 +92,9 @@ fn join(caller: SignedIn<Text>, request: Request, invitation: Invitation) -> Res
       members: club.members + [caller_as_member(tx)],
     }))
 
-    Created(club_view(access.admit(state, tx.user_id, id))).respond()
+    viewer = access.admit(state, tx.user_id, id)
+    require_up_to_date(state, viewer, tx.now)
+    Created(club_view(viewer)).respond()
   })
 }
 

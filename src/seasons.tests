@@ -1,5 +1,5 @@
 import server/scenarios { becomes_true, day, kill, move_clock, start, wait }
-import ./scenes { found_club, log_in, new_member, new_tree, sign_up, with_server }
+import ./scenes { found_club, join_with, log_in, new_member, new_tree, sign_up, with_server }
 
 with scenarios
 
@@ -75,5 +75,37 @@ test "the largest tree can be seen, scored and cut back" {
     // The trunk's only child is limb 2, so 399 limbs go, and the trunk records its loss.
     expect ann.post("{tree}/limbs/2/cut", "").int_at("changes.size") == 400
     expect ann.get(tree).int_at("limbs.size") == 1
+  })
+}
+
+// In these two the clock jumps, so that a request comes before the job has noticed.
+test "someone who joins while seasons are overdue isn't given a year that's already past" {
+  with_server(() => {
+    (ann, bo) = (sign_up("ann"), sign_up("bo"))
+    club = found_club(ann)
+    (tree, code) = (new_tree(ann, club), ann.get(club).text_at("code"))
+    move_clock(day * 8 + 1h)
+    expect becomes_true(10s, () => join_with(bo, code).status() == 201)
+    expect becomes_true(10s, () => ann.get("{tree}/years").int_at("years.size") == 2)
+    expect ann.get("{tree}/years").text_at("years.1.caretaker.name") == "ann"
+  })
+}
+
+test "a caretaker who leaves while spring is overdue keeps their year, and nobody misses a turn" {
+  with_server(() => {
+    ann = sign_up("ann")
+    club = found_club(ann)
+    (bo, _) = (new_member(ann, club, "bo"), new_member(ann, club, "cy"))
+    (tree, anns_id) = (new_tree(ann, club), ann.get(club).text_at("judge"))
+    path = if each(true, false) { "{club}/members/{anns_id}" } else { "/me" }
+    move_clock(day * 4 + 1h)
+    expect becomes_true(
+      10s,
+      () => ann.call("DELETE", path, `{"password":"ann password"}`).status() == 204,
+    )
+    wait(5m)
+    expect bo.get(club).int_at("members.size") == 2
+    expect bo.get("{tree}/years").text_at("years.0.caretaker.id") == anns_id
+    expect bo.get(tree).text_at("caretaker.name") == "bo"
   })
 }
