@@ -13,14 +13,10 @@ pub data Club { name: Name, code: Text, members: List<Member> }
   where 1 <= members.size <= max_members
 
 // The judge is whoever has been a member for longest.
-pub fn Club.judge(self) -> Str {
-  // The routes and the rules both call this and `has`, so only their claims would notice a slip.
-  claim result == @members[0].id
-
-  @members[0].id
-}
+pub fn Club.judge(self) -> Str { @members[0].id }
 
 pub fn Club.has(self, member_id: Str) -> Bool {
+  // The routes and the rules both call this, so only this claim would notice a slip.
   claim result == any member in @members { member.id == member_id }
 
   @members.any(member => member.id == member_id)

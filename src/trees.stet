@@ -3,13 +3,13 @@ import error
 import json { Json }
 import server/http { Created, Reply, Request, Response, SignedIn }
 import server/verbs { Verbs }
-import ./access
+import ./access { Viewer }
 import ./bonsai { Bonsai, season_length }
 import ./care
 import ./club { Name }
 import ./picture
 import ./shape { Shape }
-import ./state { database }
+import ./state { State, database }
 import ./views { Summary, TreeView }
 
 pub fn add_routes(edit router: http.Router<Text>) {
@@ -84,14 +84,28 @@ fn set_shape(
   database.write(request, caller, (state, tx) => {
     viewer = access.admit(state, tx.user_id, club)
     viewer.require_judge()
-    reshaped = Bonsai { ..viewer.tree(state, tree), shape }
-
-    // Otherwise a year that's over could be scored against the new shape.
-    if reshaped.is_behind(tx.now) { fail care.explain(:season_is_turning) }
-
-    state.save_tree(club, tree, reshaped)
+    reshaped = save_shape(edit state, viewer, tree, shape, tx.now)
     http.json_of(200, views.summary(viewer.club, tree, reshaped))
   })
+}
+
+fn save_shape(edit state: State, viewer: Viewer, id: Str, shape: Shape, now: Moment) -> Bonsai {
+  spec club = viewer.club_id()
+  claim state.trees.differs_only_at((old state).trees, (club, id))
+  claim if succeeds {
+    (old state).tree_at((club, id)) is some(was)
+      and state.tree_at((club, id)) is some(saved)
+      and identical(saved, Bonsai { ..was, shape })
+      and saved.tree == was.tree
+  }
+
+  reshaped = Bonsai { ..viewer.tree(state, id), shape }
+
+  // Otherwise a year that's over could be scored against the new shape.
+  if reshaped.is_behind(now) { fail care.explain(:season_is_turning) }
+
+  state.save_tree(viewer.club_id(), id, reshaped)
+  reshaped
 }
 
 fn discard(caller: SignedIn<Text>, request: Request, club: Str, tree: Str) -> Response {
