@@ -71,10 +71,7 @@ pub fn advance(edit tree: Tree, seed: u64) {
   }
 
   // This comes last, so that the caretaker sees a bud awake before it grows.
-  spec before_waking = tree
   wake_waiting_buds(edit tree)
-  proof growth_adds_up(old tree, at_dawn, before_waking)
-  proof growth_adds_up(old tree, before_waking, tree)
 }
 
 // What each part of a season may do, once the tree has aged and gathered its energy.

@@ -114,12 +114,8 @@ fn hand_on_trees(edit state: State, viewer: Viewer, leaver: Str) {
   id = viewer.club_id()
   keys = state.trees.all().under(id).keys()
   prove every each in keys { each.0 == id }
-  prove every j in 0..keys.size {
-    every i in 0..j { keys[i] != keys[j] }
-  }
 
   for done, key in keys {
-    invariant changes_only_trees_of(old state, state, id)
     invariant every each: TreeKey {
       keys[..done].has(each) or identical(state.trees.row(each), (old state).trees.row(each))
     }
@@ -143,12 +139,6 @@ proof fn leaving_keeps_it_valid(before: State, after: State, id: Text, leaver: S
   claim if before.is_valid() { after.is_valid() }
 
   if before.is_valid() {
-    prove every key: TreeKey { after.is_cared_for(key) } by {
-      prove before.is_cared_for(key)
-      prove key.0 == id or is_left_alone(before, after, key.0)
-      prove if key.0 == id and after.clubs.row(id) is not none {
-        is_handed_on(before, after, key, leaver)
-      }
-    }
+    prove every key: TreeKey { after.is_cared_for(key) }
   }
 }

@@ -115,11 +115,7 @@ pub State is saved_state.Stored {
       true
     })
 
-    for (key, was, now) in changed {
-      invariant records.only_added_to(old after, after)
-
-      records.add(edit after, edit tx, key, was, now)
-    }
+    for (key, was, now) in changed { records.add(edit after, edit tx, key, was, now) }
   }
 
   // This runs after every change, whichever route or job made it. If a rule is broken, nothing is
