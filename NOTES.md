@@ -7,6 +7,8 @@ SPEC.md is a short brief, so these were decided here. The owner may want them ot
 - **How long is "long enough" for a wire?** Two changes of season, and more for thicker wood.
 - **Who is the judge, and do they take turns too?** The club's founder is, and they do.
 - **Can the trunk be cut?** No, since that would leave nothing to pass along.
+- **Should older trees get new seeds?** Those planted before seeds had 64 bits keep their 32, which a
+  member could find by trying them all. A new seed would change a tree's future, so they were left.
 
 ## Rules that must always hold
 1. A cut removes exactly that branch and everything growing from it, and none of it ever comes back.
@@ -17,6 +19,8 @@ SPEC.md is a short brief, so these were decided here. The owner may want them ot
    the next member each spring.
 6. A limb's history is never rewritten, and outlasts the limb.
 7. Nobody outside a club can see or change its trees.
+8. No reply gives away a tree's seed, and only a club's judge is shown its code.
+9. A scar is for life.
 
 ## Other rules
 - A tree is planted as a sapling in its fourth spring. Its history from the nursery only says when
@@ -36,6 +40,7 @@ SPEC.md is a short brief, so these were decided here. The owner may want them ot
 - A tree never dies, and never sheds a limb by itself. At 400 limbs its pot is full, and it grows no
   shoots until it's pruned. It stores at most 40,000 units of energy.
 - Side buds on young wood sometimes wake by themselves, except on the trunk.
+- A pinched bud in deep shade sleeps in winter like any other, which ends its two years' rest.
 - A bare twig counts against neatness, as a stray tuft does.
 - While a tree's season is overdue, as for a moment after an outage, working on it, changing its
   shape or changing who is in its club gets 503 with Retry-After, and a deleted account leaves the

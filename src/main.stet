@@ -3,11 +3,13 @@
 // What must never happen, and what stops it:
 // - A cut takes too much or too little, a tree grows wood that it hasn't paid for, or a bend sets
 //   too soon. The claims in tree.stet rule those out, and only that module can change a tree.
-// - The wrong member works on a tree, a season comes early, or a record is rewritten.
-//   `State.rules` refuses those, whichever route or job tries.
+// - A route saves an older copy of a tree, the wrong member works on one, a season comes early, or
+//   a record is rewritten. `State.rules` refuses those, and it's proved that no route or job tries.
 // - A limb changes without a record of it. `State.add_to_change` writes one in the same change.
 // - Someone outside a club sees its rows. They're `Private`, and the claim below lists what can
 //   look inside them.
+// - A reply gives away a tree's seed, or a club's code to anyone but its judge. secrets.stet and
+//   clubs.stet prove that the views don't, and secrets.tests tries every route.
 
 import cores
 import settings

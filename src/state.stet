@@ -119,7 +119,7 @@ pub State is saved_state.Stored {
   }
 
   // This runs after every change, whichever route or job made it. If a rule is broken, nothing is
-  // saved. state.tests breaks each one on purpose.
+  // saved. All but the quotas are also proved. state.tests breaks each one on purpose.
   fn rules(before: State, after: State, edit tx: Tx) {
     // A new table won't compile until it's listed here.
     State { clubs, trees, history: entries, years, discarded: _ } = after
