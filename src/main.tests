@@ -1,5 +1,4 @@
 // Tests that find every route by themselves.
-import arrays
 import server/access_test { Customer }
 import server/request_search
 import server/scenarios { TestClient, day, wait }
@@ -42,10 +41,10 @@ fn established_club(name: Str) -> Customer {
 
   // The access test can't tell whose turn it is with a tree that it plants. So the others inherit
   // enough trees, from two people who leave, that the next few go to the judge.
-  [first, member, second, spare] =
-    arrays.map([2, 3, 4, 5], n => new_member(judge, club, "{name}{n}"))
+  others = [2, 3, 4, 5].map(number => new_member(judge, club, "{name}{number}"))
+  (member, spare) = (others[1], others[3])
   for _ in 0..14 { _ = new_tree(judge, club, "{name}'s yew") }
-  for leaver in [first, second] { _ = leaver.delete("/me") }
+  for leaver in [others[0], others[2]] { _ = leaver.delete("/me") }
   wait(10s)
 
   work_on_a_tree(judge, club, name)
