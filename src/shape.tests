@@ -75,3 +75,21 @@ test "a tree that's trimmed scores well above one that's neglected" {
 
   expect score(trimmed, broom).total >= score(neglected, broom).total + 20
 }
+
+// The lean that a tree would have if this were its third limb.
+fn lean_to(tree: Tree, id: Int) -> Int? {
+  end = Canopy(tree).segments[id].end
+  end.x.atan2(end.y).to_degrees().round().to_int()
+}
+
+test "the lean follows the thicker of the shoots that grow back after a cut" {
+  var tree = seedling(0)
+  for _ in 0..18 {
+    if tree.age == 12 { tree.cut(3) }
+    growth.advance(edit tree, 24)
+  }
+
+  shoots = tree.limbs.keys().filter(id => tree.limbs[id].parent == 2)
+  expect shoots.map(id => tree.limbs[id].thickness()) == [2, 2, 3]
+  expect trunk_lean(tree, Canopy(tree)) == lean_to(tree, shoots[2])
+}
