@@ -1,4 +1,5 @@
 import ./growth
+import ./limb { Length }
 import ./tree { seedling }
 
 test total {
@@ -92,4 +93,24 @@ test "the lean follows the thicker of the shoots that grow back after a cut" {
   shoots = tree.limbs.keys().filter(id => tree.limbs[id].parent == 2)
   expect shoots.map(id => tree.limbs[id].thickness()) == [2, 2, 3]
   expect trunk_lean(tree, Canopy(tree)) == lean_to(tree, shoots[2])
+}
+
+test "at any fork, the lean follows the limb with more wood for its length" (
+  left: Length,
+  right: Length,
+) {
+  var tree = seedling(0)
+  tree.begin_season(1_000)
+  fork = each(trunk, trunk + 1)
+  if fork != trunk { tree.sprout(trunk, :tip, 0, 40) }
+  tree.set_bud(fork, :upper, :awake)
+  tree.sprout(fork, :tip, -45, left)
+  tree.sprout(fork, :upper, 45, right)
+
+  // The thinner limb gains the least wood that it can, so the lead is slight, and keeps changing.
+  for _ in 0..100 {
+    lead = tree.limbs[fork + 2].wood * left - tree.limbs[fork + 1].wood * right
+    if lead != 0 { expect trunk_lean(tree, Canopy(tree)).sign() == lead.sign() }
+    tree.thicken(if lead > 0 { fork + 1 } else { fork + 2 }, min(tree.reserve, 1))
+  }
 }
