@@ -56,6 +56,9 @@ pub fn Limb.bud(self, site: Site) -> Bud { @buds[Int(site)] }
 
 pub fn Limb.tuft_count(self) -> Int { @buds.count(bud => bud is :awake | :pinched(_)) }
 
+// In square millimetres. It isn't rounded, so use this to compare limbs.
+pub fn Limb.cross_section(self) -> F64 { F64(@wood) / F64(@length) }
+
 // Whether it has the wood for a cylinder of this diameter. 355 / 113 stands for pi.
 pub spec fn Limb.is_as_thick_as(self, diameter: Int) -> Bool {
   355 * diameter * diameter * @length <= 113 * 4 * @wood

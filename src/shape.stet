@@ -80,7 +80,7 @@ pub fn trunk_lean(tree: Tree, canopy: Canopy) -> Int {
   var id = trunk
   for _ in 0..2 {
     children = tree.limbs.keys().filter(child => tree.limbs[child].parent == id)
-    id = children.max_by(child => tree.limbs[child].wood / tree.limbs[child].length) else break
+    id = children.max_by(child => tree.limbs[child].cross_section()) else break
   }
 
   end = canopy.segments[id].end
