@@ -42,8 +42,9 @@ pub spec fn only_added_to(before: State, after: State) -> Bool {
 
 // Adds to the records of a tree that this change has planted or edited.
 pub fn add(edit state: State, edit tx: Tx, key: TreeKey, was: Bonsai?, now: Bonsai) {
-  require state.trees.has(key)
   claim only_added_to(old state, state)
+
+  if not state.trees.has(key) { panic("only a tree that's there gets records") }
 
   (club_id, tree_id) = key
   happenings = if was is some(before) {

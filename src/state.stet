@@ -50,9 +50,10 @@ pub DiscardIndexes is store.Indexes<TreeKey, Moment> {
 }
 
 // A `Private` row is owned by its club, and can only be looked into through access.stet.
+// Whatever grows with time is on disk, or a few accounts could fill the memory.
 pub type State {
   pub clubs: store.Table<Text, Private<Club>, store.InMemory, ClubIndexes> = store.Table(),
-  pub trees: store.Table<TreeKey, Private<Bonsai>, store.InMemory, TreeIndexes> = store.Table(),
+  pub trees: store.Table<TreeKey, Private<Bonsai>, store.OnDisk, TreeIndexes> = store.Table(),
   pub history: store.Table<EntryKey, Private<Entry>, store.OnDisk> = store.Table(),
   pub years: store.Table<YearKey, Private<Year>, store.OnDisk> = store.Table(),
   // The trees that are gone, and whose records have yet to be removed.
@@ -158,7 +159,8 @@ pub State is saved_state.Stored {
     })
       and clubs.all_changes(before.clubs, (id, _, now) => {
         reader = private_rows.read_as(id)
-        trees.all().under(id).values().all(row => is_in_care(row.read(reader), now?.read(reader)))
+        keys = trees.all().under(id).keys()
+        keys.all(key => is_in_care(trees.get(key)?.read(reader), now?.read(reader)))
       })
 
     tx.guard_rule("a tree's caretaker is in its club", in_care)
