@@ -1,6 +1,6 @@
 import tasks
-import server/scenarios { anonymous, becomes_true, day, wait }
-import ./scenes { found_club, join_with, member_path, new_member, sign_up, with_server }
+import server/scenarios { anonymous, becomes_true, day, main_host, wait }
+import ./scenes { found_club, join_with, member_path, new_member, new_tree, sign_up, with_server }
 
 with scenarios
 
@@ -80,5 +80,23 @@ test "deleting an account takes it out of its clubs, and an old session needs th
     expect bo.delete("/me").status() == 403
     expect bo.call("DELETE", "/me", `{"password":"bo password"}`).status() == 204
     expect becomes_true(10s, () => ann.get(club).int_at("members.size") == 1)
+  })
+}
+
+test "even when the disk is full, a member can be removed, leave, or delete their account" {
+  with_server(() => {
+    ann = sign_up("ann")
+    club = found_club(ann)
+    bo = new_member(ann, club, "bo")
+    bos_tree = [new_tree(ann, club), new_tree(ann, club)][1]
+    bo_path = member_path(ann, club, 1)
+    main_host().edit_disk(disk => disk.free_bytes = 0)
+    expect ann.post("/clubs", `{"name":"Fern"}`).status() == 507
+
+    (client, path) = each((ann, bo_path), (bo, bo_path), (bo, "/me"))
+    expect client.delete(path).status() == 204
+    expect becomes_true(10s, () => ann.get(club).int_at("members.size") == 1)
+    expect ann.get(bos_tree).text_at("caretaker.name") == "ann"
+    expect ann.delete(member_path(ann, club, 0)).status() == 204
   })
 }
