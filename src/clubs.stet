@@ -119,6 +119,7 @@ fn remove(caller: SignedIn<Text>, request: Request, club: Str, member: Str) -> R
 
     remove_member(edit state, viewer, member, tx.now)
     tx.withhold_stored_responses(member)
+    tx.allow_when_full()
     http.empty(204)
   })
 }
