@@ -1,5 +1,6 @@
 // Tests that the server keeps its secrets. No route shows or sets a seed, so an operator's programs
 // do that while the server is down.
+import json { Json }
 import server/private_rows { Private }
 import server/rules
 import server/saved_state
@@ -8,18 +9,26 @@ import server/scenarios {
   Reply, TestClient, anonymous, checkpoint, day, main_host, move_clock, run_command, send_sigterm,
   served_routes, start, wait,
 }
+import server/store
 import ./access
 import ./bonsai { Bonsai }
 import ./club { Club }
+import ./growth
 import ./main
 import ./scenes { found_club, join_with, limb_in_leaf, member_path, new_member, new_tree, sign_up }
 import ./state { database }
+import ./tree { Tree }
 
 with scenarios
 
+fn stored_trees() -> List<Bonsai> {
+  store.read_state(database.state(), state => {
+    state.trees.all().keys().map(key => access.for_season(state, key).1)
+  })
+}
+
 fn print_seeds() {
-  state = database.state()
-  for key in state.trees.all().keys() { Console.print("{access.for_season(state, key).1.seed}") }
+  for planted in stored_trees() { Console.print("{planted.seed}") }
 }
 
 fn set_seeds(seed: u64) {
@@ -29,6 +38,22 @@ fn set_seeds(seed: u64) {
       state.save_tree(key.0, key.1, Bonsai { ..access.for_season(state, key).1, seed })
     },
   )
+}
+
+data Twig is Json { id: Int, angle: Int }
+data Twigs is Json { limbs: List<Twig> }
+
+fn twigs_of(tree: Tree) -> Twigs {
+  Twigs { limbs: tree.limbs.map((id, limb) => Twig { id, angle: limb.angle }) }
+}
+
+// Prints what someone who knew a tree's seed would expect of it, this many seasons on.
+fn foretell(seasons: Int) {
+  for planted in stored_trees() {
+    var future = copy planted.tree
+    for _ in 0..seasons { growth.advance(edit future, planted.seed) }
+    Console.print(json.encode(twigs_of(future)))
+  }
 }
 
 fn replace_code(code: Str, new_code: Str) {
@@ -45,6 +70,7 @@ fn operator(program: Str) -> u8 {
     match program {
       "print-seeds" => print_seeds()
       "set-seeds" => set_seeds(argument(0).to_u64() else panic("it's a number"))
+      "foretell" => foretell(argument(0).to_int() else panic("it's a number"))
       "replace-code" => replace_code(argument(0), argument(1))
       else => panic("there's no such program")
     }
@@ -80,6 +106,18 @@ test "there are too many seeds to try them all" {
     for bit in 0..64 {
       expect 0 < seeds.count(seed => ((seed >> bit) & 1) == 1) < 24
     }
+  })
+}
+
+test "whoever has found an old tree's seed can't foretell its next year" {
+  with_operator(() => {
+    ann = sign_up("ann")
+    elm = new_tree(ann, found_club(ann))
+    _ = offline("set-seeds", "12345")
+    foretold = json.decode<Twigs>(offline("foretell", "4"))
+    wait(day * 4 + 1m, jumps: 8)
+    expect ann.get(elm).int_at("age") == 16
+    expect json.decode<Twigs>(ann.get(elm).body) != foretold
   })
 }
 
