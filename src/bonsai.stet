@@ -30,7 +30,11 @@ pub fn from_nursery(seed: u64) -> Tree {
   sapling
 }
 
+// Anyone who sees a tree can test a guess at its seed, and trying all of 32 bits takes seconds.
+pub fn Bonsai.has_guessable_seed(self) -> Bool { @seed <= 0xffff_ffff }
+
 pub fn Bonsai.turn_season(edit self, club: Club) {
+  proved require not @has_guessable_seed()
   claim @tree.age == (old @tree).age + 1 and @next_season_at == old @next_season_at + 24h
   claim only_grew(old @tree, @tree) and tree_rules.all_hold(old @tree, @tree)
   claim @shape == old @shape

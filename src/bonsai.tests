@@ -8,7 +8,7 @@ fn elm() -> Bonsai {
     name: "Elm",
     shape,
     tree: from_nursery(1),
-    seed: 1,
+    seed: 1 << 40,
     caretaker: "ann",
     next_season_at: due,
   }
