@@ -7,8 +7,6 @@ SPEC.md is a short brief, so these were decided here. The owner may want them ot
 - **How long is "long enough" for a wire?** Two changes of season, and more for thicker wood.
 - **Who is the judge, and do they take turns too?** The club's founder is, and they do.
 - **Can the trunk be cut?** No, since that would leave nothing to pass along.
-- **Should older trees get new seeds?** Those planted before seeds had 64 bits keep their 32, which a
-  member could find by trying them all. A new seed would change a tree's future, so they were left.
 
 ## Rules that must always hold
 1. A cut removes exactly that branch and everything growing from it, and none of it ever comes back.

@@ -23,6 +23,8 @@ pub data Bonsai {
   actions_this_season: Size = 0,
 }
 
+pub fn new_seed() -> u64 { Random.bytes(8).load_le64(0) }
+
 pub fn from_nursery(seed: u64) -> Tree {
   var rng = random.new(seed)
   var sapling = tree.seedling(rng.between(-12, 12))

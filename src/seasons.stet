@@ -3,6 +3,7 @@ import server/http
 import server/jobs
 import server/saved_state { Tx }
 import ./access
+import ./bonsai { new_seed }
 import ./state { State, TreeKey, database }
 
 pub fn add_job(edit router: http.Router<Text>) {
@@ -14,7 +15,10 @@ fn turn(edit state: State, edit tx: Tx, key: TreeKey) {
   (club, before) = access.for_season(state, key)
   if not before.is_behind(tx.now) { panic("the job only runs for a tree that's due") }
 
+  // The oldest trees were saved with seeds of 32 bits.
   var bonsai = copy before
+  while bonsai.has_guessable_seed() { bonsai.seed = new_seed() }
+
   bonsai.turn_season(club)
   state.save_tree(club_id, id, bonsai)
 }

@@ -24,8 +24,7 @@ pub fn add_routes(edit router: http.Router<Text>) {
 data NewTree is Json { name: Name, shape: Shape }
 
 fn plant(caller: SignedIn<Text>, request: Request, club: Str, new: NewTree) -> Response {
-  // Anyone who sees a tree can test a guess at its seed, and trying all of 32 bits takes seconds.
-  seed = Random.bytes(8).load_le64(0)
+  seed = bonsai.new_seed()
   sapling = bonsai.from_nursery(seed)
   database.write(request, caller, (state, tx) => {
     viewer = access.admit(state, tx.user_id, club)
