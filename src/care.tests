@@ -94,6 +94,20 @@ test "a bud can be pinched once" {
   })
 }
 
+test "pinching a tip wakes the buds beside it, and each of those can be pinched by name" {
+  with_server(() => {
+    (ann, bo, tree) = ann_and_bo()
+    path = "{tree}/limbs/{limb_in_leaf(ann, tree)}/pinch"
+    expect ann.post(path, `{"site":"tip"}`).status() == 200
+    days_pass(1)
+    site = each("upper", "lower")
+    bud = json.object().put("site", site).finish()
+    expect sign_up("cy").post(path, bud).status() == 404 and bo.post(path, bud).status() == 403
+    reply = ann.post(path, bud)
+    expect reply.int_at("changes.size") == 1 and reply.text_at("changes.0.event.site") == site
+  })
+}
+
 test "when both members cut at the moment of handover, only that year's caretaker can" {
   with_server(() => {
     (ann, bo, tree) = ann_and_bo()
