@@ -152,6 +152,14 @@ pub State is saved_state.Stored {
       tx.keeps_rule("only the judge can plant or discard a tree", only_judge_plants)
     proved require kept_only_judge_plants
 
+    starts_today = trees.all_changes(before.trees, ((club_id, _), was, now) => {
+      planted = now?.read(private_rows.read_as(club_id)) else return true
+      was is not none or planted.next_season_at == tx.now + 24h
+    })
+
+    kept_starts_today = tx.keeps_rule("a new tree's first season lasts a day", starts_today)
+    proved require kept_starts_today
+
     // This can be broken by saving a tree, or by changing its club.
     in_care = trees.all_changes(before.trees, ((club_id, _), _, now) => {
       reader = private_rows.read_as(club_id)

@@ -17,14 +17,14 @@ fn pruned_sapling() -> Tree {
   sapling
 }
 
-fn put_tree(edit state: State, id: Str, caretaker: Str) {
+fn put_tree(edit state: State, id: Str, caretaker: Str, due_in: Duration = 24h) {
   state.save_tree("moss", id, Bonsai {
     name: "Elm",
     shape: Shape { style: :broom, size: 200 },
     tree: pruned_sapling(),
     seed: 1,
     caretaker,
-    next_season_at: Moment.epoch() + 1h,
+    next_season_at: Moment.epoch() + due_in,
   })
 }
 
@@ -58,7 +58,7 @@ fn broken_rule(
 ) -> Text? {
   var before = State {}
   put_club(edit before, "moss", ["ann", "bo", "di"])
-  put_tree(edit before, "elm", "di")
+  put_tree(edit before, "elm", "di", due_in: 1h)
   put_entry(edit before, "first", :scarred)
   put_year(edit before, 3, "ann")
   prepare(edit before)
@@ -125,6 +125,12 @@ test "a tree ages one season a day" {
   expect broken_rule("", state => age_elm(edit state, 2, 24h), 1h) == rule
   expect broken_rule("", state => age_elm(edit state, 1, 25h), 1h) == rule
   expect broken_rule("di", state => age_elm(edit state, 0, 24h), 1h) == rule
+}
+
+test "a new tree's first season lasts a day" {
+  due_in = each(-240h, 24h - 1ms, 24h + 1ms)
+  expect broken_rule("ann", state => put_tree(edit state, "yew", "bo", due_in))
+    == "a new tree's first season lasts a day"
 }
 
 test "a caretaker has a tree until spring" {
