@@ -11,7 +11,7 @@ import server/verbs { Verbs }
 import ./access { Viewer }
 import ./bonsai { Bonsai }
 import ./care
-import ./club { Club, Member, Name, max_members }
+import ./club { Club, Member, Name, joining_keeps_order, leaving_keeps_order, max_members }
 import ./state { State, TreeKey, database }
 
 pub fn add_routes(edit router: http.Router<Text>) {
@@ -87,10 +87,10 @@ fn join(caller: SignedIn<Text>, request: Request, invitation: Invitation) -> Res
       fail error.conflict("The club is full.", code: "club_full")
     }
 
-    state.clubs.put(id, Private(id, Club {
-      ..club,
-      members: club.members + [caller_as_member(tx)],
-    }))
+    spec was = club
+    larger = Club { ..club, members: club.members + [caller_as_member(tx)] }
+    proof joining_keeps_order(was, larger)
+    state.clubs.put(id, Private(id, larger))
 
     viewer = access.admit(state, tx.user_id, id)
     require_up_to_date(state, viewer, tx.now)

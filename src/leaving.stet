@@ -32,6 +32,7 @@ spec fn has_left(before: State, after: State, id: Text, leaver: Str) -> Bool {
   now = after.club_at(id) else return false
   every member in now.members { member.id != leaver and was.has(member.id) }
     and every member in was.members { member.id == leaver or now.has(member.id) }
+    and now.keeps_order_of(was)
     and (now.lists_nobody_twice() or not was.lists_nobody_twice())
     and every key: TreeKey { key.0 != id or is_handed_on(before, after, key, leaver) }
 }
@@ -75,7 +76,9 @@ fn remove_member(edit state: State, viewer: Viewer, member_id: Str, now: Moment)
     hand_on_trees(edit state, viewer, member_id)
 
     // The code changes, or the old one would let them back in.
-    state.clubs.put(id, Private(id, Club { ..viewer.club, members, code: new_code() }))
+    smaller = Club { ..viewer.club, members, code: new_code() }
+    proof leaving_keeps_order(viewer.club, smaller, member_id)
+    state.clubs.put(id, Private(id, smaller))
   }
 
   proof leaving_keeps_it_valid(old state, state, id, member_id)

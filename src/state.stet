@@ -143,6 +143,17 @@ pub State is saved_state.Stored {
       tx.keeps_rule("only the judge can remove someone else", only_judge_removes)
     proved require kept_only_judge_removes
 
+    // The order says who the judge is, and whose turn is next.
+    in_order = clubs.all_changes(before.clubs, (id, old_row, new_row) => {
+      reader = private_rows.read_as(id)
+      was = old_row?.read(reader) else return true
+      now = new_row?.read(reader) else return true
+      now.keeps_order_of(was)
+    })
+
+    kept_in_order = tx.keeps_rule("members stay in the order that they joined", in_order)
+    proved require kept_in_order
+
     only_judge_plants = trees.all_changes(before.trees, ((club_id, _), was, now) => {
       (was is none) == (now is none)
         or before.clubs.get(club_id)?.read(private_rows.read_as(club_id))?.judge() == tx.user_id

@@ -91,6 +91,14 @@ test "only the judge can remove someone else" {
   expect broken_rule("bo", state => state.clubs.remove("moss")) == rule
 }
 
+test "members stay in the order that they joined" {
+  rule = "members stay in the order that they joined"
+  expect broken_rule("bo", state => put_club(edit state, "moss", ["bo", "ann", "di"])) == rule
+  expect broken_rule("ann", state => put_club(edit state, "moss", ["di", "bo"])) == rule
+  expect broken_rule("cy", state => put_club(edit state, "moss", ["cy", "ann", "bo", "di"])) == rule
+  expect broken_rule("cy", state => put_club(edit state, "moss", ["ann", "bo", "cy", "di"])) == rule
+}
+
 test "only the judge can plant or discard a tree" {
   rule = "only the judge can plant or discard a tree"
   expect broken_rule("ann", state => put_tree(edit state, "yew", "bo")) is none
