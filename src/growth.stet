@@ -3,7 +3,7 @@
 import random { Rng }
 import ./canopy { Canopy, Percent, Tuft }
 import ./limb { Angle, Length, Site, longest_shoot, shoot_area, shortest_shoot }
-import ./tree { Tree, only_grew, trunk }
+import ./tree { Tree, keeps_pinches, only_grew, trunk }
 
 // `sun` is the energy that a tuft gathers in full light. `flush` is the most that goes into shoots,
 // which leaves a vigorous tree something for its trunk, and lets a caretaker keep up with it.
@@ -41,6 +41,7 @@ pub fn full_yield(age: Int) -> Int {
 // Moves a tree on to its next season. The same tree and seed always give the same result.
 pub fn advance(edit tree: Tree, seed: u64) {
   claim tree.age == (old tree).age + 1 and only_grew(old tree, tree)
+  claim keeps_pinches(old tree, tree, may_sleep: tree.age % 4 == 3)
 
   // It gathers what the leaves that it had yield in their light, as far as it can store that.
   claim if lit_tufts(Canopy(old tree)) returns leaves {
@@ -70,21 +71,33 @@ pub fn advance(edit tree: Tree, seed: u64) {
     :winter => drop_shaded_leaves(edit tree, tufts)
   }
 
+  spec at_dusk = tree
+
   // This comes last, so that the caretaker sees a bud awake before it grows.
   wake_waiting_buds(edit tree)
+  proof growth_adds_up(at_dawn, at_dusk, tree)
 }
 
 // What each part of a season may do, once the tree has aged and gathered its energy.
 spec fn grew_in_season(before: Tree, after: Tree) -> Bool {
   only_grew(before, after)
+    and keeps_pinches(before, after, may_sleep: after.age % 4 == 3)
     and after.age == before.age
     and after.gathered == before.gathered
     and after.reserve <= before.reserve
 }
 
+spec fn sleepers_sleep_on(before: Tree, after: Tree) -> Bool {
+  every id, was in before.limbs {
+    after.limbs.get(id) is some(now)
+      and every i in 0..3 { was.buds[i] is not :dormant or now.buds[i] is :dormant }
+  }
+}
+
 proof fn growth_adds_up(first: Tree, second: Tree, third: Tree) {
-  require only_grew(first, second), only_grew(second, third)
-  claim only_grew(first, third)
+  require grew_in_season(first, second), grew_in_season(second, third)
+  require first.age % 4 != 3 or sleepers_sleep_on(second, third)
+  claim grew_in_season(first, third)
 }
 
 fn share_of(energy: Size, part: Int, whole: Int) -> Int {
@@ -105,6 +118,7 @@ fn vigour(lit: LitTuft, canopy: Canopy) -> Int {
 // Shares a flush of growth among the awake buds, strongest first. What one can't use goes to the
 // rest, and when there isn't enough for all of them, the weakest wait.
 fn grow_shoots(edit tree: Tree, flush: Size, canopy: Canopy, tufts: [LitTuft], edit rng: Rng) {
+  proved require tree.age % 4 != 3
   claim grew_in_season(old tree, tree)
 
   buds = tufts
@@ -121,7 +135,9 @@ fn grow_shoots(edit tree: Tree, flush: Size, canopy: Canopy, tufts: [LitTuft], e
     angle = shoot_angle(lit.tuft, canopy.segments[lit.tuft.limb].heading, edit rng)
     if length * shoot_area > budget or not tree.can_sprout(length) { break }
     budget -= length * shoot_area
+    spec earlier = tree
     tree.sprout(lit.tuft.limb, lit.tuft.site, angle, length)
+    proof growth_adds_up(old tree, earlier, tree)
   }
 }
 
@@ -141,6 +157,7 @@ fn shoot_angle(bud: Tuft, parent_heading: Int, edit rng: Rng) -> Angle {
 // Some of the side buds on young wood wake by themselves, and more of them in good light. Those
 // on the trunk wait for a cut, since their shoots would trail in the pot.
 fn wake_sunny_buds(edit tree: Tree, canopy: Canopy, edit rng: Rng) {
+  proved require tree.age % 4 != 3
   claim grew_in_season(old tree, tree)
 
   for id, segment in canopy.segments {
@@ -152,7 +169,9 @@ fn wake_sunny_buds(edit tree: Tree, canopy: Canopy, edit rng: Rng) {
 
       if tree.limbs[id].bud(site) is :dormant
           and rng.below(220) < canopy.light_at(segment.at(site)) {
+        spec earlier = tree
         tree.set_bud(id, site, :awake)
+        proof growth_adds_up(old tree, earlier, tree)
       }
     }
   }
@@ -191,6 +210,7 @@ fn thicken_wood(edit tree: Tree, tufts: [LitTuft]) {
 const least_light = 25
 
 fn drop_shaded_leaves(edit tree: Tree, tufts: [LitTuft]) {
+  proved require tree.age % 4 == 3
   claim grew_in_season(old tree, tree)
 
   for lit in tufts {
@@ -201,13 +221,13 @@ fn drop_shaded_leaves(edit tree: Tree, tufts: [LitTuft]) {
 }
 
 fn wake_waiting_buds(edit tree: Tree) {
-  claim grew_in_season(old tree, tree)
+  claim grew_in_season(old tree, tree) and sleepers_sleep_on(old tree, tree)
 
   for id in tree.limbs.keys() {
-    invariant grew_in_season(old tree, tree)
+    invariant grew_in_season(old tree, tree) and sleepers_sleep_on(old tree, tree)
 
     for site in Site.all {
-      invariant grew_in_season(old tree, tree)
+      invariant grew_in_season(old tree, tree) and sleepers_sleep_on(old tree, tree)
 
       bud = tree.limbs[id].bud(site)
       if bud is :stirring or (bud is :pinched(until) and until <= tree.age) {

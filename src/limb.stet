@@ -13,6 +13,8 @@ pub table Site | along: Int {
 // `grown` is now a limb.
 pub type Bud = dormant | stirring | awake | pinched(Int) | grown
 
+pub fn Bud.rests_at(self, age: Int) -> Bool { self is :pinched(until) and age < until }
+
 // Wood is measured in cubic millimetres, and each takes one unit of energy to grow.
 pub type Wood = Int where 0 <= it <= 1_000_000_000
 

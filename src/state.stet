@@ -282,6 +282,13 @@ fn tree_edit_rules(before: State, after: State, edit tx: Tx) {
   kept_scars = tx.keeps_rule("a scar is for life", scars)
   proved require kept_scars
 
+  pinches =
+    all_tree_edits(before, after, (was, now, _) => { tree_rules.pinches_last(was.tree, now.tree) })
+
+  kept_pinches =
+    tx.keeps_rule("a pinch lasts two years, unless winter puts the bud to sleep", pinches)
+  proved require kept_pinches
+
   until_spring = all_tree_edits(before, after, (was, now, club) => {
     now.caretaker == was.caretaker or is_new_year(was, now) or club?.has(was.caretaker) != true
   })

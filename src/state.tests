@@ -1,6 +1,7 @@
 // These tests break each rule in `State.rules` on purpose. The routes never do, so nothing else
 // would notice if a rule were weakened or removed.
 import ./club { Member }
+import ./limb { Bud }
 import ./shape { Shape }
 import ./tree { Refusal, Tree, seedling, trunk }
 import ./canopy
@@ -297,4 +298,25 @@ test "a scar is for life" {
   expect broken_by_saving(bitten, unwired(bitten)) is none
   expect broken_by_saving(each(bitten, unwired(bitten)), freed_in_time) == "a scar is for life"
   expect broken_by_saving(freed_in_time, unwired(bitten)) == "a scar is for life"
+}
+
+// The rule that stops a bud from becoming `bud` over `seasons`, when it was pinched in a summer
+// `since` seasons ago.
+fn broken_by_unpinching(since: Int, seasons: Int, bud: Bud) -> Text? {
+  was = aged(changed(aged(seedling(0), 1), t => t.pinch(trunk, :tip)), since)
+  broken_by_saving(was, changed(aged(was, seasons), t => t.set_bud(trunk, :tip, bud)))
+}
+
+test "a pinch lasts two years, unless winter puts the bud to sleep" {
+  rule = "a pinch lasts two years, unless winter puts the bud to sleep"
+  expect broken_by_unpinching(7, 1, :awake) is none
+  expect broken_by_unpinching(each(1, 5), 1, :dormant) is none
+
+  expect broken_by_saving(changed(seedling(0), t => t.pinch(trunk, :tip)), seedling(0)) == rule
+  for since in 0..7 {
+    expect broken_by_unpinching(since, 1, :awake) == rule
+    expect broken_by_unpinching(since + 1, 0, :dormant) == rule
+  }
+
+  expect broken_by_unpinching(each(0, 2, 3), 1, :dormant) == rule
 }

@@ -72,6 +72,8 @@ pub type Tree {
   }
   // Only these four do a caretaker's work.
   claim every method except [cut, pinch, wire, unwire] { only_grew(old self, self) }
+  // Nothing that a caretaker does can undo a pinch.
+  claim every method except [set_bud] { keeps_pinches(old self, self) }
   // Wood that was cut off stays cut off.
   claim every method { @pruned >= old @pruned }
   // Energy only comes with a new season.
@@ -124,6 +126,21 @@ fn is_pristine(limb: Limb) -> Bool {
   limb.wire is none
     and not limb.has_old_scar
     and every i in 0..3 { limb.buds[i] is not :pinched(_) }
+}
+
+// Whether each bud that should still be resting is as it was, or else asleep, if it `may_sleep`.
+pub fn keeps_pinches(before: Tree, after: Tree, may_sleep: Bool = false) -> Bool {
+  every id, now in after.limbs {
+    if before.limbs.get(id) is some(was) {
+      every i in 0..3 {
+        not was.buds[i].rests_at(after.age)
+          or now.buds[i] == was.buds[i]
+          or (may_sleep and now.buds[i] is :dormant)
+      }
+    } else {
+      true
+    }
+  }
 }
 
 pub fn seedling(angle: Angle) -> Tree {
@@ -243,6 +260,8 @@ pub fn Tree.cut(edit self, base: Int) {
 
   Limb { parent, site, .. } = @limbs.get(base) else fail Refusal.no_such_limb
   stump = parent else fail Refusal.is_trunk
+  if @limbs[stump].bud(site) is not :grown { panic("a limb grows from a bud that has grown") }
+
   branch = @branch(base)
   prove every id, limb in @limbs {
     if limb.parent is some(below) and branch.has(below) { branch.has(id) }

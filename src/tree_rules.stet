@@ -2,7 +2,7 @@
 // from saving an older copy of it, or another tree, so `State.rules` asks these.
 import ./growth { full_yield }
 import ./limb { Limb }
-import ./tree { Tree }
+import ./tree { Tree, keeps_pinches }
 
 pub fn stays_cut(before: Tree, after: Tree) -> Bool {
   after.next_id >= before.next_id
@@ -53,9 +53,14 @@ pub fn scars_last(before: Tree, after: Tree) -> Bool {
   }
 }
 
+pub fn pinches_last(before: Tree, after: Tree) -> Bool {
+  keeps_pinches(before, after, may_sleep: after.age != before.age and after.age % 4 == 3)
+}
+
 pub spec fn all_hold(before: Tree, after: Tree) -> Bool {
   stays_cut(before, after)
     and energy_is_earned(before, after)
     and bends_are_earned(before, after)
     and scars_last(before, after)
+    and pinches_last(before, after)
 }
