@@ -134,3 +134,16 @@ test "however it's treated, a tree keeps some leaves and grows only as they allo
 test "a sapling has a clear trunk" (seed: u64) {
   expect grown(seed, 12).limbs[trunk].buds == [:grown, :dormant, :dormant]
 }
+
+test "winter puts to sleep just the buds in deep shade, even if they're pinched" (seed: u64) {
+  var tree = grown(seed, 22)
+  canopy = Canopy(tree)
+  if each(false, true) {
+    for tuft in canopy.tufts { tree.pinch(tuft.limb, tuft.site) }
+  }
+
+  advance(edit tree, seed)
+  for tuft in canopy.tufts {
+    expect (tree.limbs[tuft.limb].bud(tuft.site) is :dormant) == (canopy.light_at(tuft.at) < 25)
+  }
+}
