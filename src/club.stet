@@ -47,17 +47,11 @@ pub fn Club.keeps_order_of(self, earlier: Club) -> Bool {
 pub proof fn joining_keeps_order(was: Club, now: Club) {
   require now.members.first_items(was.members.size) == was.members
   claim now.keeps_order_of(was)
-
-  prove every i in 0..was.members.size { now.members[i] == was.members[i] }
-
-  filter_all(was.members, member => now.has(member.id))
 }
 
 pub proof fn leaving_keeps_order(was: Club, now: Club, leaver: Str) {
   require now.members == was.members.filter(member => member.id != leaver)
   claim now.keeps_order_of(was)
-
-  filter_same(was.members, member => now.has(member.id), member => member.id != leaver)
 }
 
 pub spec fn Club.is_followed_by(self, member_id: Str, next_id: Str) -> Bool {

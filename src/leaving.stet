@@ -97,6 +97,8 @@ fn discard_trees(edit state: State, id: Str, now: Moment) {
   keys = state.trees.all().under(id).keys()
   for done, key in keys {
     invariant changes_only_trees_of(old state, state, id)
+
+    // Any tree that the club still has is yet to come.
     invariant every each: TreeKey {
       if each.0 == id and state.trees.row(each) is not none { keys[done..].has(each) }
     }
@@ -125,7 +127,6 @@ fn hand_on_trees(edit state: State, viewer: Viewer, leaver: Str) {
 
     invariant every i in 0..done { is_handed_on(old state, state, keys[i], leaver) }
 
-    prove not keys[..done].has(key)
     bonsai = viewer.tree(state, key.1)
     prove identical((old state).tree_at(key), some(bonsai))
     if bonsai.caretaker == leaver {
@@ -140,8 +141,4 @@ proof fn leaving_keeps_it_valid(before: State, after: State, id: Text, leaver: S
   require has_left(before, after, id, leaver)
   require every other: Text { other == id or is_left_alone(before, after, other) }
   claim if before.is_valid() { after.is_valid() }
-
-  if before.is_valid() {
-    prove every key: TreeKey { after.is_cared_for(key) }
-  }
 }
