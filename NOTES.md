@@ -7,6 +7,16 @@ SPEC.md is a short brief, so these were decided here. The owner may want them ot
 - **How long is "long enough" for a wire?** Two changes of season, and more for thicker wood.
 - **Who is the judge, and do they take turns too?** The club's founder is, and they do.
 - **Can the trunk be cut?** No, since that would leave nothing to pass along.
+- **Should anyone be able to sign up?** They can, 600 an hour from one address, and writes have no rate
+  limit. An account's 480 trees come to take some 70 MB of disk, so a stranger could fill it. The
+  alternative is to ask for an invitation, or to cap the number of accounts.
+- **Should a removal wait for an overdue season?** It does, so that each year goes to the right member.
+  But a full disk stops the seasons, and from then until it has room nobody can be removed. The
+  alternative is to remove them at once, and risk giving their year to the next member.
+- **Should a pinch outlast winter's shade?** It doesn't, and on a dense tree many pinched buds are
+  shaded enough to sleep. One can then be woken, and grow before the `rests_until` that was shown.
+- **Should a bend that hasn't set count toward a year's score?** It does, so a wire that's put on in
+  winter earns points, though the limb may spring back for the next caretaker.
 
 ## Rules that must always hold
 1. A cut removes exactly that branch and everything growing from it, and none of it ever comes back.
@@ -19,6 +29,8 @@ SPEC.md is a short brief, so these were decided here. The owner may want them ot
 7. Nobody outside a club can see or change its trees.
 8. No reply gives away a tree's seed, and only a club's judge is shown its code.
 9. A scar is for life.
+10. A pinch lasts two years, unless winter puts the bud to sleep.
+11. A club's members stay in the order that they joined, so nobody can take the judge's place.
 
 ## Other rules
 - A tree is planted as a sapling in its fourth spring. Its history from the nursery only says when
@@ -43,5 +55,7 @@ SPEC.md is a short brief, so these were decided here. The owner may want them ot
 - While a tree's season is overdue, as for a moment after an outage, working on it, changing its
   shape or changing who is in its club gets 503 with Retry-After, and a deleted account leaves the
   club afterwards. Reads show the tree as it was last saved.
+- When the disk is full, writes get 507, but a member can still leave or be removed, and a tree can be
+  discarded.
 - A club has at most 12 members and 24 trees, a person is in at most 20 clubs, and a tree takes at
   most 1,000 actions a season. A club's or a tree's name has 1 to 80 characters.

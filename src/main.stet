@@ -3,13 +3,17 @@
 // What must never happen, and what stops it:
 // - A cut takes too much or too little, a tree grows wood that it hasn't paid for, or a bend sets
 //   too soon. The claims in tree.stet rule those out, and only that module can change a tree.
-// - A route saves an older copy of a tree, the wrong member works on one, a season comes early, or
-//   a record is rewritten. `State.rules` refuses those, and it's proved that no route or job tries.
+// - A route saves an older copy of a tree, the wrong member works on one, a pinch is undone, a
+//   season comes early, a member takes another's place in the order, or a record is rewritten.
+//   `State.rules` refuses those, and it's proved that no route or job tries.
 // - A limb changes without a record of it. `State.add_to_change` writes one in the same change.
 // - Someone outside a club sees its rows. They're `Private`, and the claim below lists what can
 //   look inside them.
 // - A reply gives away a tree's seed, or a club's code to anyone but its judge. secrets.stet and
 //   clubs.stet prove that the views don't, and secrets.tests tries every route.
+// - A tree ages on a seed that a member could guess. Callers of `turn_season` prove that it
+//   doesn't.
+// - A few accounts' trees fill the memory. They're kept on disk, and test/crowd.stet tries it.
 
 import cores
 import settings
