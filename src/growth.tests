@@ -147,3 +147,43 @@ test "winter puts to sleep just the buds in deep shade, even if they're pinched"
     expect (tree.limbs[tuft.limb].bud(tuft.site) is :dormant) == (canopy.light_at(tuft.at) < 25)
   }
 }
+
+fn light_on(tree: Tree, tuft: Tuft) -> Percent { Canopy(tree).light_at(tuft.at) }
+
+fn bud_of(tree: Tree, tuft: Tuft) -> Bud { tree.limbs[tuft.limb].bud(tuft.site) }
+
+fn in_deep_shade(tree: Tree) -> List<Tuft> {
+  Canopy(tree).tufts.filter(tuft => light_on(tree, tuft) < 25)
+}
+
+fn first_child(tree: Tree, parent: Int) -> Int? {
+  tree.limbs.keys().first_where(id => tree.limbs[id].parent == parent)
+}
+
+test "a bud that's pinched in deep shade rests through winter, and through a cut beside it" {
+  var tree = grown(3, 18)
+  [resting, unpinched, ..] = in_deep_shade(tree) else panic("this tree is dense")
+  tree.pinch(resting.limb, resting.site)
+  advance(edit tree, 3)
+  expect bud_of(tree, resting) == Bud.pinched(26) and bud_of(tree, unpinched) is :dormant
+
+  tree.cut(first_child(tree, resting.limb) else panic("that limb has a branch"))
+  for _ in 19..=25 {
+    expect bud_of(tree, resting) == Bud.pinched(26)
+    advance(edit tree, 3)
+  }
+
+  expect tree.age == 26 and bud_of(tree, resting) is :awake
+}
+
+test "a bud whose rest ends as winter begins can be put to sleep then" {
+  var tree = grown(3, 19)
+  resting = Canopy(tree).tufts.min_by(tuft => light_on(tree, tuft)) else panic("it has leaves")
+  tree.pinch(resting.limb, resting.site)
+  for (autumn, in_winter) in [(22, Bud.pinched(27)), (26, :dormant)] {
+    while tree.age < autumn { advance(edit tree, 3) }
+    expect light_on(tree, resting) < 25
+    advance(edit tree, 3)
+    expect bud_of(tree, resting) == in_winter
+  }
+}
