@@ -41,7 +41,7 @@ pub fn full_yield(age: Int) -> Int {
 // Moves a tree on to its next season. The same tree and seed always give the same result.
 pub fn advance(edit tree: Tree, seed: u64) {
   claim tree.age == (old tree).age + 1 and only_grew(old tree, tree)
-  claim keeps_pinches(old tree, tree, may_sleep: tree.age % 4 == 3)
+  claim keeps_pinches(old tree, tree)
 
   // It gathers what the leaves that it had yield in their light, as far as it can store that.
   claim if lit_tufts(Canopy(old tree)) returns leaves {
@@ -81,22 +81,14 @@ pub fn advance(edit tree: Tree, seed: u64) {
 // What each part of a season may do, once the tree has aged and gathered its energy.
 spec fn grew_in_season(before: Tree, after: Tree) -> Bool {
   only_grew(before, after)
-    and keeps_pinches(before, after, may_sleep: after.age % 4 == 3)
+    and keeps_pinches(before, after)
     and after.age == before.age
     and after.gathered == before.gathered
     and after.reserve <= before.reserve
 }
 
-spec fn sleepers_sleep_on(before: Tree, after: Tree) -> Bool {
-  every id, was in before.limbs {
-    after.limbs.get(id) is some(now)
-      and every i in 0..3 { was.buds[i] is not :dormant or now.buds[i] is :dormant }
-  }
-}
-
 proof fn growth_adds_up(first: Tree, second: Tree, third: Tree) {
   require grew_in_season(first, second), grew_in_season(second, third)
-  require first.age % 4 != 3 or sleepers_sleep_on(second, third)
   claim grew_in_season(first, third)
 }
 
@@ -118,7 +110,6 @@ fn vigour(lit: LitTuft, canopy: Canopy) -> Int {
 // Shares a flush of growth among the awake buds, strongest first. What one can't use goes to the
 // rest, and when there isn't enough for all of them, the weakest wait.
 fn grow_shoots(edit tree: Tree, flush: Size, canopy: Canopy, tufts: [LitTuft], edit rng: Rng) {
-  proved require tree.age % 4 != 3
   claim grew_in_season(old tree, tree)
 
   buds = tufts
@@ -157,7 +148,6 @@ fn shoot_angle(bud: Tuft, parent_heading: Int, edit rng: Rng) -> Angle {
 // Some of the side buds on young wood wake by themselves, and more of them in good light. Those
 // on the trunk wait for a cut, since their shoots would trail in the pot.
 fn wake_sunny_buds(edit tree: Tree, canopy: Canopy, edit rng: Rng) {
-  proved require tree.age % 4 != 3
   claim grew_in_season(old tree, tree)
 
   for id, segment in canopy.segments {
@@ -210,7 +200,6 @@ fn thicken_wood(edit tree: Tree, tufts: [LitTuft]) {
 const least_light = 25
 
 fn drop_shaded_leaves(edit tree: Tree, tufts: [LitTuft]) {
-  proved require tree.age % 4 == 3
   claim grew_in_season(old tree, tree)
 
   for lit in tufts {
@@ -221,13 +210,13 @@ fn drop_shaded_leaves(edit tree: Tree, tufts: [LitTuft]) {
 }
 
 fn wake_waiting_buds(edit tree: Tree) {
-  claim grew_in_season(old tree, tree) and sleepers_sleep_on(old tree, tree)
+  claim grew_in_season(old tree, tree)
 
   for id in tree.limbs.keys() {
-    invariant grew_in_season(old tree, tree) and sleepers_sleep_on(old tree, tree)
+    invariant grew_in_season(old tree, tree)
 
     for site in Site.all {
-      invariant grew_in_season(old tree, tree) and sleepers_sleep_on(old tree, tree)
+      invariant grew_in_season(old tree, tree)
 
       bud = tree.limbs[id].bud(site)
       if bud is :stirring or (bud is :pinched(until) and until <= tree.age) {

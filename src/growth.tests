@@ -135,16 +135,18 @@ test "a sapling has a clear trunk" (seed: u64) {
   expect grown(seed, 12).limbs[trunk].buds == [:grown, :dormant, :dormant]
 }
 
-test "winter puts to sleep just the buds in deep shade, even if they're pinched" (seed: u64) {
+test "winter puts to sleep just the buds in deep shade that aren't pinched" (seed: u64) {
   var tree = grown(seed, 22)
   canopy = Canopy(tree)
-  if each(false, true) {
+  are_pinched = each(false, true)
+  if are_pinched {
     for tuft in canopy.tufts { tree.pinch(tuft.limb, tuft.site) }
   }
 
   advance(edit tree, seed)
   for tuft in canopy.tufts {
-    expect (tree.limbs[tuft.limb].bud(tuft.site) is :dormant) == (canopy.light_at(tuft.at) < 25)
+    by_light: Bud = if canopy.light_at(tuft.at) < 25 { :dormant } else { :awake }
+    expect bud_of(tree, tuft) == if are_pinched { Bud.pinched(30) } else { by_light }
   }
 }
 

@@ -8,7 +8,7 @@ import ./club { Club }
 import ./history { Event }
 import ./records
 import ./shape { Score, Shape }
-import ./tree { only_grew }
+import ./tree { keeps_pinches, only_grew }
 import ./tree_rules
 
 pub data ClubIndexes { code: store.Index<Text>, member: store.Index<Text> }
@@ -282,11 +282,8 @@ fn tree_edit_rules(before: State, after: State, edit tx: Tx) {
   kept_scars = tx.keeps_rule("a scar is for life", scars)
   proved require kept_scars
 
-  pinches =
-    all_tree_edits(before, after, (was, now, _) => { tree_rules.pinches_last(was.tree, now.tree) })
-
-  kept_pinches =
-    tx.keeps_rule("a pinch lasts two years, unless winter puts the bud to sleep", pinches)
+  pinches = all_tree_edits(before, after, (was, now, _) => keeps_pinches(was.tree, now.tree))
+  kept_pinches = tx.keeps_rule("a pinch lasts two years", pinches)
   proved require kept_pinches
 
   until_spring = all_tree_edits(before, after, (was, now, club) => {

@@ -304,19 +304,18 @@ test "a scar is for life" {
 // `since` seasons ago.
 fn broken_by_unpinching(since: Int, seasons: Int, bud: Bud) -> Text? {
   was = aged(changed(aged(seedling(0), 1), t => t.pinch(trunk, :tip)), since)
-  broken_by_saving(was, changed(aged(was, seasons), t => t.set_bud(trunk, :tip, bud)))
+  never_pinched = aged(seedling(0), was.age + seasons)
+  broken_by_saving(was, changed(never_pinched, t => t.set_bud(trunk, :tip, bud)))
 }
 
-test "a pinch lasts two years, unless winter puts the bud to sleep" {
-  rule = "a pinch lasts two years, unless winter puts the bud to sleep"
-  expect broken_by_unpinching(7, 1, :awake) is none
-  expect broken_by_unpinching(each(1, 5), 1, :dormant) is none
+test "a pinch lasts two years" {
+  rule = "a pinch lasts two years"
+  bud = each(Bud.awake, Bud.dormant)
+  expect broken_by_unpinching(7, 1, bud) is none
 
   expect broken_by_saving(changed(seedling(0), t => t.pinch(trunk, :tip)), seedling(0)) == rule
   for since in 0..7 {
-    expect broken_by_unpinching(since, 1, :awake) == rule
-    expect broken_by_unpinching(since + 1, 0, :dormant) == rule
+    expect broken_by_unpinching(since, 1, bud) == rule
+    expect broken_by_unpinching(since + 1, 0, bud) == rule
   }
-
-  expect broken_by_unpinching(each(0, 2, 3), 1, :dormant) == rule
 }

@@ -72,8 +72,8 @@ pub type Tree {
   }
   // Only these four do a caretaker's work.
   claim every method except [cut, pinch, wire, unwire] { only_grew(old self, self) }
-  // Nothing that a caretaker does can undo a pinch.
-  claim every method except [set_bud] { keeps_pinches(old self, self) }
+  // Nothing ends a pinched bud's rest early, unless its limb is cut away.
+  claim every method { keeps_pinches(old self, self) }
   // Wood that was cut off stays cut off.
   claim every method { @pruned >= old @pruned }
   // Energy only comes with a new season.
@@ -128,14 +128,12 @@ fn is_pristine(limb: Limb) -> Bool {
     and every i in 0..3 { limb.buds[i] is not :pinched(_) }
 }
 
-// Whether each bud that should still be resting is as it was, or else asleep, if it `may_sleep`.
-pub fn keeps_pinches(before: Tree, after: Tree, may_sleep: Bool = false) -> Bool {
+// Whether each bud that should still be resting is as it was.
+pub fn keeps_pinches(before: Tree, after: Tree) -> Bool {
   every id, now in after.limbs {
     if before.limbs.get(id) is some(was) {
       every i in 0..3 {
-        not was.buds[i].rests_at(after.age)
-          or now.buds[i] == was.buds[i]
-          or (may_sleep and now.buds[i] is :dormant)
+        not was.buds[i].rests_at(after.age) or now.buds[i] == was.buds[i]
       }
     } else {
       true
@@ -195,6 +193,7 @@ pub fn Tree.thicken(edit self, id: Int, wood: Wood) {
 // Wakes a bud, or lets it sleep.
 pub fn Tree.set_bud(edit self, id: Int, site: Site, bud: Bud) {
   require @limbs.has(id) and @limbs[id].bud(site) is not :grown and bud is :awake | :dormant
+  proved require not @limbs[id].bud(site).rests_at(@age)
 
   @limbs[id].buds[Int(site)] = bud
 }

@@ -53,14 +53,10 @@ pub fn scars_last(before: Tree, after: Tree) -> Bool {
   }
 }
 
-pub fn pinches_last(before: Tree, after: Tree) -> Bool {
-  keeps_pinches(before, after, may_sleep: after.age != before.age and after.age % 4 == 3)
-}
-
 pub spec fn all_hold(before: Tree, after: Tree) -> Bool {
   stays_cut(before, after)
     and energy_is_earned(before, after)
     and bends_are_earned(before, after)
     and scars_last(before, after)
-    and pinches_last(before, after)
+    and keeps_pinches(before, after)
 }
