@@ -196,7 +196,7 @@ fn thicken_wood(edit tree: Tree, tufts: [LitTuft]) {
   }
 }
 
-// A bud with less light than this loses its leaves in winter, and goes dormant.
+// A bud with less light than this loses its leaves in winter and goes dormant, unless it's resting.
 const least_light = 25
 
 fn drop_shaded_leaves(edit tree: Tree, tufts: [LitTuft]) {
@@ -205,6 +205,7 @@ fn drop_shaded_leaves(edit tree: Tree, tufts: [LitTuft]) {
   for lit in tufts {
     invariant grew_in_season(old tree, tree)
 
+    if tree.limbs[lit.tuft.limb].bud(lit.tuft.site).rests_at(tree.age) { continue }
     if lit.light < least_light { tree.set_bud(lit.tuft.limb, lit.tuft.site, :dormant) }
   }
 }

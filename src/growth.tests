@@ -179,13 +179,13 @@ test "a bud that's pinched in deep shade rests through winter, and through a cut
 }
 
 test "a bud whose rest ends as winter begins can be put to sleep then" {
-  var tree = grown(3, 19)
+  var tree = grown(0, 19)
   resting = Canopy(tree).tufts.min_by(tuft => light_on(tree, tuft)) else panic("it has leaves")
   tree.pinch(resting.limb, resting.site)
   for (autumn, in_winter) in [(22, Bud.pinched(27)), (26, :dormant)] {
-    while tree.age < autumn { advance(edit tree, 3) }
+    while tree.age < autumn { advance(edit tree, 0) }
     expect light_on(tree, resting) < 25
-    advance(edit tree, 3)
+    advance(edit tree, 0)
     expect bud_of(tree, resting) == in_winter
   }
 }
