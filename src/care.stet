@@ -57,7 +57,7 @@ fn unwire(caller: Caller, request: Request, club: Str, tree: Str, limb: Int) -> 
 }
 
 pub data Change is Json { limb: Int, event: Event }
-pub data Outcome is Json { changes: List<Change>, score: Score }
+pub data Outcome is Json { changes: List<Change>, score: Score, year_score: Score }
 
 fn tend(
   caller: Caller,
@@ -110,6 +110,7 @@ pub fn outcome(before: Bonsai, after: Bonsai) -> Outcome {
   Outcome {
     changes: happenings.map(each => Change { limb: each.limb, event: each.event }),
     score: shape.score(after.tree, after.shape),
+    year_score: shape.year_score(after.tree, after.shape),
   }
 }
 

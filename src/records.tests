@@ -1,4 +1,4 @@
-import server/scenarios { day, wait }
+import server/scenarios { TestClient, day, wait }
 import ./scenes { found_club, member_path, new_member, new_tree, sign_up, with_server }
 
 with scenarios
@@ -51,6 +51,71 @@ test "each year keeps its caretaker, and the score that they left against the sh
     expect bo.delete(member_path(bo, club, 1)).status() == 204
     later = ann.get("{tree}/years")
     expect later.int_at("years.size") == 2 and not later.contains(`"bo"`)
+  })
+}
+
+test "a wire that's put on in winter changes the score, but not the year's" {
+  with_server(() => {
+    ann = sign_up("ann")
+    club = found_club(ann)
+    tree = new_tree(ann, club)
+    wait(day * 3 + 1m, jumps: 6)
+    untouched = ann.get(tree).json_at("score")
+
+    reply = ann.post("{tree}/limbs/1/wire", `{"bend":30}`)
+    (shown, listed) = (ann.get(tree), ann.get("{club}/trees"))
+    expect reply.json_at("score") != untouched
+    for (seen, at) in [(reply, ""), (shown, ""), (listed, "trees.0.")] {
+      expect seen.json_at("{at}score") == reply.json_at("score")
+      expect seen.json_at("{at}year_score") == untouched
+    }
+
+    wait(day, jumps: 2)
+    expect ann.get(tree).json_at("limbs.0.wire") == shown.json_at("limbs.0.wire")
+  })
+}
+
+// Wires the oldest limb of an uncut tree whose thickness suits, and returns its place in `limbs`.
+fn wire_limb(client: TestClient, tree: Str, suits: fn(Int) -> Bool) -> Int {
+  seen = client.get(tree)
+  var at = 0
+  while not suits(seen.int_at("limbs.{at}.thickness")) { at += 1 }
+  expect client.post("{tree}/limbs/{at + 1}/wire", `{"bend":40}`).status() == 200
+  at
+}
+
+test "of two wires put on in autumn, the year counts the one that sets by spring" {
+  with_server(() => {
+    ann = sign_up("ann")
+    club = found_club(ann)
+    bo = new_member(ann, club, "bo")
+    tree = new_tree(ann, club)
+    wait(day * 2 + 1m, jumps: 4)
+    untouched = ann.get(tree)
+
+    thin = wire_limb(ann, tree, mm => mm < 6)
+    one = ann.get(tree)
+    expect one.int_at("limbs.{thin}.wire.sets_at") == 16
+    expect one.json_at("score") != untouched.json_at("score")
+    expect one.json_at("year_score") == one.json_at("score")
+
+    thick = wire_limb(ann, tree, mm => 6 <= mm <= 11)
+    both = ann.get(tree)
+    expect both.int_at("limbs.{thick}.wire.sets_at") == 17
+    expect both.json_at("score") != one.json_at("score")
+    expect both.json_at("year_score") == one.json_at("score")
+
+    // Both set within Bo's year, but he takes the second off too soon.
+    wait(day * 2, jumps: 4)
+    spring = bo.get(tree)
+    for at in [thin, thick] {
+      expect spring.json_at("limbs.{at}.wire") == both.json_at("limbs.{at}.wire")
+    }
+
+    expect spring.json_at("year_score") == spring.json_at("score")
+    freed = bo.delete("{tree}/limbs/{thick + 1}/wire")
+    expect freed.text_at("changes.0.event.kind") == "sprang_back"
+    expect bo.get(tree).int_at("limbs.{thick}.angle") == untouched.int_at("limbs.{thick}.angle")
   })
 }
 

@@ -1,7 +1,7 @@
 // The shape that a judge asks for, and how closely a tree matches it.
 import json { Json }
 import ./canopy { Canopy, Percent, Point, millimetres, tuft_radius }
-import ./tree { Tree, trunk }
+import ./tree { Tree, trunk, with_lasting_bends }
 
 // `lean` is how far the trunk should be from upright, in degrees clockwise.
 pub table Style | lean: Int {
@@ -101,3 +101,6 @@ pub fn score(tree: Tree, shape: Shape) -> Score {
   scars = tree.limbs.count((_, limb) => limb.is_scarred(tree.age))
   Score { total: total(fill, neatness, lean, scars), fill, neatness, lean, scars }
 }
+
+// What today's tree would score for its year, in which only the bends that last count.
+pub fn year_score(tree: Tree, shape: Shape) -> Score { score(with_lasting_bends(tree), shape) }

@@ -114,3 +114,22 @@ test "at any fork, the lean follows the limb with more wood for its length" (
     tree.thicken(if lead > 0 { fork + 1 } else { fork + 2 }, min(tree.reserve, 1))
   }
 }
+
+test "a year counts a wire that sets by spring, and scores any other as if it weren't there" {
+  var tree = seedling(0)
+  for _ in 0..each(12..=15) { tree.begin_season(0) }
+  straight = score(tree, broom)
+  tree.wire(trunk, 30)
+  expect score(tree, broom) != straight and tree.limbs[trunk].seasons_to_set() == 2
+  expect year_score(tree, broom) == if tree.age <= 14 { score(tree, broom) } else { straight }
+}
+
+test "a limb that's scored as sprung back still has its scar" {
+  var tree = seedling(0)
+  tree.wire(trunk, 10)
+  for _ in 0..7 { tree.begin_season(0) }
+  expect year_score(tree, broom).scars == 1
+  tree.unwire(trunk)
+  tree.wire(trunk, -10)
+  expect year_score(tree, broom) == Score { total: 11, fill: 0, neatness: 0, lean: 70, scars: 1 }
+}

@@ -379,3 +379,31 @@ pub fn Tree.unwire(edit self, id: Int) {
   limb.has_old_scar = limb.is_scarred(@age)
   limb.wire = none
 }
+
+// The limb, without its wire unless that has had its time by this age.
+spec fn settled_by(limb: Limb, age: Int) -> Limb {
+  is_late = limb.wire is some(wire) and age - wire.put_on < wire.seasons_to_set
+  if is_late { Limb { ..limb, wire: none } } else { limb }
+}
+
+// A copy to score, in which each limb whose wire won't have set by next spring has sprung back.
+pub fn with_lasting_bends(tree: Tree) -> Tree {
+  spec spring = tree.age + 4 - tree.age % 4
+  claim result.age == tree.age and result.limbs.keys() == tree.limbs.keys()
+  claim every id, limb in tree.limbs { result.limbs.get(id) == settled_by(limb, spring) }
+
+  next_spring = (tree.age / 4 + 1) * 4
+  var judged = copy tree
+  for _, edit limb in judged.limbs {
+    if limb.wire is some(wire) and wire.sets_at() > next_spring { limb.wire = none }
+  }
+
+  judged
+}
+
+// Whichever wire the next caretaker takes off as spring begins, its limb stays where it was judged.
+pub proof fn judged_bends_last(winter: Tree, spring: Tree, freed: Tree, id: Int) {
+  require winter.age % 4 == 3, spring.age == winter.age + 1, only_grew(winter, spring)
+  require was_unwired(spring, freed, id)
+  claim freed.limbs[id].held_angle() == with_lasting_bends(winter).limbs[id].held_angle()
+}

@@ -26,6 +26,7 @@ pub data Summary is Json {
   caretaker: Person,
   shape: Shape,
   score: Score,
+  year_score: Score,
 }
 
 pub fn summary(club: Club, id: Str, bonsai: Bonsai) -> Summary {
@@ -39,6 +40,7 @@ pub fn summary(club: Club, id: Str, bonsai: Bonsai) -> Summary {
     caretaker: person(club, bonsai.caretaker),
     shape: bonsai.shape,
     score: shape.score(bonsai.tree, bonsai.shape),
+    year_score: shape.year_score(bonsai.tree, bonsai.shape),
   }
 }
 
