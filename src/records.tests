@@ -71,6 +71,8 @@ test "a wire that's put on in winter changes the score, but not the year's" {
     }
 
     wait(day, jumps: 2)
+    years = ann.get("{tree}/years")
+    expect years.int_at("years.0.year") == 4 and years.json_at("years.0.score") == untouched
     expect ann.get(tree).json_at("limbs.0.wire") == shown.json_at("limbs.0.wire")
   })
 }
@@ -105,8 +107,10 @@ test "of two wires put on in autumn, the year counts the one that sets by spring
     expect both.json_at("score") != one.json_at("score")
     expect both.json_at("year_score") == one.json_at("score")
 
-    // Both set within Bo's year, but he takes the second off too soon.
     wait(day * 2, jumps: 4)
+    expect ann.get("{tree}/years").json_at("years.0.score") == one.json_at("score")
+
+    // Both set within Bo's year, but he takes the second off too soon.
     spring = bo.get(tree)
     for at in [thin, thick] {
       expect spring.json_at("limbs.{at}.wire") == both.json_at("limbs.{at}.wire")
