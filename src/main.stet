@@ -6,6 +6,8 @@
 // - A route saves an older copy of a tree, the wrong member works on one, a pinch is undone, a
 //   season comes early, a member takes another's place in the order, or a record is rewritten.
 //   `State.rules` refuses those, and it's proved that no route or job tries.
+// - A year is recorded with a bend that could still spring back. `State.rules` only takes the
+//   tree's last `year_score`, and `judged_bends_last` in tree.stet proves that its bends have set.
 // - A limb changes without a record of it. `State.add_to_change` writes one in the same change.
 // - Someone outside a club sees its rows. They're `Private`, and the claim below lists what can
 //   look inside them.

@@ -11,7 +11,7 @@ import ./bonsai { Bonsai }
 import ./growth { Season, season_at, year_at }
 import ./history { Event }
 import ./shape { Score, Shape }
-import ./state { Entry, EntryKey, State, TreeKey, Year, YearKey, database }
+import ./state { Entry, EntryKey, State, TreeKey, Year, YearKey, database, is_fair_record }
 import ./views { Person }
 
 pub fn add_routes(edit router: http.Router<Text>) {
@@ -40,9 +40,26 @@ pub spec fn only_added_to(before: State, after: State) -> Bool {
     and identical(after.trees, before.trees)
 }
 
+// Each year that's been added since `before` has ended since `start`, and is fairly scored.
+pub spec fn adds_fair_years(start: State, before: State, after: State) -> Bool {
+  every key: YearKey {
+    identical(after.years.row(key), before.years.row(key))
+      or is_fair_record(
+        after.record_at(key),
+        key.2,
+        start.tree_at((key.0, key.1)),
+        after.tree_at((key.0, key.1)),
+      )
+  }
+}
+
 // Adds to the records of a tree that this change has planted or edited.
 pub fn add(edit state: State, edit tx: Tx, key: TreeKey, was: Bonsai?, now: Bonsai) {
   claim only_added_to(old state, state)
+  claim every at: YearKey {
+    identical(state.years.row(at), (old state).years.row(at))
+      or ((at.0, at.1) == key and is_fair_record(state.record_at(at), at.2, was, now))
+  }
 
   if not state.trees.has(key) { panic("only a tree that's there gets records") }
 

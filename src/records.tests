@@ -1,5 +1,6 @@
 import server/scenarios { TestClient, day, wait }
 import ./scenes { found_club, member_path, new_member, new_tree, sign_up, with_server }
+import ./tree { Bend, Tree, seedling, trunk }
 
 with scenarios
 
@@ -107,8 +108,16 @@ test "of two wires put on in autumn, the year counts the one that sets by spring
     expect both.json_at("score") != one.json_at("score")
     expect both.json_at("year_score") == one.json_at("score")
 
-    wait(day * 2, jumps: 4)
-    expect ann.get("{tree}/years").json_at("years.0.score") == one.json_at("score")
+    // Winter drops some leaves, so one run takes the second wire off to see what the first earns.
+    wait(day, jumps: 2)
+    earned = ann.get(tree).json_at("year_score")
+    if each(true, false) {
+      expect ann.delete("{tree}/limbs/{thick + 1}/wire").json_at("score") == earned
+      return
+    }
+
+    wait(day, jumps: 2)
+    expect ann.get("{tree}/years").json_at("years.0.score") == earned
 
     // Both set within Bo's year, but he takes the second off too soon.
     spring = bo.get(tree)
@@ -121,6 +130,68 @@ test "of two wires put on in autumn, the year counts the one that sets by spring
     expect freed.text_at("changes.0.event.kind") == "sprang_back"
     expect bo.get(tree).int_at("limbs.{thick}.angle") == untouched.int_at("limbs.{thick}.angle")
   })
+}
+
+const slanting = Shape { style: :slanting, size: 220 }
+
+// The score that's recorded as this tree's winter ends.
+fn recorded(winter: Tree) -> Score {
+  was = Bonsai {
+    name: "Elm",
+    shape: slanting,
+    tree: winter,
+    seed: 1,
+    caretaker: "ann",
+    next_season_at: Moment.epoch(),
+  }
+
+  var now = copy was, state = State {}, tx = saved_state.fake_tx("", Moment.epoch())
+  growth.advance(edit now.tree, now.seed)
+  state.plant_tree("moss", "elm", now)
+  add(edit state, edit tx, ("moss", "elm"), was, now)
+  row = state.years.get(("moss", "elm", year_at(winter.age)))
+  row?.read(private_rows.read_as("moss"))?.score else panic("the year is over")
+}
+
+test "a year counts the bend that a limb has kept, under a new wire that hasn't set" {
+  var elm = seedling(0)
+  for _ in 0..15 {
+    if elm.age == 12 { elm.wire(trunk, 20) }
+    growth.advance(edit elm, 1)
+  }
+
+  elm.unwire(trunk)
+  expect elm.limbs[trunk].held_angle() == 20
+  at_20 = shape.score(elm, slanting)
+  elm.wire(trunk, 15)
+  expect elm.limbs[trunk].held_angle() == 35 and shape.score(elm, slanting) != at_20
+  expect shape.year_score(elm, slanting) == at_20 and recorded(elm) == at_20
+}
+
+// The limbs that are wired in each season of a year, in place of any wire that they had.
+type Wiring = [List<(u8, Bend)>; 4]
+
+test "however a tree is wired, its year has the shape that's left if spring takes every wire off" (
+  seed: u64,
+  wiring: Wiring,
+) {
+  var elm = bonsai.from_nursery(seed)
+  for season, wires in wiring {
+    if season > 0 { growth.advance(edit elm, seed) }
+    for (choice, bend) in wires {
+      id = elm.limbs.key_at(Int(choice) % elm.limbs.size)
+      elm.unwire(id) catch :not_wired {}
+      elm.wire(id, bend) catch :bend_too_sharp {}
+    }
+  }
+
+  var freed = copy elm
+  freed.begin_season(0)
+  for id, _ in elm.limbs {
+    freed.unwire(id) catch :not_wired {}
+  }
+
+  expect recorded(elm) == shape.score(freed, slanting)
 }
 
 test "another club can't see a tree's years" {

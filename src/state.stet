@@ -72,6 +72,10 @@ pub spec fn State.tree_at(self, key: TreeKey) -> Bonsai? {
   @trees.row(key)?.read(private_rows.read_as(key.0))
 }
 
+pub spec fn State.record_at(self, key: YearKey) -> Year? {
+  @years.row(key)?.read(private_rows.read_as(key.0))
+}
+
 pub spec fn State.is_cared_for(self, key: TreeKey) -> Bool {
   @trees.row(key) is none
     or (@tree_at(key) is some(bonsai)
@@ -108,15 +112,22 @@ pub State is saved_state.Stored {
   // Records are added here, so that no route or job can change a tree without them.
   fn add_to_change(before: State, edit after: State, edit tx: Tx) {
     claim records.only_added_to(old after, after)
+    claim records.adds_fair_years(before, old after, after)
 
-    var changed = List<(TreeKey, Bonsai?, Bonsai)>()
-    _ = after.trees.all_changes(before.trees, (key, was, now) => {
-      reader = private_rows.read_as(key.0)
-      if now?.read(reader) is some(bonsai) { changed.push((key, copy was?.read(reader), bonsai)) }
+    var changed = List<TreeKey>()
+    _ = after.trees.all_changes(before.trees, (key, _, _) => {
+      changed.push(key)
       true
     })
 
-    for (key, was, now) in changed { records.add(edit after, edit tx, key, was, now) }
+    for key in changed {
+      invariant records.only_added_to(old after, after)
+      invariant records.adds_fair_years(before, old after, after)
+
+      reader = private_rows.read_as(key.0)
+      now = copy after.trees.get(key)?.read(reader) else continue
+      records.add(edit after, edit tx, key, copy before.trees.get(key)?.read(reader), now)
+    }
   }
 
   // This runs after every change, whichever route or job made it. If a rule is broken, nothing is
@@ -204,6 +215,17 @@ pub State is saved_state.Stored {
 
     kept_years_are_fixed = tx.keeps_rule("a year's score is final", years_are_fixed)
     proved require kept_years_are_fixed
+
+    fairly_scored = years.all_changes(before.years, ((club_id, tree_id, number), _, row) => {
+      if row is none { return true }
+      reader = private_rows.read_as(club_id)
+      was = before.trees.get((club_id, tree_id))
+      now = trees.get((club_id, tree_id))
+      is_fair_record(row?.read(reader), number, was?.read(reader), now?.read(reader))
+    })
+
+    kept_fairly_scored = tx.keeps_rule("a year is scored on the bends that last", fairly_scored)
+    proved require kept_fairly_scored
 
     // A request may break these quotas, and then gets 409 with the message.
     has_room = trees.all_changes(before.trees, ((id, _), _, _) => trees.count_under(id) <= 24)
@@ -304,6 +326,19 @@ fn tree_edit_rules(before: State, after: State, edit tx: Tx) {
 
 fn is_new_year(was: Bonsai, now: Bonsai) -> Bool {
   now.tree.age != was.tree.age and now.tree.age % 4 == 0
+}
+
+// Whether the year with this number has just ended, and has the tree's last `year_score`.
+pub fn is_fair_record(
+  record: read Year?,
+  number: Int,
+  was: read Bonsai?,
+  now: read Bonsai?,
+) -> Bool {
+  winter = was else return false
+  spring = now else return false
+  4 * (number - 1) <= winter.tree.age < 4 * number <= spring.tree.age
+    and record?.score == shape.year_score(winter.tree, winter.shape)
 }
 
 // Whether every member of the first club is in the second too, with that one exception.

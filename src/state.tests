@@ -193,7 +193,7 @@ test "a limb that was cut never comes back" {
 }
 
 test "a year's score is final" {
-  expect broken_rule("", state => put_year(edit state, 4, "di")) is none
+  expect broken_by_passing_to("ann") is none  // That adds year 4.
   expect broken_rule("di", state => put_year(edit state, 3, "di")) == "a year's score is final"
 }
 
@@ -318,4 +318,33 @@ test "a pinch lasts two years" {
     expect broken_by_unpinching(since, 1, bud) == rule
     expect broken_by_unpinching(since + 1, 0, bud) == rule
   }
+}
+
+// Whether this year may have the score of `scored_as`, as `was` goes into its next season.
+fn may_record(year: Int, was: Tree, scored_as: Tree) -> Bool {
+  broom = Shape { style: :broom, size: 200 }
+  elm = Bonsai {
+    name: "Elm",
+    shape: broom,
+    tree: was,
+    seed: 1,
+    caretaker: "di",
+    next_season_at: Moment.epoch(),
+  }
+
+  record = Year { caretaker: "di", shape: broom, score: shape.score(scored_as, broom) }
+  is_fair_record(record, year, elm, Bonsai { ..elm, tree: aged(was, 1) })
+}
+
+test "a year is scored on the bends that last" {
+  expect broken_rule("", state => put_year(edit state, 4, "di"))
+    == "a year is scored on the bends that last"
+
+  (autumn, winter) = (aged(pruned_sapling(), 2), aged(pruned_sapling(), 3))
+  (posed, trained) = (wired(winter), aged(wired(pruned_sapling()), 3))
+  expect may_record(4, posed, scored_as: winter) and may_record(4, trained, scored_as: trained)
+  expect not may_record(4, posed, scored_as: posed)
+  expect not may_record(4, trained, scored_as: winter)
+  expect not may_record(4, autumn, scored_as: autumn)
+  expect not may_record(each(3, 5), winter, scored_as: winter)
 }
