@@ -82,7 +82,7 @@ pub fn add(edit state: State, edit tx: Tx, key: TreeKey, was: Bonsai?, now: Bons
   }
 
   if was is some(before) and year_at(before.tree.age) < year_at(now.tree.age) {
-    score = shape.score(before.tree, before.shape)
+    score = shape.year_score(before.tree, before.shape)
     year = Year { caretaker: before.caretaker, shape: before.shape, score }
     state.years.insert((club_id, tree_id, year_at(before.tree.age)), Private(club_id, year))
   }
