@@ -7,4 +7,6 @@ limits src/main.stet
   // `including` lets an operator link a subfolder to another disk, which they name in MORE_DATA.
   may edit ($DATA or data) including $MORE_DATA
   only src/seasons may use src/access.for_season
+  only src/access may use settings.Secret.expose
+  nobody may use members.add_account, members.sign_up_as_guest, members.sign_up_with_identity
   nobody may use saved_state.Tx.skip_proof

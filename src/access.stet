@@ -1,10 +1,32 @@
 // Who may do what. Handlers look inside rows only through these functions, and don't test the
 // caller themselves.
 import error
+import settings
+import sha256
 import server/private_rows { Private, Reader }
 import ./bonsai { Bonsai }
 import ./club { Club }
 import ./state { State, TreeKey }
+
+// The text that it takes to sign up. With none, anyone may.
+pub type Invitation { secret: settings.Secret? }
+
+pub fn Invitation.from_settings() -> Invitation {
+  Invitation { secret: settings.secret("INVITATION") }
+}
+
+pub fn Invitation.admit(self, sent: Str?) {
+  claim succeeds
+    == if @secret is some(secret) {
+      sent is some(text) and text.bytes == secret.expose().text().bytes
+    } else {
+      true
+    }
+
+  secret = @secret else return
+  if sent is some(text) and sha256.constant_time_eq(secret.expose(), text) { return }
+  fail error.forbidden("You need an invitation to sign up.", code: "not_invited")
+}
 
 // A member of one club, who may read all of its rows.
 pub check Viewer { reader: Reader, pub readonly member_id: Text, pub readonly club: Club }

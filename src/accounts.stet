@@ -1,8 +1,11 @@
 // Signing up, logging in and leaving.
+import error
+import settings
 import server/account
 import server/http { Anyone, NoLimit, Request, Response, SignedIn }
 import server/members
 import server/verbs { Verbs }
+import ./access { Invitation }
 import ./clubs
 import ./state { database }
 
@@ -19,8 +22,15 @@ pub fn add_routes(edit router: http.Router<Text>) {
   members.on_removed(edit router, database, clubs.leave_every_club)
 }
 
+// One that can't be read as text is no invitation.
+fn invitation_in(request: Request) -> Text? {
+  account.text_if_sent(request, "invitation") catch error.Error { status: 400 | 415, .. } { none }
+}
+
 // server/members limits these two itself.
 fn join(_: Anyone<NoLimit>, request: Request) -> Response {
+  // This comes first, so that a stranger can't learn which names are taken.
+  settings.Given<Invitation>.get().admit(invitation_in(request))
   members.sign_up_by_name(request, database)
 }
 

@@ -15,11 +15,14 @@
 //   clubs.stet prove that the views don't, and secrets.tests tries every route.
 // - A tree ages on a seed that a member could guess. Callers of `turn_season` prove that it
 //   doesn't.
+// - A stranger signs up while an invitation is set. The claims below put its check before every
+//   sign-up. Only access.stet may read its text.
 // - A few accounts' trees fill the memory. They're kept on disk, and test/crowd.stet tries it.
 
 import cores
 import settings
 import system
+import server/account
 import server/auth
 import server/config
 import server/http
@@ -46,6 +49,13 @@ claim never uses private_rows.read_as except [
   state.State.rules,
 ]
 
+// Nobody gets an account until their invitation has been accepted.
+claim before members.sign_up_by_name(_, _) inside accounts.join {
+  access.Invitation.admit returned _
+}
+
+claim never uses account.sign_up_with_rules except [members.sign_up_by_name]
+
 fn add_routes(edit router: http.Router<Text>) {
   accounts.add_routes(edit router)
   clubs.add_routes(edit router)
@@ -65,6 +75,7 @@ fn main() {
   system.private_file_modes()  // so that this machine's other users can't read what it saves
   host = settings.host("HOST") else "127.0.0.1"
   port = settings.port("PORT") else 8080
+  invitation = access.Invitation.from_settings()
 
   http_config = http.Config {
     max_body: 65_536,
@@ -73,7 +84,8 @@ fn main() {
 
   // Check the settings first, since opening the data may upgrade it, and that can't be undone.
   http_config.validate(host)
-  with saved_state.Store = saved_state_disk.open(database) {
+  with settings.Given = settings.give(invitation),
+      saved_state.Store = saved_state_disk.open(database) {
     // Up to four cores serve requests. They share what's provided above, and each has its own
     // copy of anything that's created inside this call.
     cores.each(config.core_count(port), _ => {

@@ -1,0 +1,76 @@
+import json
+import server/scenarios { Reply, anonymous, as_user, checkpoint, start }
+import ./scenes { sign_up, with_server }
+
+with scenarios
+
+// `invitation` is that field's JSON, if it's sent.
+fn join_as(name: Str, invitation: Str?) -> Reply {
+  field = if invitation is some(value) { `,"invitation":` + value } else { "" }
+  anonymous()
+    .post("/join", `{"password":"a long password","name":` + json.quote(name) + field + `}`)
+}
+
+const wrong_invitations: List<Text?> = [
+  none,
+  `"Moss and stone"`,
+  `""`,
+  `"moss"`,
+  `"moss and stones"`,
+  `" moss and stone "`,
+  `"moss and stone\u0000"`,
+  "null",
+  "true",
+  "0",
+  `["moss and stone"]`,
+]
+
+test "while an invitation is set, it takes exactly that text to sign up, and none to log in" {
+  with_server(() => {
+    _ = sign_up("ann")
+    start(["INVITATION=moss and stone"])
+    for wrong in wrong_invitations {
+      (free, taken) = (join_as("bo", wrong), join_as("ann", wrong))
+      expect free.status() == 403 and free.text_at("error") == "not_invited"
+      expect taken.status() == 403 and taken.body == free.body
+    }
+
+    for body in ["", `{`, "[]"] { expect anonymous().post("/join", body).status() == 403 }
+
+    bo = as_user("bo").with_login(join_as("bo", `"moss and stone"`))
+    expect bo.get("/clubs").status() == 200 and scenes.log_in("ann").get("/clubs").status() == 200
+    expect join_as("ann", `"moss and stone"`).text_at("error") == "taken"
+
+    form = "name=cy&password=a+long+password"
+    expect anonymous().post("/join", form, :form).status() == 403
+    expect anonymous().post("/join", "{form}&invitation=moss+and+stone", :form).status() == 200
+  })
+}
+
+test "with no invitation set, or an empty one, anyone can sign up, whatever they send" {
+  with_server(() => {
+    if each(false, true) { start(["INVITATION="]) }
+    for i, sent in wrong_invitations { expect join_as("member{i}", sent).status() == 200 }
+  })
+}
+
+test "the invitation is in no reply or log" {
+  with_server(() => {
+    since = checkpoint()
+    start(["INVITATION=moss and stone"])
+    replies = [
+      join_as("ann", none),
+      join_as("ann", `"Moss and stone"`),
+      join_as("ann", `["moss and stone"]`),
+      join_as("", `"moss and stone"`),
+      join_as("ann", `"moss and stone"`),
+      join_as("ann", `"moss and stone"`),
+      anonymous().post("/join?invitation=moss+and+stone", ""),
+    ]
+
+    expect replies.map(reply => reply.status()) == [403, 403, 403, 400, 200, 409, 403]
+    expect not replies.any(reply => reply.contains("stone"))
+    log = since.log_lines().join("\n")
+    expect log.contains("/join") and not log.contains("stone")
+  })
+}
