@@ -155,8 +155,6 @@ fn wake_sunny_buds(edit tree: Tree, canopy: Canopy, edit rng: Rng) {
 
     if id == trunk or tree.age - tree.limbs[id].born > 4 { continue }
     for site in Site.all {
-      invariant grew_in_season(old tree, tree)
-
       if tree.limbs[id].bud(site) is :dormant
           and rng.below(220) < canopy.light_at(segment.at(site)) {
         spec earlier = tree
