@@ -203,7 +203,8 @@ fn drop_shaded_leaves(edit tree: Tree, tufts: [LitTuft]) {
   for lit in tufts {
     invariant grew_in_season(old tree, tree)
 
-    if tree.limbs[lit.tuft.limb].bud(lit.tuft.site).rests_at(tree.age) { continue }
+    bud = tree.limbs[lit.tuft.limb].bud(lit.tuft.site)
+    if bud is :pinched(until) and until > tree.age { continue }
     if lit.light < least_light { tree.set_bud(lit.tuft.limb, lit.tuft.site, :dormant) }
   }
 }
