@@ -16,6 +16,11 @@
 12. A bend that could still spring back never counts toward a recorded year, and the recorded score is
     the `year_score` that the tree had at the end of its winter.
 13. While an invitation is set, nobody signs up without it. No reply or log gives it away.
+14. A trial changes nothing, and gives away nothing about the seed.
+15. A plan leaves the tree and its histories exactly as its steps would one at a time, or else changes
+    nothing.
+16. A plan that's accepted gives exactly the `results` and `tree` of the trial with the same steps and
+    `version`.
 
 ## Other rules
 - A tree is planted as a sapling in its fourth spring. Its history from the nursery only says when
@@ -44,13 +49,20 @@
   other wired limb is scored as if it had sprung back. Scars count as they do in `score`.
 - A year's score never changes once it's recorded, even if the way of scoring does.
 - A tree that was saved with a 32-bit seed gets a new one before its next season.
-- A bare twig counts against neatness, as a stray tuft does.
-- While a tree's season is overdue, as for a moment after an outage, working on it, changing its
-  shape or changing who is in its club gets 503 with Retry-After, and a deleted account leaves the
-  club afterwards. Reads show the tree as it was last saved.
+- A bare twig counts against neatness, as a stray tuft does. It's any limb with no leaves and no
+  branch, even the trunk. `strays` is for the tree as it stands, like `score`.
+- A `version` never comes back, even if the shape or the caretaker does. Setting the shape that a tree
+  already has leaves its `version` good.
+- A step that its single action would refuse with 400, such as a `bend` of 0, makes the list malformed.
+  That 400 comes before any other refusal, as it does for a single action, and has no `step`. Nor do an
+  overdue season's 503, `not_caretaker` and `tree_changed`.
+- While a tree's season is overdue, as for a moment after an outage, working on it, trying steps on it,
+  changing its shape or changing who is in its club gets 503 with Retry-After, and a deleted account
+  leaves the club afterwards. Reads show the tree as it was last saved.
 - When the disk is full, writes get 507, but a member can still leave or be removed, and a tree can be
   discarded. Once that has made a season overdue, leaving and removal wait until there's room.
 - The invitation is checked before the name and the password, and one that can't be read as text is
   wrong. Wrong guesses have no rate limit. Changing the invitation doesn't affect existing accounts.
 - A club has at most 12 members and 24 trees, a person is in at most 20 clubs, and a tree takes at
-  most 1,000 actions a season. A club's or a tree's name has 1 to 80 characters.
+  most 1,000 actions a season, counting each step of a plan. A club's or a tree's name has 1 to 80
+  characters.
