@@ -58,6 +58,9 @@ pub fn Limb.bud(self, site: Site) -> Bud { @buds[Int(site)] }
 
 pub fn Limb.tuft_count(self) -> Int { @buds.count(bud => bud is :awake | :pinched(_)) }
 
+// It has no leaves, and no branch.
+pub fn Limb.is_bare_twig(self) -> Bool { @buds.all(bud => bud is :dormant | :stirring) }
+
 // In square millimetres. It isn't rounded, so use this to compare limbs.
 pub fn Limb.cross_section(self) -> F64 { F64(@wood) / F64(@length) }
 

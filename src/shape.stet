@@ -1,6 +1,6 @@
 // The shape that a judge asks for, and how closely a tree matches it.
 import json { Json }
-import ./canopy { Canopy, Percent, Point, millimetres, tuft_radius }
+import ./canopy { Canopy, Percent, Point, Tuft, millimetres, tuft_radius }
 import ./tree { Tree, trunk, with_lasting_bends }
 
 // `lean` is how far the trunk should be from upright, in degrees clockwise.
@@ -87,13 +87,29 @@ pub fn trunk_lean(tree: Tree, canopy: Canopy) -> Int {
   end.x.atan2(end.y).to_degrees().round().to_int() else panic("an angle is finite")
 }
 
+fn is_inside(tuft: Tuft, pads: [Pad]) -> Bool { pads.any(pad => pad.holds(tuft.at)) }
+
+// What each limb counts against neatness, by its id: its tufts outside the pads, or 1 if it's bare.
+pub fn strays(tree: Tree, canopy: Canopy, pads: [Pad]) -> Map<Int, Int> {
+  var counts = Map<Int, Int>()
+  for id, limb in tree.limbs {
+    counts[id] = if limb.is_bare_twig() { 1 } else { 0 }
+  }
+
+  for tuft in canopy.tufts {
+    if not is_inside(tuft, pads) { counts[tuft.limb] += 1 }
+  }
+
+  counts
+}
+
 pub fn score(tree: Tree, shape: Shape) -> Score {
   canopy = Canopy(tree)
   pads = shape.pads()
   samples = pads.flat_map(pad => pad.samples())
   covered = samples.count(point => canopy.tufts.any(tuft => tuft.at.is_within(tuft_radius, point)))
-  inside = canopy.tufts.count(tuft => pads.any(pad => pad.holds(tuft.at)))
-  bare_twigs = tree.limbs.count((_, limb) => limb.buds.all(bud => bud is :dormant | :stirring))
+  inside = canopy.tufts.count(tuft => is_inside(tuft, pads))
+  bare_twigs = tree.limbs.count((_, limb) => limb.is_bare_twig())
 
   fill = percent(covered, samples.size)
   neatness = percent(inside, canopy.tufts.size + bare_twigs)

@@ -49,6 +49,40 @@ test "a bare twig is untidy" {
   expect score(tree, broom).neatness == 50
 }
 
+fn strays_of(tree: Tree) -> List<Int> { strays(tree, Canopy(tree), broom.pads()).values() }
+
+test "a limb's strays are its own tufts outside the pads, or 1 for a bare twig" {
+  // The pad begins at a height of 80, and limb 3 runs from 60 to 84.
+  var tree = seedling(0)
+  tree.sprout(1, :tip, 0, 20)
+  tree.sprout(2, :tip, 0, 24)
+  tree.set_bud(3, :upper, :awake)
+  tree.set_bud(3, :lower, :awake)
+  expect strays_of(tree) == [0, 0, 2] and score(tree, broom).neatness == 33
+  tree.pinch(3, :lower)
+  expect strays_of(tree) == [0, 0, 2]
+
+  tree.sprout(3, :tip, 0, 40)
+  expect strays_of(tree) == [0, 0, 2, 0]
+  tree.set_bud(4, :tip, :dormant)
+  expect strays_of(tree) == [0, 0, 2, 1]
+  tree.cut(2)
+  expect strays_of(tree) == [1]
+}
+
+test "the strays account for a tree's neatness" (seed: u64, shape: Shape, cuts: [u8; 20]) {
+  var tree = seedling(0)
+  for choice in cuts {
+    growth.advance(edit tree, seed)
+    tree.cut(Int(choice)) catch :no_such_limb | :is_trunk {}
+
+    canopy = Canopy(tree)
+    inside = canopy.tufts.count(tuft => shape.pads().any(pad => pad.holds(tuft.at)))
+    in_all = strays(tree, canopy, shape.pads()).values().sum()
+    expect score(tree, shape).neatness == 100 * inside / (inside + in_all)
+  }
+}
+
 // Cuts every branch that has no leaves in a pad.
 fn trim(edit tree: Tree, shape: Shape) {
   canopy = Canopy(tree)

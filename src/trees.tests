@@ -25,6 +25,28 @@ test "the judge plants a sapling, which every member can see" {
   })
 }
 
+data Bud is Json { state: Text }
+data Twig is Json { id: Int, buds: List<Bud>, strays: Int }
+data Twigs is Json { limbs: List<Twig> }
+
+test "a tree shows which limbs cost it neatness" {
+  with_server(() => {
+    ann = sign_up("ann")
+    tree = new_tree(ann, found_club(ann))
+    seen = ann.get(tree)
+    limbs = json.decode<Twigs>(seen.body).limbs
+
+    // A sapling that nobody has cut has no bare twigs, so each stray is a tuft.
+    tufts = limbs.map(limb => limb.buds.count(bud => bud.state == "awake"))
+    expect every i, limb in limbs { limb.strays <= tufts[i] }
+    inside = tufts.sum() - limbs.sum(limb => limb.strays)
+    expect 0 < inside < tufts.sum() and seen.int_at("score.neatness") == 100 * inside / tufts.sum()
+
+    expect ann.post("{tree}/limbs/2/cut", "").status() == 200
+    expect ann.get(tree).int_at("limbs.0.strays") == 1
+  })
+}
+
 test "new trees are shared out, and a leaver's go to the next member" {
   with_server(() => {
     ann = sign_up("ann")

@@ -62,6 +62,7 @@ data LimbView is Json {
   max_bend: Int,
   seasons_to_set: Int,
   is_scarred: Bool,
+  strays: Int,
 }
 
 // None for a bud that's now a limb.
@@ -77,7 +78,7 @@ fn bud_view(bud: Bud, site: Site, light: Percent) -> BudView? {
 
 fn coordinates(point: Point) -> (Int, Int) { (millimetres(point.x), millimetres(point.y)) }
 
-fn limb_view(id: Int, limb: Limb, canopy: Canopy, age: Int) -> LimbView {
+fn limb_view(id: Int, limb: Limb, canopy: Canopy, age: Int, strays: Int) -> LimbView {
   segment = canopy.segments[id]
   LimbView {
     id,
@@ -101,6 +102,7 @@ fn limb_view(id: Int, limb: Limb, canopy: Canopy, age: Int) -> LimbView {
     max_bend: limb.max_bend(),
     seasons_to_set: limb.seasons_to_set(),
     is_scarred: limb.is_scarred(age),
+    strays,
   }
 }
 
@@ -120,6 +122,8 @@ pub data TreeView is Json {
 pub fn tree_view(club: Club, id: Str, bonsai: Bonsai) -> TreeView {
   tree = bonsai.tree
   canopy = Canopy(tree)
+  pads = bonsai.shape.pads()
+  strays = shape.strays(tree, canopy, pads)
   TreeView {
     summary: format.Flat(summary(club, id, bonsai)),
     energy: EnergyView {
@@ -129,7 +133,9 @@ pub fn tree_view(club: Club, id: Str, bonsai: Bonsai) -> TreeView {
       reserve: tree.reserve,
     },
     lean: LeanView { now: shape.trunk_lean(tree, canopy), wanted: bonsai.shape.style.lean },
-    pads: bonsai.shape.pads(),
-    limbs: tree.limbs.map((limb_id, limb) => limb_view(limb_id, limb, canopy, tree.age)),
+    pads,
+    limbs: tree.limbs.map(
+      (limb_id, limb) => limb_view(limb_id, limb, canopy, tree.age, strays[limb_id])
+    ),
   }
 }
