@@ -1,9 +1,9 @@
 // Draws a tree in front of its shape, as SVG, at one unit to the millimetre.
 import markup
-import ./canopy { Canopy, Point, millimetres, tuft_radius }
+import ./canopy { Canopy, Point, Segment, millimetres, tuft_radius }
 import ./growth { Season, season_at }
 import ./limb { Limb, Site }
-import ./shape { Pad, Shape }
+import ./shape { Pad, Shape, strays }
 import ./tree { Tree }
 
 // The colours of leaves in full light, and in shade.
@@ -63,6 +63,26 @@ fn draw_leaves(canopy: Canopy, season: Season) -> List<Html> {
   leaves
 }
 
+// A white outline keeps a number readable over wood and leaves.
+fn draw_number(id: Int, segment: Segment, has_strays: Bool) -> Html {
+  (start, end) = (segment.start, segment.end)
+  middle = Point { x: (start.x + end.x) / 2.0, y: (start.y + end.y) / 2.0 }
+  colour = if has_strays { "red" } else { "black" }
+  """
+    <text x="{svg_x(middle)}" y="{svg_y(middle)}" dy="0.35em" fill="{colour}" stroke="white" stroke-width="2" paint-order="stroke">{id}</text>
+    """
+}
+
+// Where numbers overlap, the red ones are on top.
+fn draw_numbers(tree: Tree, canopy: Canopy, pads: [Pad]) -> Html {
+  counts = strays(tree, canopy, pads)
+  ids = tree.limbs.keys().sorted_by(id => counts[id])
+  numbers = ids.map(id => draw_number(id, canopy.segments[id], counts[id] > 0))
+  """
+    <g font-family="sans-serif" font-size="7" font-weight="bold" text-anchor="middle" stroke-linejoin="round">{numbers}</g>
+    """
+}
+
 // The left, top and side of a square that has the pot and all of these points in it.
 fn frame(points: [Point]) -> (Int, Int, Int) {
   var left = -70, right = 70, bottom = -30, top = 0
@@ -75,18 +95,19 @@ fn frame(points: [Point]) -> (Int, Int, Int) {
   ((left + right - side) / 2, 30 - bottom - side, side)
 }
 
-pub fn draw(tree: Tree, shape: Shape) -> Html {
+pub fn draw(tree: Tree, shape: Shape, with_numbers: Bool = false) -> Html {
   canopy = Canopy(tree)
   pads = shape.pads()
   ends = canopy.segments.values().map(segment => segment.end)
   (left, top, side) = frame(ends + pads.flat_map(corners))
   limbs = tree.limbs.map((id, limb) => draw_limb(id, limb, canopy))
+  numbers: Html = if with_numbers { draw_numbers(tree, canopy, pads) } else { "" }
   """
     <svg xmlns="http://www.w3.org/2000/svg" viewBox="{left} {top} {side} {side}">
     <rect x="{left}" y="{top}" width="{side}" height="{side}" fill="#f5f0e4"/>
     <g>{pads.map(draw_pad)}</g>
     <g>{limbs}</g>{pot}
-    <g fill-opacity="0.8" pointer-events="none">{draw_leaves(canopy, season_at(tree.age))}</g>
+    <g fill-opacity="0.8" pointer-events="none">{draw_leaves(canopy, season_at(tree.age))}</g>{numbers}
     </svg>
     """
 }

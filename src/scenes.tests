@@ -1,5 +1,5 @@
 // Helpers for the tests that run the real server on a simulated network, disk and clock.
-import json
+import json { Json }
 import server/scenarios { Reply, TestClient, anonymous, as_user }
 import ./main
 
@@ -52,4 +52,19 @@ pub fn limb_in_leaf(client: TestClient, tree: Str) -> Int {
   }
 
   panic("a sapling has leaves")
+}
+
+data Twig is Json { id: Int, strays: Int }
+data Twigs is Json { limbs: List<Twig> }
+
+// Expects a picture to number just the limbs in this tree's JSON, in red if they have strays.
+pub fn expect_numbered(picture: Reply, tree_json: Str) {
+  numbers = picture.body.split_text("<text ").list()[1..].map(element => {
+    (attributes, rest) = element.cut('>')
+    id = rest?.cut('<').0.to_int() else panic("it's a number")
+    (id, attributes.contains(`fill="red"`))
+  })
+
+  limbs = json.decode<Twigs>(tree_json).limbs
+  expect numbers.sorted() == limbs.map(limb => (limb.id, limb.strays != 0))
 }

@@ -64,10 +64,18 @@ fn show(caller: SignedIn<Text>, request: Request, club: Str, tree: Str) -> TreeV
   })
 }
 
-fn show_picture(caller: SignedIn<Text>, request: Request, club: Str, tree: Str) -> Response {
+data PictureOptions is http.Query { numbers: Bool = false }
+
+fn show_picture(
+  caller: SignedIn<Text>,
+  request: Request,
+  club: Str,
+  tree: Str,
+  options: PictureOptions,
+) -> Response {
   svg = database.read(request, state => {
     found = access.admit(state, caller.id, club).tree(state, tree)
-    picture.draw(found.tree, found.shape)
+    picture.draw(found.tree, found.shape, with_numbers: options.numbers)
   })
 
   http.bytes(200, "image/svg+xml", svg.text().bytes)

@@ -1,5 +1,7 @@
 import server/scenarios { becomes_true, checkpoint, day, wait }
-import ./scenes { found_club, member_path, new_member, new_tree, sign_up, with_server }
+import ./scenes {
+  expect_numbered, found_club, member_path, new_member, new_tree, sign_up, with_server,
+}
 
 with scenarios
 
@@ -44,6 +46,20 @@ test "a tree shows which limbs cost it neatness" {
 
     expect ann.post("{tree}/limbs/2/cut", "").status() == 200
     expect ann.get(tree).int_at("limbs.0.strays") == 1
+  })
+}
+
+test "a picture numbers each standing limb, if it's asked to" {
+  with_server(() => {
+    ann = sign_up("ann")
+    tree = new_tree(ann, found_club(ann))
+    expect ann.post("{tree}/limbs/5/cut", "").status() == 200
+    numbered = ann.get("{tree}/picture?numbers=true")
+    expect numbered.body.contains(`fill="red"`) and numbered.body.contains(`fill="black"`)
+    expect_numbered(numbered, ann.get(tree).body)
+
+    plain = ann.get("{tree}/picture").body
+    expect not plain.contains("<text") and ann.get("{tree}/picture?numbers=false").body == plain
   })
 }
 
