@@ -21,6 +21,7 @@ pub data Bonsai {
   caretaker: Text,  // A member's id.
   next_season_at: Moment,
   actions_this_season: Size = 0,
+  revision: Size = 0,  // Counts its actions, its seasons and its changes of shape or caretaker.
 }
 
 pub fn new_seed() -> u64 { Random.bytes(8).load_le64(0) }
@@ -39,7 +40,7 @@ pub fn Bonsai.turn_season(edit self, club: Club) {
   proved require not @has_guessable_seed()
   claim @tree.age == (old @tree).age + 1 and @next_season_at == old @next_season_at + 24h
   claim only_grew(old @tree, @tree) and tree_rules.all_hold(old @tree, @tree)
-  claim @shape == old @shape
+  claim @shape == old @shape and @revision == old @revision + 1
   claim if @tree.age % 4 == 0 {
     @caretaker == club.next_after(old @caretaker)
       and club.is_followed_by(old @caretaker, @caretaker)
@@ -50,6 +51,7 @@ pub fn Bonsai.turn_season(edit self, club: Club) {
   growth.advance(edit @tree, @seed)
   @next_season_at += season_length
   @actions_this_season = 0
+  @revision += 1
   if growth.season_at(@tree.age) is :spring { @caretaker = club.next_after(@caretaker) }
 }
 
@@ -92,6 +94,7 @@ pub fn Bonsai.tend(edit self, member_id: Str, now: Moment, limb: Int, action: Ac
   claim if succeeds {
     was_done(old @tree, @tree, limb, action)
       and @actions_this_season == old @actions_this_season + 1
+      and @revision == old @revision + 1
   }
 
   claim @tree.age == (old @tree).age and tree_rules.all_hold(old @tree, @tree)
@@ -99,6 +102,7 @@ pub fn Bonsai.tend(edit self, member_id: Str, now: Moment, limb: Int, action: Ac
     ..old self,
     tree: @tree,
     actions_this_season: @actions_this_season,
+    revision: @revision,
   })
 
   claim if fails { identical(self, old self) }
@@ -119,4 +123,5 @@ pub fn Bonsai.tend(edit self, member_id: Str, now: Moment, limb: Int, action: Ac
   }
 
   @actions_this_season += 1
+  @revision += 1
 }

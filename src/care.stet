@@ -93,6 +93,7 @@ fn save_action(
         ..was,
         tree: now.tree,
         actions_this_season: now.actions_this_season,
+        revision: was.revision + 1,
       })
   }
 

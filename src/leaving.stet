@@ -13,11 +13,11 @@ spec fn is_handed_on(before: State, after: State, key: TreeKey, leaver: Str) -> 
   was = before.tree_at(key) else return identical(after.trees.row(key), before.trees.row(key))
   now = after.tree_at(key) else return false
   club = before.club_at(key.0) else return false
-  identical(now, Bonsai { ..was, caretaker: now.caretaker })
+  identical(now, Bonsai { ..was, caretaker: now.caretaker, revision: now.revision })
     and if was.caretaker == leaver {
-      club.is_followed_by(leaver, now.caretaker)
+      club.is_followed_by(leaver, now.caretaker) and now.revision == was.revision + 1
     } else {
-      now.caretaker == was.caretaker
+      now.caretaker == was.caretaker and now.revision == was.revision
     }
 }
 
@@ -130,7 +130,8 @@ fn hand_on_trees(edit state: State, viewer: Viewer, leaver: Str) {
     bonsai = viewer.tree(state, key.1)
     prove identical((old state).tree_at(key), some(bonsai))
     if bonsai.caretaker == leaver {
-      state.save_tree(id, key.1, Bonsai { ..bonsai, caretaker: viewer.club.next_after(leaver) })
+      caretaker = viewer.club.next_after(leaver)
+      state.save_tree(id, key.1, Bonsai { ..bonsai, caretaker, revision: bonsai.revision + 1 })
     }
 
     prove is_handed_on(old state, state, key, leaver)

@@ -322,6 +322,13 @@ fn tree_edit_rules(before: State, after: State, edit tx: Tx) {
 
   kept_passes_on = tx.keeps_rule("a tree passes to the next member each spring", passes_on)
   proved require kept_passes_on
+
+  revised = all_tree_edits(before, after, (was, now, _) => {
+    now.revision > was.revision or Bonsai { ..now, seed: was.seed } == was
+  })
+
+  kept_revised = tx.keeps_rule("a tree that changes gets a new revision", revised)
+  proved require kept_revised
 }
 
 fn is_new_year(was: Bonsai, now: Bonsai) -> Bool {

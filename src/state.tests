@@ -42,6 +42,7 @@ fn put_year(edit state: State, year: Int, caretaker: Str) {
 fn edit_elm(edit state: State, change: fn(edit Bonsai)) {
   row = state.trees.get(("moss", "elm")) else panic("it was planted")
   var elm = copy row.read(private_rows.read_as("moss")) else panic("it's the club's")
+  elm.revision += 1
   change(edit elm)
   state.save_tree("moss", "elm", elm)
 }
@@ -201,6 +202,27 @@ test "only the judge can set a tree's shape" {
   expect broken_rule("ann", state => edit_elm(edit state, elm => elm.shape.size = 300)) is none
   expect broken_rule("di", state => edit_elm(edit state, elm => elm.shape.size = 300))
     == "only the judge can set a tree's shape"
+}
+
+test "a tree that changes gets a new revision" {
+  rule = "a tree that changes gets a new revision"
+  expect broken_rule("di", state => edit_elm(edit state, elm => elm.revision = 0)) is none
+  unrevised = broken_rule(each("ann", "di"), state => edit_elm(edit state, elm => {
+    elm.revision = 0
+    elm.actions_this_season += 1
+  }))
+
+  expect unrevised == rule
+  cut_unrevised = broken_rule("di", state => {
+    cut_elm(edit state)
+    edit_elm(edit state, elm => elm.revision = 0)
+  })
+
+  expect cut_unrevised == rule
+  wound_back =
+    broken_rule("di", state => edit_elm(edit state, elm => elm.revision = 0), prepare: cut_elm)
+
+  expect wound_back == rule
 }
 
 // The rule that stops Di from saving `now` over `was`. If it has aged, that's when its season is

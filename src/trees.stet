@@ -102,11 +102,14 @@ fn save_shape(edit state: State, viewer: Viewer, id: Str, shape: Shape, now: Mom
   claim if succeeds {
     (old state).tree_at((club, id)) is some(was)
       and state.tree_at((club, id)) is some(saved)
-      and identical(saved, Bonsai { ..was, shape })
+      and identical(saved, Bonsai { ..was, shape, revision: saved.revision })
+      and saved.revision == was.revision + (if shape == was.shape { 0 } else { 1 })
       and saved.tree == was.tree
   }
 
-  reshaped = Bonsai { ..viewer.tree(state, id), shape }
+  var reshaped = viewer.tree(state, id)
+  if shape != reshaped.shape { reshaped.revision += 1 }
+  reshaped.shape = shape
 
   // Otherwise a year that's over could be scored against the new shape.
   if reshaped.is_behind(now) { fail care.explain(:season_is_turning) }
