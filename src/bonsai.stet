@@ -82,6 +82,11 @@ pub spec fn was_done(before: Tree, after: Tree, limb: Int, action: Action) -> Bo
   }
 }
 
+pub fn Bonsai.require_turn(self, member_id: Str, now: Moment) {
+  if @is_behind(now) { fail Refusal.season_is_turning }
+  if member_id != @caretaker { fail Refusal.not_caretaker }
+}
+
 pub fn Bonsai.tend(edit self, member_id: Str, now: Moment, limb: Int, action: Action) {
   // It accepts all that the caretaker may do today, and nothing else.
   claim succeeds
@@ -107,8 +112,11 @@ pub fn Bonsai.tend(edit self, member_id: Str, now: Moment, limb: Int, action: Ac
 
   claim if fails { identical(self, old self) }
 
-  if @is_behind(now) { fail Refusal.season_is_turning }
-  if member_id != @caretaker { fail Refusal.not_caretaker }
+  @require_turn(member_id, now)
+  @act(limb, action)
+}
+
+fn Bonsai.act(edit self, limb: Int, action: Action) {
   if @actions_this_season >= max_actions_a_season { fail Refusal.enough_for_today }
 
   {
@@ -124,4 +132,25 @@ pub fn Bonsai.tend(edit self, member_id: Str, now: Moment, limb: Int, action: Ac
 
   @actions_this_season += 1
   @revision += 1
+}
+
+pub data Step { limb: Int, action: Action }
+
+// `place` counts from 1.
+pub data RefusedStep { place: Int, refusal: Refusal }
+
+// What the tree would become if its caretaker took these steps today. `watch` is shown it before
+// and after each one.
+pub fn Bonsai.after_steps(self, steps: [Step], watch: fn(Bonsai, Bonsai)) -> Bonsai {
+  var reached = copy self
+  for done, step in steps {
+    before = copy reached
+    reached.act(step.limb, step.action) catch refusal {
+      fail RefusedStep { place: done + 1, refusal }
+    }
+
+    watch(before, reached)
+  }
+
+  reached
 }

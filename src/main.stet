@@ -34,6 +34,7 @@ import ./access
 import ./accounts
 import ./care
 import ./clubs
+import ./plans
 import ./records
 import ./seasons
 import ./secrets
@@ -61,6 +62,7 @@ fn add_routes(edit router: http.Router<Text>) {
   clubs.add_routes(edit router)
   trees.add_routes(edit router)
   care.add_routes(edit router)
+  plans.add_routes(edit router)
   records.add_routes(edit router)
   seasons.add_job(edit router)
   router.health("/healthz", () => true)

@@ -161,13 +161,16 @@ fn grove() -> Grove {
   Grove { ann, bo, cy, di, club, dis_club, tree, twig, bos_id }
 }
 
-// Every route that writes, in an order that lets each of them work.
+const steps = `{"steps":[{"do":"wire","limb":2,"bend":10},{"do":"unwire","limb":2}]}`
+
+// Every route but the GETs, in an order that lets each of them work.
 const writes: List<(Text, Text, Text)> = [
   ("POST", "/join", `{"name":"eve","password":"eve password"}`),
   ("POST", "/login", `{"name":"eve","password":"eve password"}`),
   ("POST", "/clubs", `{"name":"Lichen"}`),
   ("POST", "/memberships", `{"code":"0000000000000000000000000000000"}`),
   ("POST", "/clubs/:club/trees", `{"name":"Yew","shape":{"style":"broom","size":200}}`),
+  ("POST", "/clubs/:club/trees/:tree/trial", steps),
   ("PUT", "/clubs/:club/trees/:tree/shape", `{"style":"cascade","size":300}`),
   ("POST", "/clubs/:club/trees/:tree/limbs/:limb/pinch", `{"site":"tip"}`),
   ("POST", "/clubs/:club/trees/:tree/limbs/:limb/wire", `{"bend":10}`),

@@ -1,0 +1,80 @@
+// The routes that try a list of steps on a tree.
+import json { Json }
+import server/http { Request, Response, SignedIn }
+import server/verbs { Verbs }
+import ./access
+import ./bonsai { Bonsai, RefusedStep, Step }
+import ./care { Outcome }
+import ./limb { Site }
+import ./state { database }
+import ./tree { Bend }
+import ./views { TreeView }
+
+pub fn add_routes(edit router: http.Router<Text>) {
+  router.read("POST /clubs/:club/trees/:tree/trial", trial)
+}
+
+data AtLimb is Json { limb: Int }
+data Pinch is Json { limb: Int, site: Site }
+data Wiring is Json { limb: Int, bend: Bend }
+
+type SentStep = cut(AtLimb) | pinch(Pinch) | wire(Wiring) | unwire(AtLimb)
+SentStep is Json { tag = :member("do") }
+
+type SentSteps = List<SentStep> where 1 <= it.size <= 200
+
+fn steps_of(sent: SentSteps) -> List<Step> {
+  sent.map(step => match step {
+    :cut(at) => Step { limb: at.limb, action: :cut }
+    :pinch(at) => Step { limb: at.limb, action: :pinch(at.site) }
+    :wire(at) => Step { limb: at.limb, action: :wire(at.bend) }
+    :unwire(at) => Step { limb: at.limb, action: :unwire }
+  })
+}
+
+// No two trees have the same id, so none takes another's version.
+fn version_of(id: Str, bonsai: Bonsai) -> Text { "{id}-{bonsai.revision}" }
+
+// The tree after these steps, and what each one's single action would reply.
+fn rehearse(start: Bonsai, steps: [Step]) -> (Bonsai, List<Outcome>) {
+  var results = List<Outcome>()
+  end = start.after_steps(steps, (before, after) => results.push(care.outcome(before, after)))
+  (end, results)
+}
+
+data StepError is Json { error: Text, message: Text, step: Int }
+
+// The single action's refusal, with the step's place added.
+fn refuse(request: Request, step: RefusedStep) -> Response {
+  usual = care.explain(step.refusal)
+  body = StepError {
+    error: http.error_code(request, usual),
+    message: usual.public_message(),
+    step: step.place,
+  }
+
+  http.json(usual.status, json.encode(body)).with_failure(usual)
+}
+
+data Trial is Json { steps: SentSteps }
+data Tried is Json { results: List<Outcome>, tree: TreeView, version: Text }
+
+fn trial(caller: SignedIn<Text>, request: Request, club: Str, tree: Str, body: Trial) -> Response {
+  now = Clock.now()
+  tried = database.read(request, state => {
+    viewer = access.admit(state, caller.id, club)
+    start = viewer.tree(state, tree)
+    if start.is_behind(now) { fail care.explain(:season_is_turning) }
+
+    (end, results) = rehearse(start, steps_of(body.steps))
+    Tried {
+      results,
+      tree: views.tree_view(viewer.club, tree, end),
+      version: version_of(tree, start),
+    }
+  }) catch RefusedStep(step) {
+    return refuse(request, step)
+  }
+
+  http.json_of(200, tried)
+}
