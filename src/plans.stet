@@ -6,12 +6,15 @@ import ./access
 import ./bonsai { Bonsai, RefusedStep, Step }
 import ./care { Outcome }
 import ./limb { Site }
+import ./picture
 import ./state { database }
 import ./tree { Bend }
+import ./trees { PictureOptions, send_picture }
 import ./views { TreeView }
 
 pub fn add_routes(edit router: http.Router<Text>) {
   router.read("POST /clubs/:club/trees/:tree/trial", trial)
+  router.read("POST /clubs/:club/trees/:tree/trial/picture", trial_picture)
 }
 
 data AtLimb is Json { limb: Int }
@@ -77,4 +80,26 @@ fn trial(caller: SignedIn<Text>, request: Request, club: Str, tree: Str, body: T
   }
 
   http.json_of(200, tried)
+}
+
+fn trial_picture(
+  caller: SignedIn<Text>,
+  request: Request,
+  club: Str,
+  tree: Str,
+  options: PictureOptions,
+  body: Trial,
+) -> Response {
+  now = Clock.now()
+  svg = database.read(request, state => {
+    start = access.admit(state, caller.id, club).tree(state, tree)
+    if start.is_behind(now) { fail care.explain(:season_is_turning) }
+
+    end = start.after_steps(steps_of(body.steps), (_, _) => {})
+    picture.draw(end.tree, end.shape, with_numbers: options.numbers)
+  }) catch RefusedStep(step) {
+    return refuse(request, step)
+  }
+
+  send_picture(svg)
 }

@@ -1,6 +1,7 @@
 import server/scenarios { Reply, TestClient, day, kill, main_host, start, wait }
 import ./scenes {
-  found_club, limb_in_leaf, member_path, new_member, new_tree, sign_up, with_server,
+  expect_numbered, found_club, limb_in_leaf, member_path, new_member, new_tree, sign_up,
+  with_server,
 }
 
 with scenarios
@@ -79,6 +80,24 @@ test "any member's trial gives the single actions' replies, and changes nothing"
   })
 }
 
+test "a trial's picture is the one that its steps would leave, with or without numbers" {
+  with_server(() => {
+    (ann, bob, tree) = ann_and_bob()
+    steps = [wire(1, 20), cut(5)]
+    before = everything(ann, tree)
+    plain = try_steps(bob, tree, steps, "/picture")
+    numbered = try_steps(bob, tree, steps, "/picture?numbers=true")
+    expect plain.header("content-type") == "image/svg+xml; charset=utf-8"
+    expect_numbered(numbered, try_steps(bob, tree, steps).json_at("tree"))
+    expect numbered.body.contains(">4</text>") and not numbered.body.contains(">5</text>")
+    expect everything(ann, tree) == before
+
+    for step in steps { expect send_alone(ann, tree, step).status() == 200 }
+    expect ann.get("{tree}/picture").body == plain.body
+    expect ann.get("{tree}/picture?numbers=true").body == numbered.body
+  })
+}
+
 test "a trial works when the disk is full" {
   with_server(() => {
     (_, bob, tree) = ann_and_bob()
@@ -92,7 +111,8 @@ test "the first step that can't be done gets its single action's refusal" {
     (ann, _, tree) = ann_and_bob()
     good = [wire(2, 10), cut(5)]
     bad = [cut(5), cut(0), cut(1), pinch(1), wire(2, 10), wire(1, 90), unwire(1)]
-    replies = bad.map(step => try_steps(ann, tree, good + [step, cut(1)]))
+    suffix = each("", "/picture")
+    replies = bad.map(step => try_steps(ann, tree, good + [step, cut(1)], suffix))
     for step in good { expect send_alone(ann, tree, step).status() == 200 }
     for i, step in bad {
       usual = send_alone(ann, tree, step)
@@ -122,10 +142,11 @@ fn bad_lists() -> List<Text> {
 test "a trial takes 1 to 200 well-formed steps" {
   with_server(() => {
     (ann, _, tree) = ann_and_bob()
-    expect ann.post("{tree}/trial", `{"steps":[{"do":"cut","limb":2}]}`).status() == 200
-    expect ann.post("{tree}/trial", `{}`).status() == 400
+    path = "{tree}/{each("trial", "trial/picture")}"
+    expect ann.post(path, `{"steps":[{"do":"cut","limb":2}]}`).status() == 200
+    expect ann.post(path, `{}`).status() == 400
     for list in bad_lists() {
-      expect ann.post("{tree}/trial", "\{\"steps\":{list}\}").status() == 400
+      expect ann.post(path, "\{\"steps\":{list}\}").status() == 400
     }
   })
 }
@@ -165,7 +186,7 @@ test "a trial doesn't look ahead of an overdue season" {
     (_, bob, tree) = ann_and_bob()
     main_host().edit_disk(disk => disk.free_bytes = 0)
     days_pass(1)
-    late = try_steps(bob, tree, [cut(1)])
+    late = try_steps(bob, tree, [cut(1)], each("", "/picture"))
     usual = send_alone(bob, tree, cut(1))
     expect late.status() == 503 and late.body == usual.body and late.header("retry-after") == "1"
   })

@@ -171,6 +171,7 @@ const writes: List<(Text, Text, Text)> = [
   ("POST", "/memberships", `{"code":"0000000000000000000000000000000"}`),
   ("POST", "/clubs/:club/trees", `{"name":"Yew","shape":{"style":"broom","size":200}}`),
   ("POST", "/clubs/:club/trees/:tree/trial", steps),
+  ("POST", "/clubs/:club/trees/:tree/trial/picture", steps),
   ("PUT", "/clubs/:club/trees/:tree/shape", `{"style":"cascade","size":300}`),
   ("POST", "/clubs/:club/trees/:tree/limbs/:limb/pinch", `{"site":"tip"}`),
   ("POST", "/clubs/:club/trees/:tree/limbs/:limb/wire", `{"bend":10}`),
@@ -198,8 +199,10 @@ fn Grove.call_every_route(self, clients: [TestClient]) -> List<Text> {
       .replace(":limb", "{@twig}")
       .replace(":member", @bos_id)
     expect not path.contains(":")
+    var targets: List<Text> = [path, path.replace(@club, @dis_club)]
+    if path.ends_with("/picture") { targets.push("{path}?numbers=true") }
     for client in clients + clients {
-      for target in [path, path.replace(@club, @dis_club)] {
+      for target in targets {
         seen.push("{client.name} {method} {pattern} {describe(client.call(method, target, body))}")
       }
     }

@@ -1,6 +1,7 @@
 // The routes that plant, show, shape and discard a club's trees.
 import error
 import json { Json }
+import markup
 import server/http { Created, Reply, Request, Response, SignedIn }
 import server/verbs { Verbs }
 import ./access { Viewer }
@@ -64,7 +65,7 @@ fn show(caller: SignedIn<Text>, request: Request, club: Str, tree: Str) -> TreeV
   })
 }
 
-data PictureOptions is http.Query { numbers: Bool = false }
+pub data PictureOptions is http.Query { numbers: Bool = false }
 
 fn show_picture(
   caller: SignedIn<Text>,
@@ -78,8 +79,10 @@ fn show_picture(
     picture.draw(found.tree, found.shape, with_numbers: options.numbers)
   })
 
-  http.bytes(200, "image/svg+xml", svg.text().bytes)
+  send_picture(svg)
 }
+
+pub fn send_picture(svg: Html) -> Response { http.bytes(200, "image/svg+xml", svg.text().bytes) }
 
 fn set_shape(
   caller: SignedIn<Text>,
