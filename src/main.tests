@@ -9,6 +9,11 @@ import ./scenes {
 // Plants a tree, and uses each route that changes it.
 fn work_on_a_tree(judge: TestClient, club: Str, name: Str) {
   tree = new_tree(judge, club, "{name}'s elm")
+  steps = `{"steps":[{"do":"wire","limb":2,"bend":10},{"do":"unwire","limb":2}]}`
+  _ = judge.post("{tree}/trial/picture?numbers=true", steps)
+  version = judge.post("{tree}/trial", steps).text_at("version")
+  _ = judge.post("{tree}/plan", steps.replace("]", "],\"version\":\"{version}\""))
+
   twig = "{tree}/limbs/{limb_in_leaf(judge, tree)}"
   _ = judge.post("{twig}/pinch", `{"site":"tip"}`)
   _ = judge.post("{tree}/limbs/2/wire", `{"bend":20}`)

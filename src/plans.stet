@@ -1,13 +1,15 @@
-// The routes that try a list of steps on a tree.
+// The routes that try a list of steps on a tree, and then carry it out whole.
+import error
 import json { Json }
 import server/http { Request, Response, SignedIn }
+import server/saved_state { Tx }
 import server/verbs { Verbs }
 import ./access
 import ./bonsai { Bonsai, RefusedStep, Step }
 import ./care { Outcome }
 import ./limb { Site }
 import ./picture
-import ./state { database }
+import ./state { State, database }
 import ./tree { Bend }
 import ./trees { PictureOptions, send_picture }
 import ./views { TreeView }
@@ -15,6 +17,7 @@ import ./views { TreeView }
 pub fn add_routes(edit router: http.Router<Text>) {
   router.read("POST /clubs/:club/trees/:tree/trial", trial)
   router.read("POST /clubs/:club/trees/:tree/trial/picture", trial_picture)
+  router.write("POST /clubs/:club/trees/:tree/plan", carry_out)
 }
 
 data AtLimb is Json { limb: Int }
@@ -102,4 +105,44 @@ fn trial_picture(
   }
 
   send_picture(svg)
+}
+
+data Plan is Json { steps: SentSteps, version: Text }
+data Done is Json { results: List<Outcome>, tree: TreeView }
+
+fn carry_out(
+  caller: SignedIn<Text>,
+  request: Request,
+  club: Str,
+  tree: Str,
+  plan: Plan,
+) -> Response {
+  database.write(request, caller, (state, tx) => {
+    done = save_plan(
+      edit state,
+      tx,
+      club,
+      tree,
+      steps_of(plan.steps),
+      plan.version,
+    ) catch RefusedStep(step) {
+      return refuse(request, step)
+    }
+
+    http.json_of(200, done)
+  })
+}
+
+fn save_plan(edit state: State, tx: Tx, club: Str, id: Str, steps: [Step], version: Str) -> Done {
+  viewer = access.admit(state, tx.user_id, club)
+  start = viewer.tree(state, id)
+  start.require_turn(tx.user_id, tx.now) catch refusal { fail care.explain(refusal) }
+  if version != version_of(id, start) {
+    fail error.conflict("The tree has changed since that trial.", code: "tree_changed")
+  }
+
+  (end, results) = rehearse(start, steps)
+  state.save_tree(club, id, end)
+  state.steps_taken.insert((club, id), steps)
+  Done { results, tree: views.tree_view(viewer.club, id, end) }
 }

@@ -29,6 +29,10 @@ fn version(client: TestClient, tree: Str) -> Text {
   try_steps(client, tree, [wire(2, 1)]).text_at("version")
 }
 
+fn send_plan(client: TestClient, tree: Str, steps: [SentStep], tried_on: Str) -> Reply {
+  client.post("{tree}/plan", json.object().put("steps", steps).put("version", tried_on).finish())
+}
+
 // Sends a step as its single action.
 fn send_alone(client: TestClient, tree: Str, step: SentStep) -> Reply {
   match step {
@@ -55,6 +59,18 @@ fn histories(client: TestClient, tree: Str) -> List<Text> {
     if page.status() == 404 { return pages }
     pages.push(page.body)
   }
+}
+
+// The end of a limb's history, as in "wired 20 by ann, cut by ann".
+fn last_events(client: TestClient, tree: Str, limb: Int, count: Size) -> Text {
+  page = json.parse(client.get("{tree}/limbs/{limb}/history?limit=500").body)
+  lines = page.at("entries").items().map(entry => {
+    event = entry.at("event")
+    bend = if event.at("bend").opt_int() is some(degrees) { " {degrees}" } else { "" }
+    "{event.at("kind").text()}{bend} by {entry.at("by").at("name").opt_text() else "itself"}"
+  })
+
+  lines.last_items(count).join(", ")
 }
 
 // All that a member can see of a tree.
@@ -181,13 +197,104 @@ test "a version changes with the tree, never comes back, and outlasts a restart"
 }
 
 // A full disk keeps the season from turning.
-test "a trial doesn't look ahead of an overdue season" {
+test "an overdue season gets the usual 503, before any other refusal" {
   with_server(() => {
     (_, bob, tree) = ann_and_bob()
     main_host().edit_disk(disk => disk.free_bytes = 0)
     days_pass(1)
-    late = try_steps(bob, tree, [cut(1)], each("", "/picture"))
+    late = each(
+      try_steps(bob, tree, [cut(1)]),
+      try_steps(bob, tree, [cut(1)], "/picture"),
+      send_plan(bob, tree, [cut(1)], "stale"),
+    )
+
     usual = send_alone(bob, tree, cut(1))
     expect late.status() == 503 and late.body == usual.body and late.header("retry-after") == "1"
+  })
+}
+
+test "what Bob has tried, Ann can carry out after a restart, and Eve gets 404" {
+  with_server(() => {
+    (ann, bob, tree) = ann_and_bob()
+    steps = [cut(5), pinch(limb_in_leaf(ann, tree)), wire(1, 20)]
+    before = everything(ann, tree)
+    (tried, drawn) = (try_steps(bob, tree, steps), try_steps(bob, tree, steps, "/picture"))
+    expect tried.int_at("results.size") == 3 and try_steps(bob, tree, steps).body == tried.body
+    kept = tried.text_at("version")
+    expect refusal(send_plan(bob, tree, steps, each(kept, "stale"))) == "403 not_caretaker"
+
+    eve = sign_up("eve")
+    for reply in [
+      try_steps(eve, tree, steps),
+      try_steps(eve, tree, steps, "/picture"),
+      send_plan(eve, tree, steps, kept),
+    ] {
+      expect reply.status() == 404 and reply.body == eve.get(tree).body
+    }
+
+    expect everything(ann, tree) == before
+
+    kill()
+    start([])
+    done = send_plan(ann, tree, steps, kept)
+    expect done.status() == 200 and done.json_at("results") == tried.json_at("results")
+    expect done.json_at("tree") == tried.json_at("tree")
+      and ann.get(tree).body == tried.json_at("tree")
+    expect ann.get("{tree}/picture").body == drawn.body
+  })
+}
+
+test "a step on a limb that an earlier one cut refuses them all, and the other order is recorded" {
+  with_server(() => {
+    (ann, _, tree) = ann_and_bob()
+    twig = limb_in_leaf(ann, tree)
+    parent = ann.get(tree).int_at("limbs.{twig - 1}.parent")
+    (kept, before, steps) = (version(ann, tree), everything(ann, tree), [cut(parent), cut(twig)])
+    for reply in [
+      try_steps(ann, tree, steps),
+      try_steps(ann, tree, steps, "/picture"),
+      send_plan(ann, tree, steps, kept),
+    ] {
+      expect refusal(reply) == "404 not_found at 2"
+    }
+
+    expect everything(ann, tree) == before
+    expect send_plan(ann, tree, [pinch(twig), cut(twig), cut(parent)], kept).status() == 200
+    expect last_events(ann, tree, twig, 2) == "pinched by ann, cut by ann"
+    expect last_events(ann, tree, parent, 2) == "lost_branch by ann, cut by ann"
+    expect not ann.get("{tree}/limbs/{twig}/history").contains("fell_with")
+  })
+}
+
+test "a wire that a later step undoes is in the history" {
+  with_server(() => {
+    (ann, _, tree) = ann_and_bob()
+    angle = ann.get(tree).int_at("limbs.0.angle")
+    done = send_plan(ann, tree, [wire(1, 20), unwire(1), wire(1, 10)], version(ann, tree))
+    expect done.status() == 200 and ann.get(tree).int_at("limbs.0.angle") == angle + 10
+    expect refusal(try_steps(ann, tree, [wire(1, 10)])) == "409 already_wired at 1"
+
+    // The next change isn't taken for those steps again.
+    expect send_alone(ann, tree, unwire(1)).status() == 200
+    expect last_events(ann, tree, 1, 5)
+      == "branched by itself, wired 20 by ann, sprang_back 20 by ann, "
+        + "wired 10 by ann, sprang_back 10 by ann"
+  })
+}
+
+test "a plan can keep a bend that has set, and wire the limb further" {
+  with_server(() => {
+    (ann, _, tree) = ann_and_bob()
+    angle = ann.get(tree).int_at("limbs.0.angle")
+    expect send_alone(ann, tree, wire(1, 20)).status() == 200
+    expect ann.get(tree).int_at("limbs.0.wire.sets_at") == 15
+    days_pass(3)
+    done = send_plan(ann, tree, [unwire(1), wire(1, 15)], version(ann, tree))
+    expect last_events(ann, tree, 1, 2) == "kept_bend 20 by ann, wired 15 by ann"
+    at_20 = done.json_at("results.0.score")
+    expect done.json_at("results.0.year_score") == at_20
+    expect done.json_at("results.1.year_score") == at_20
+      and done.json_at("results.1.score") != at_20
+    expect ann.get(tree).int_at("limbs.0.angle") == angle + 35
   })
 }

@@ -7,9 +7,9 @@ import server/private_rows { Private }
 import server/saved_state { Tx }
 import server/verbs { Verbs }
 import ./access
-import ./bonsai { Bonsai }
+import ./bonsai { Bonsai, Step }
 import ./growth { Season, season_at, year_at }
-import ./history { Event }
+import ./history { Event, Happening }
 import ./shape { Score, Shape }
 import ./state { Entry, EntryKey, State, TreeKey, Year, YearKey, database, is_fair_record }
 import ./views { Person }
@@ -53,6 +53,20 @@ pub spec fn adds_fair_years(start: State, before: State, after: State) -> Bool {
   }
 }
 
+// What happened to a tree on its way from `was` to `now`. Comparing just those two would miss a
+// step that a later one undid, so it goes through the steps, and then adds what they don't explain.
+fn retrace(was: Bonsai, steps: [Step], now: Bonsai) -> List<Happening> {
+  var found = List<Happening>()
+  reached = was.after_steps(
+    steps,
+    (before, after) => found.append(history.between(before.tree, after.tree)),
+  ) catch _ {
+    panic("these steps have just been taken")
+  }
+
+  found + history.between(reached.tree, now.tree)
+}
+
 // Adds to the records of a tree that this change has planted or edited.
 pub fn add(edit state: State, edit tx: Tx, key: TreeKey, was: Bonsai?, now: Bonsai) {
   claim only_added_to(old state, state)
@@ -64,8 +78,10 @@ pub fn add(edit state: State, edit tx: Tx, key: TreeKey, was: Bonsai?, now: Bons
   if not state.trees.has(key) { panic("only a tree that's there gets records") }
 
   (club_id, tree_id) = key
+  steps = state.steps_taken.get(key) else []
+  state.steps_taken.remove(key)
   happenings = if was is some(before) {
-    history.between(before.tree, now.tree)
+    retrace(before, steps, now)
   } else {
     history.of_new_tree(now.tree)
   }

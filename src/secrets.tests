@@ -148,6 +148,7 @@ data Grove {
   tree: Text,
   twig: Int,
   bos_id: Text,
+  version: Text,
 }
 
 fn grove() -> Grove {
@@ -158,10 +159,13 @@ fn grove() -> Grove {
   wait(day * 4 + 1m, jumps: 8)
   expect ann.delete(member_path(ann, club, 2)).status() == 204
   (twig, bos_id) = (limb_in_leaf(ann, tree), ann.get(club).text_at("members.1.id"))
-  Grove { ann, bo, cy, di, club, dis_club, tree, twig, bos_id }
+  version = ann.post("{tree}/trial", trial).text_at("version")
+  Grove { ann, bo, cy, di, club, dis_club, tree, twig, bos_id, version }
 }
 
-const steps = `{"steps":[{"do":"wire","limb":2,"bend":10},{"do":"unwire","limb":2}]}`
+const steps = `[{"do":"wire","limb":2,"bend":10},{"do":"unwire","limb":2}]`
+const trial = "\{\"steps\":{steps}\}"
+const plan = "\{\"steps\":{steps},\"version\":\":version\"\}"
 
 // Every route but the GETs, in an order that lets each of them work.
 const writes: List<(Text, Text, Text)> = [
@@ -170,8 +174,9 @@ const writes: List<(Text, Text, Text)> = [
   ("POST", "/clubs", `{"name":"Lichen"}`),
   ("POST", "/memberships", `{"code":"0000000000000000000000000000000"}`),
   ("POST", "/clubs/:club/trees", `{"name":"Yew","shape":{"style":"broom","size":200}}`),
-  ("POST", "/clubs/:club/trees/:tree/trial", steps),
-  ("POST", "/clubs/:club/trees/:tree/trial/picture", steps),
+  ("POST", "/clubs/:club/trees/:tree/trial", trial),
+  ("POST", "/clubs/:club/trees/:tree/trial/picture", trial),
+  ("POST", "/clubs/:club/trees/:tree/plan", plan),
   ("PUT", "/clubs/:club/trees/:tree/shape", `{"style":"cascade","size":300}`),
   ("POST", "/clubs/:club/trees/:tree/limbs/:limb/pinch", `{"site":"tip"}`),
   ("POST", "/clubs/:club/trees/:tree/limbs/:limb/wire", `{"bend":10}`),
@@ -192,7 +197,8 @@ fn Grove.call_every_route(self, clients: [TestClient]) -> List<Text> {
     == served_routes().sorted()
 
   var seen = List<Text>()
-  for (method, pattern, body) in requests {
+  for (method, pattern, template) in requests {
+    body = template.replace(":version", @version)
     path = pattern
       .replace("/clubs/:club/trees/:tree", @tree)
       .replace("/clubs/:club", @club)

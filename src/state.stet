@@ -3,7 +3,7 @@
 import server/private_rows { Private }
 import server/saved_state { Tx }
 import server/store
-import ./bonsai { Bonsai }
+import ./bonsai { Bonsai, Step }
 import ./club { Club }
 import ./history { Event }
 import ./records
@@ -58,6 +58,8 @@ pub type State {
   pub years: store.Table<YearKey, Private<Year>, store.OnDisk> = store.Table(),
   // The trees that are gone, and whose records have yet to be removed.
   pub discarded: store.Table<TreeKey, Moment, store.InMemory, DiscardIndexes> = store.Table(),
+  // The steps by which the current change has worked on a tree, until it adds their records.
+  pub steps_taken: store.Table<TreeKey, List<Step>, store.Unsaved> = store.Table(),
 }
 
 pub State is store.Tables
@@ -134,7 +136,7 @@ pub State is saved_state.Stored {
   // saved. All but the quotas are also proved. state.tests breaks each one on purpose.
   fn rules(before: State, after: State, edit tx: Tx) {
     // A new table won't compile until it's listed here.
-    State { clubs, trees, history: entries, years, discarded: _ } = after
+    State { clubs, trees, history: entries, years, discarded: _, steps_taken: _ } = after
 
     only_willing = clubs.all_changes(before.clubs, (id, was, now) => {
       reader = private_rows.read_as(id)
