@@ -1,4 +1,5 @@
-import server/scenarios { Reply, TestClient, day, kill, main_host, start, wait }
+import tasks
+import server/scenarios { send_sigterm, Reply, TestClient, day, kill, main_host, start, wait }
 import ./scenes {
   expect_numbered, found_club, limb_in_leaf, member_path, new_member, new_tree, sign_up,
   with_server,
@@ -155,15 +156,22 @@ fn bad_lists() -> List<Text> {
   ]
 }
 
-test "a trial takes 1 to 200 well-formed steps" {
+test "a trial or a plan takes 1 to 200 well-formed steps, and a plan needs a version" {
   with_server(() => {
     (ann, _, tree) = ann_and_bob()
-    path = "{tree}/{each("trial", "trial/picture")}"
-    expect ann.post(path, `{"steps":[{"do":"cut","limb":2}]}`).status() == 200
-    expect ann.post(path, `{}`).status() == 400
+    (route, rest) = each(
+      ("trial", Text()),
+      ("trial/picture", Text()),
+      ("plan", ",\"version\":\"{version(ann, tree)}\""),
+    )
     for list in bad_lists() {
-      expect ann.post(path, "\{\"steps\":{list}\}").status() == 400
+      expect ann.post("{tree}/{route}", "\{\"steps\":{list}{rest}\}").status() == 400
     }
+
+    good = `[{"do":"cut","limb":2}]`
+    expect ann.post("{tree}/{route}", "\{{rest.trim_prefix(",")}\}").status() == 400
+    expect ann.post("{tree}/plan", "\{\"steps\":{good}\}").status() == 400
+    expect ann.post("{tree}/{route}", "\{\"steps\":{good}{rest}\}").status() == 200
   })
 }
 
@@ -296,5 +304,174 @@ test "a plan can keep a bend that has set, and wire the limb further" {
     expect done.json_at("results.1.year_score") == at_20
       and done.json_at("results.1.score") != at_20
     expect ann.get(tree).int_at("limbs.0.angle") == angle + 35
+  })
+}
+
+test "a plan does nothing once the tree has changed, or with another tree's version" {
+  with_server(() => {
+    (ann, _, tree) = ann_and_bob()
+    var kept = version(ann, tree)
+    match each(0..4) {
+      0 => days_pass(1)
+      1 => {
+        expect ann.put("{tree}/shape", `{"style":"broom","size":300}`).status() == 200
+      }
+      2 => for step in [wire(1, 10), unwire(1)] {
+        expect send_alone(ann, tree, step).status() == 200
+      }
+      else => kept = version(ann, new_tree(ann, club_of(tree)))
+    }
+
+    before = everything(ann, tree)
+    for step in [cut(2), cut(1)] {
+      expect refusal(send_plan(ann, tree, [step], kept)) == "409 tree_changed"
+    }
+
+    expect everything(ann, tree) == before
+  })
+}
+
+test "a refused action, a trial or work on another tree leaves a version good" {
+  with_server(() => {
+    (ann, bob, tree) = ann_and_bob()
+    kept = version(ann, tree)
+    expect send_alone(ann, tree, cut(1)).status() == 409
+      and send_alone(bob, tree, cut(2)).status() == 403
+    expect try_steps(bob, tree, [cut(2)]).status() == 200
+    expect send_alone(bob, new_tree(ann, club_of(tree)), cut(2)).status() == 200
+    expect send_plan(ann, tree, [cut(2)], kept).status() == 200
+  })
+}
+
+// Wires the trunk by 10 and unwires it, this many times.
+fn pairs(count: Size) -> List<SentStep> {
+  List.filled_by(2 * count, i => if i % 2 == 0 { wire(1, 10) } else { unwire(1) })
+}
+
+test "a hundred pairs of wiring and unwiring add 200 entries, in order" {
+  with_server(() => {
+    (ann, _, tree) = ann_and_bob()
+    history = "{tree}/limbs/1/history?limit=500"
+    before = ann.get(history).int_at("entries.size")
+    expect send_plan(ann, tree, pairs(100), version(ann, tree)).int_at("results.size") == 200
+    expect ann.get(history).int_at("entries.size") == before + 200
+    expect last_events(ann, tree, 1, 200)
+      == List.filled(100, "wired 10 by ann, sprang_back 10 by ann").join(", ")
+  })
+}
+
+test "each step of a plan is one of the season's actions, and a trial uses none" {
+  with_server(() => {
+    (ann, _, tree) = ann_and_bob()
+    for count in [100, 100, 100, 100, 99] {
+      expect send_plan(ann, tree, pairs(count), version(ann, tree)).status() == 200
+    }
+
+    (kept, steps) = (version(ann, tree), [wire(1, 10), cut(5), cut(4)])
+    expect refusal(try_steps(ann, tree, steps)) == "409 enough_for_today at 3"
+    expect refusal(send_plan(ann, tree, steps, kept)) == "409 enough_for_today at 3"
+    for _ in 0..5 { expect try_steps(ann, tree, steps[..2]).status() == 200 }
+    expect send_plan(ann, tree, steps[..2], kept).status() == 200
+    expect refusal(send_alone(ann, tree, steps[2])) == "409 enough_for_today"
+  })
+}
+
+test "a plan that's sent again with its key gets the same reply, and is done once" {
+  with_server(() => {
+    (ann, _, tree) = ann_and_bob()
+    (keyed, kept) = (ann.with_header("idempotency-key", "plan-1"), version(ann, tree))
+    first = send_plan(keyed, tree, pairs(1), kept)
+    expect first.status() == 200 and send_plan(keyed, tree, pairs(1), kept).body == first.body
+    expect refusal(send_plan(ann, tree, pairs(1), kept)) == "409 tree_changed"
+    expect last_events(ann, tree, 1, 3)
+      == "branched by itself, wired 10 by ann, sprang_back 10 by ann"
+  })
+}
+
+test "whatever fails, a plan is done whole or not at all, and a retry does it once" {
+  with_server(() => {
+    (ann, _, tree) = ann_and_bob()
+    steps = [wire(1, 20), cut(5), unwire(1), wire(1, 10)]
+    (before, tried) = (everything(ann, tree), try_steps(ann, tree, steps))
+    (keyed, kept) = (ann.with_header("idempotency-key", "plan-1"), tried.text_at("version"))
+    reply = simulate(() => send_plan(keyed, tree, steps, kept))
+    survived = everything(ann, tree)
+
+    expect send_plan(keyed, tree, steps, kept).json_at("tree") == tried.json_at("tree")
+    expect last_events(ann, tree, 1, 4)
+      == "branched by itself, wired 20 by ann, sprang_back 20 by ann, wired 10 by ann"
+    expect survived == everything(ann, tree)
+      or (survived == before and reply.end is not :status(200))
+  })
+}
+
+test "of two plans at once, one is done, and an onlooker never sees half of either" {
+  with_server(() => {
+    (ann, bob, tree) = ann_and_bob()
+    rivals = [[wire(1, 20), cut(5)], [cut(4), wire(2, 10)]]
+    tried = rivals.map(steps => try_steps(bob, tree, steps).json_at("tree"))
+    (before, kept) = (bob.get(tree).body, version(ann, tree))
+    replies = simulate(only: [], () => tasks.map_index(3, i => {
+      if i < 2 { send_plan(ann, tree, rivals[i], kept) } else { bob.get(tree) }
+    }))
+
+    winner = if replies[0].status() == 200 { 0 } else { 1 }
+    expect refusal(replies[1 - winner]) == "409 tree_changed"
+    expect replies[winner].json_at("tree") == tried[winner] and bob.get(tree).body == tried[winner]
+    expect replies[2].body == before or replies[2].body == tried[winner]
+  })
+}
+
+// Limbs are chosen among a few, old and young, so that steps often meet on one.
+type Choice = Int where 0 <= it < 6
+type Drawn = List<(Choice, bonsai.Action)> where it.size <= 12
+type Days = Int where 0 <= it <= 7
+
+fn steps_on(limbs: [Int], drawn: Drawn) -> List<SentStep> {
+  drawn.map(((choice, action)) => match action {
+    :cut => cut(limbs[choice])
+    :pinch(site) => pinch(limbs[choice], site)
+    :wire(bend) => wire(limbs[choice], bend)
+    :unwire => unwire(limbs[choice])
+  })
+}
+
+// This goes on from the same disk twice, once with single actions and once with a plan.
+test "a plan leaves the tree and its histories as its steps do one at a time" (
+  drawn: Drawn,
+  days: Days,
+) {
+  with_server(() => {
+    ann = sign_up("ann")
+    tree = new_tree(ann, found_club(ann))
+
+    // These two wires may be new, set or bitten in by the time of the plan.
+    for step in [wire(1, 20), wire(3, -20)] { expect send_alone(ann, tree, step).status() == 200 }
+    if days > 0 { days_pass(days) }
+    twig = limb_in_leaf(ann, tree)
+    steps = [unwire(3)] + steps_on([1, 3, 4, 5, twig - 1, twig], drawn)
+    kept = version(ann, tree)
+    send_sigterm()
+    files = main_host().edit_disk(disk => copy disk.files)
+
+    start([])
+    singles = steps.map(step => send_alone(ann, tree, step))
+    one_at_a_time = everything(ann, tree)
+    send_sigterm()
+    main_host().edit_disk(disk => disk.files = files)
+    start([])
+
+    if singles.find_where(reply => reply.status() != 200) is some(at) {
+      expect refusal(send_plan(ann, tree, steps, kept)) == "{refusal(singles[at])} at {at + 1}"
+    }
+
+    good = List.filled_by(steps.size, i => i).filter(i => singles[i].status() == 200)
+    tried = try_steps(ann, tree, good.map(i => steps[i]))
+    done = send_plan(ann, tree, good.map(i => steps[i]), kept)
+    expect everything(ann, tree) == one_at_a_time
+    for reply in [tried, done] {
+      expect reply.json_at("results") == "[{good.map(i => singles[i].body).join(",")}]"
+      expect reply.json_at("tree") == one_at_a_time[0]
+    }
   })
 }

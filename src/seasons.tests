@@ -72,6 +72,17 @@ test "the largest tree can be seen, scored and cut back" {
     expect becomes_true(1m, () => ann.get("{tree}/years").int_at("years.size") == 20)
     expect ann.get(tree).int_at("limbs.size") == 400 and ann.get("{tree}/picture").status() == 200
 
+    // The longest plan's reply is large, and is still kept for a retry.
+    pair = `{"do":"wire","limb":2,"bend":10},{"do":"unwire","limb":2}`
+    steps = "\"steps\":[{List.filled(100, pair).join(",")}]"
+    tried = ann.post("{tree}/trial", "\{{steps}\}")
+    expect ann.post("{tree}/trial/picture?numbers=true", "\{{steps}\}").body.count("<text") == 400
+    plan = "\{{steps},\"version\":{tried.json_at("version")}\}"
+    for _ in 0..2 {
+      done = ann.with_header("idempotency-key", "longest").post("{tree}/plan", plan)
+      expect done.json_at("results") == tried.json_at("results")
+    }
+
     // The trunk's only child is limb 2, so 399 limbs go, and the trunk records its loss.
     expect ann.post("{tree}/limbs/2/cut", "").int_at("changes.size") == 400
     expect ann.get(tree).int_at("limbs.size") == 1
