@@ -36,6 +36,9 @@ pub fn from_nursery(seed: u64) -> Tree {
 // Anyone who sees a tree can test a guess at its seed, and trying all of 32 bits takes seconds.
 pub fn Bonsai.has_guessable_seed(self) -> Bool { @seed <= 0xffff_ffff }
 
+// A copy to try steps on, which has no secret to give away.
+pub fn Bonsai.without_seed(self) -> Bonsai { Bonsai { ..self, seed: 0 } }
+
 pub fn Bonsai.turn_season(edit self, club: Club) {
   proved require not @has_guessable_seed()
   claim @tree.age == (old @tree).age + 1 and @next_season_at == old @next_season_at + 24h
@@ -116,7 +119,32 @@ pub fn Bonsai.tend(edit self, member_id: Str, now: Moment, limb: Int, action: Ac
   @act(limb, action)
 }
 
+spec fn Bonsai.can_take(self, limb: Int, action: Action) -> Bool {
+  @actions_this_season < 1_000 and is_possible(@tree, limb, action)
+}
+
+// Only its tree has changed, within the rules and without growing, in this many actions.
+pub spec fn was_worked_on(before: Bonsai, after: Bonsai, actions: Int) -> Bool {
+  tree_rules.all_hold(before.tree, after.tree)
+    and tree_rules.has_not_grown(before.tree, after.tree)
+    and after.actions_this_season == before.actions_this_season + actions
+    and after.revision == before.revision + actions
+    and identical(after, Bonsai {
+      ..before,
+      tree: after.tree,
+      actions_this_season: after.actions_this_season,
+      revision: after.revision,
+    })
+}
+
 fn Bonsai.act(edit self, limb: Int, action: Action) {
+  claim succeeds == (old self).can_take(limb, action)
+  claim if succeeds {
+    was_done(old @tree, @tree, limb, action) and was_worked_on(old self, self, 1)
+  } else {
+    identical(self, old self)
+  }
+
   if @actions_this_season >= max_actions_a_season { fail Refusal.enough_for_today }
 
   {
@@ -130,6 +158,8 @@ fn Bonsai.act(edit self, limb: Int, action: Action) {
     fail Refusal.by_tree(reason)
   }
 
+  prove tree_rules.bends_are_earned(old @tree, @tree) by { cases action }
+  prove tree_rules.scars_last(old @tree, @tree) by { cases action }
   @actions_this_season += 1
   @revision += 1
 }
@@ -139,16 +169,44 @@ pub data Step { limb: Int, action: Action }
 // `place` counts from 1.
 pub data RefusedStep { place: Int, refusal: Refusal }
 
+// Whether these steps could each be taken in turn as a single action, and so make `end` of `start`.
+pub spec fn leads_to(start: Bonsai, steps: [Step], end: Bonsai) -> Bool {
+  last = steps.last() else return identical(start, end)
+  any before: Bonsai {
+    leads_to(start, steps[..steps.size - 1], before)
+      and before.can_take(last.limb, last.action)
+      and was_done(before.tree, end.tree, last.limb, last.action)
+      and was_worked_on(before, end, 1)
+  }
+}
+
+// Whether the steps before this place can be taken, and the one there then can't.
+spec fn stops_at(start: Bonsai, steps: [Step], place: Int) -> Bool {
+  1 <= place <= steps.size and any before: Bonsai {
+    leads_to(start, steps[..place - 1], before)
+      and not before.can_take(steps[place - 1].limb, steps[place - 1].action)
+  }
+}
+
 // What the tree would become if its caretaker took these steps today. `watch` is shown it before
 // and after each one.
 pub fn Bonsai.after_steps(self, steps: [Step], watch: fn(Bonsai, Bonsai)) -> Bonsai {
+  claim if succeeds {
+    leads_to(self, steps, result) and was_worked_on(self, result, steps.size)
+  }
+
+  claim if fails refused { stops_at(self, steps, refused.place) }
+
   var reached = copy self
   for done, step in steps {
+    invariant leads_to(self, steps[..done], reached) and was_worked_on(self, reached, done)
+
     before = copy reached
     reached.act(step.limb, step.action) catch refusal {
       fail RefusedStep { place: done + 1, refusal }
     }
 
+    proof tree_rules.work_adds_up(@tree, before.tree, reached.tree)
     watch(before, reached)
   }
 

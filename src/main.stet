@@ -9,6 +9,11 @@
 // - A year is recorded with a bend that could still spring back. `State.rules` only takes the
 //   tree's last `year_score`, and `judged_bends_last` in tree.stet proves that its bends have set.
 // - A limb changes without a record of it. `State.add_to_change` writes one in the same change.
+// - A trial saves something. It's a `read` route, so that wouldn't compile.
+// - A plan is half done, or differs from its steps or its trial. It's one change, `save_plan` in
+//   plans.stet proves what it saves and replies, and `State.rules` gives a changed tree a new
+//   revision. Its records are made a step at a time, which plans.tests compares with single
+//   actions.
 // - Someone outside a club sees its rows. They're `Private`, and the claim below lists what can
 //   look inside them.
 // - A reply gives away a tree's seed, or a club's code to anyone but its judge. secrets.stet and

@@ -1,12 +1,14 @@
 // The routes that try a list of steps on a tree, and then carry it out whole.
 import error
 import json { Json }
+import markup
 import server/http { Request, Response, SignedIn }
 import server/saved_state { Tx }
 import server/verbs { Verbs }
 import ./access
-import ./bonsai { Bonsai, RefusedStep, Step }
+import ./bonsai { Bonsai, RefusedStep, Step, leads_to, was_worked_on }
 import ./care { Outcome }
+import ./club { Club }
 import ./limb { Site }
 import ./picture
 import ./state { State, database }
@@ -44,8 +46,10 @@ fn version_of(id: Str, bonsai: Bonsai) -> Text { "{id}-{bonsai.revision}" }
 // The tree after these steps, and what each one's single action would reply.
 fn rehearse(start: Bonsai, steps: [Step]) -> (Bonsai, List<Outcome>) {
   var results = List<Outcome>()
-  end = start.after_steps(steps, (before, after) => results.push(care.outcome(before, after)))
-  (end, results)
+  end = start.without_seed()
+    .after_steps(steps, (before, after) => { results.push(care.outcome(before, after)) })
+
+  (Bonsai { ..end, seed: start.seed }, results)
 }
 
 data StepError is Json { error: Text, message: Text, step: Int }
@@ -63,7 +67,12 @@ fn refuse(request: Request, step: RefusedStep) -> Response {
 }
 
 data Trial is Json { steps: SentSteps }
-data Tried is Json { results: List<Outcome>, tree: TreeView, version: Text }
+pub data Tried is Json { results: List<Outcome>, tree: TreeView, version: Text }
+
+pub fn try_on(club: Club, id: Str, start: Bonsai, steps: [Step]) -> Tried {
+  (end, results) = rehearse(start, steps)
+  Tried { results, tree: views.tree_view(club, id, end), version: version_of(id, start) }
+}
 
 fn trial(caller: SignedIn<Text>, request: Request, club: Str, tree: Str, body: Trial) -> Response {
   now = Clock.now()
@@ -72,17 +81,17 @@ fn trial(caller: SignedIn<Text>, request: Request, club: Str, tree: Str, body: T
     start = viewer.tree(state, tree)
     if start.is_behind(now) { fail care.explain(:season_is_turning) }
 
-    (end, results) = rehearse(start, steps_of(body.steps))
-    Tried {
-      results,
-      tree: views.tree_view(viewer.club, tree, end),
-      version: version_of(tree, start),
-    }
+    try_on(viewer.club, tree, start, steps_of(body.steps))
   }) catch RefusedStep(step) {
     return refuse(request, step)
   }
 
   http.json_of(200, tried)
+}
+
+pub fn draw_after(start: Bonsai, steps: [Step], with_numbers: Bool) -> Html {
+  end = start.without_seed().after_steps(steps, (_, _) => {})
+  picture.draw(end.tree, end.shape, with_numbers)
 }
 
 fn trial_picture(
@@ -98,8 +107,7 @@ fn trial_picture(
     start = access.admit(state, caller.id, club).tree(state, tree)
     if start.is_behind(now) { fail care.explain(:season_is_turning) }
 
-    end = start.after_steps(steps_of(body.steps), (_, _) => {})
-    picture.draw(end.tree, end.shape, with_numbers: options.numbers)
+    draw_after(start, steps_of(body.steps), options.numbers)
   }) catch RefusedStep(step) {
     return refuse(request, step)
   }
@@ -134,6 +142,31 @@ fn carry_out(
 }
 
 fn save_plan(edit state: State, tx: Tx, club: Str, id: Str, steps: [Step], version: Str) -> Done {
+  // What's saved is the tree that the version names, with just these steps taken by its caretaker.
+  claim if succeeds {
+    (old state).tree_at((club, id)) is some(was)
+      and state.tree_at((club, id)) is some(now)
+      and was.caretaker == tx.user_id
+      and tx.now < was.next_season_at
+      and version == version_of(id, was)
+      and leads_to(was.without_seed(), steps, now.without_seed())
+      and was_worked_on(was, now, steps.size)
+  }
+
+  // Its reply is that of a trial on the same tree, and shows the tree that's saved.
+  claim if succeeds {
+    (old state).tree_at((club, id)) is some(was)
+      and state.tree_at((club, id)) is some(now)
+      and state.club_at(club) is some(members)
+      and try_on(members, id, was, steps) returns tried
+      and result.results == tried.results
+      and identical(result.tree, tried.tree)
+      and identical(result.tree, views.tree_view(members, id, now))
+  }
+
+  claim state.trees.differs_only_at((old state).trees, (club, id))
+  claim if fails { identical(state, old state) }
+
   viewer = access.admit(state, tx.user_id, club)
   start = viewer.tree(state, id)
   start.require_turn(tx.user_id, tx.now) catch refusal { fail care.explain(refusal) }

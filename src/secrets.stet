@@ -1,9 +1,11 @@
 // Proves that what members are shown of a tree doesn't depend on its seed, or on its club's code.
 // Nothing calls this. secrets.tests tries the routes themselves.
 import error
-import ./bonsai { Action, Bonsai }
+import markup
+import ./bonsai { Action, Bonsai, RefusedStep, Step }
 import ./care { Outcome }
 import ./club { Club }
+import ./plans { Tried }
 import ./views
 
 spec fn differs_only_in_seed(a: Bonsai, b: Bonsai) -> Bool {
@@ -47,4 +49,31 @@ pub fn actions_show_no_seed(
   first = answer(one, member_id, now, limb, action)
   second = answer(Bonsai { ..one, seed: other_seed }, member_id, now, limb, action)
   proof_only(identical(first, second))
+}
+
+type TrialAnswer = shown(Tried, Html) | refused(RefusedStep)
+
+fn trial_answer(club: Club, id: Str, start: Bonsai, steps: [Step], numbers: Bool) -> TrialAnswer {
+  TrialAnswer.shown(
+    plans.try_on(club, id, start, steps),
+    plans.draw_after(start, steps, numbers),
+  ) catch step {
+    :refused(step)
+  }
+}
+
+// Nor can a member, with a trial or its picture.
+pub proof fn trials_show_no_seed(
+  club: Club,
+  id: Str,
+  one: Bonsai,
+  other: Bonsai,
+  steps: [Step],
+  numbers: Bool,
+) {
+  require differs_only_in_seed(one, other)
+  claim if trial_answer(club, id, one, steps, numbers) returns first
+      and trial_answer(club, id, other, steps, numbers) returns second {
+    identical(first, second)
+  }
 }

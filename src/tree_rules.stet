@@ -53,6 +53,20 @@ pub fn scars_last(before: Tree, after: Tree) -> Bool {
   }
 }
 
+// No limb is new, or has more or less wood.
+pub spec fn has_not_grown(before: Tree, after: Tree) -> Bool {
+  after.age == before.age and every id, now in after.limbs {
+    before.limbs.get(id) is some(was) and now.wood == was.wood and now.length == was.length
+  }
+}
+
+// A plan saves many actions as one change, and these rules only see its two ends.
+pub proof fn work_adds_up(first: Tree, second: Tree, third: Tree) {
+  require all_hold(first, second), has_not_grown(first, second)
+  require all_hold(second, third), has_not_grown(second, third)
+  claim all_hold(first, third) and has_not_grown(first, third)
+}
+
 pub spec fn all_hold(before: Tree, after: Tree) -> Bool {
   stays_cut(before, after)
     and energy_is_earned(before, after)
