@@ -13,10 +13,13 @@ data Limb is Json { id: Int, parent: Int?, angle: Int }
 data Tree is Json { limbs: List<Limb> }
 data Trees is Json { trees: List<Made> }
 data Entry is Json { age: Int }
+data Step is Json { do: Text, limb: Int, bend: Int? }
+data Tried is Json { version: Text }
 data History is Json { entries: List<Entry>, next: Text = "" }
 
 const max_trees = 24
 const max_actions = 1_000
+const max_steps = 200
 
 fn check(holds: Bool, what: Str) {
   if not holds { panic("it isn't true that {what}") }
@@ -61,20 +64,40 @@ fn main() {
   before = api.get_json<Tree>("/clubs/{club}/trees/{tree}")
   check(before.limbs.size == 1, "only the trunk is left")
 
+  // Another tree's whole season, as five of the longest plans.
+  other = trees[1].id
+  steps = List.filled_by(max_steps, i => {
+    if i % 2 == 0 {
+      Step { do: "wire", limb: 1, bend: 10 }
+    } else {
+      Step { do: "unwire", limb: 1, bend: none }
+    }
+  })
+
+  trial = json.object().put("steps", steps).finish()
+  for _ in 0..max_actions / max_steps {
+    version = api.post_json<Tried>("/clubs/{club}/trees/{other}/trial", trial).version
+    _ = api.post("/clubs/{club}/trees/{other}/trial/picture?numbers=true", :json(trial))
+    plan = json.object().put("steps", steps).put("version", version).finish()
+    _ = api.post("/clubs/{club}/trees/{other}/plan", :json(plan))
+  }
+
   // It's all really on the disk.
   _ = exec.stop(server, :kill, 0s)
   server = start()
   check(api.get_json<Tree>("/clubs/{club}/trees/{tree}") == before, "the tree is as it was")
-  var entries = 0, from = ""
-  loop {
-    page = api.get_json<History>("/clubs/{club}/trees/{tree}/limbs/1/history?limit=500&from={from}")
-    entries += page.entries.size
-    from = page.next
-    if from.is_empty() { break }
-  }
+  for id in [tree, other] {
+    var entries = 0, from = ""
+    loop {
+      page = api.get_json<History>("/clubs/{club}/trees/{id}/limbs/1/history?limit=500&from={from}")
+      entries += page.entries.size
+      from = page.next
+      if from.is_empty() { break }
+    }
 
-  // In the nursery, the trunk sprouted and branched.
-  check(entries == 2 + max_actions, "the trunk's history has every action")
+    // In the nursery, the trunk sprouted and branched.
+    check(entries == 2 + max_actions, "the trunk's history has every action")
+  }
 
   // On Windows, :term is a kill.
   stopped = exec.stop(server, :term, 10s)
