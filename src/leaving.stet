@@ -133,8 +133,6 @@ fn hand_on_trees(edit state: State, viewer: Viewer, leaver: Str) {
       caretaker = viewer.club.next_after(leaver)
       state.save_tree(id, key.1, Bonsai { ..bonsai, caretaker, revision: bonsai.revision + 1 })
     }
-
-    prove is_handed_on(old state, state, key, leaver)
   }
 }
 

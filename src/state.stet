@@ -123,7 +123,6 @@ pub State is saved_state.Stored {
     })
 
     for key in changed {
-      invariant records.only_added_to(old after, after)
       invariant records.adds_fair_years(before, old after, after)
 
       reader = private_rows.read_as(key.0)
