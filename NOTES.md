@@ -1,10 +1,16 @@
 # Notes
 
+## Open question
+- Should stripping take a pinched bud's leaves? The ticket for stripping says that every tuft comes off,
+  but rule 10 says that a pinch lasts two years, and the ticket doesn't name it. If a strip made that bud
+  dormant, a cut could wake it the next season. So for now a strip leaves a pinched bud and its tuft
+  alone, and takes the awake ones. A limb whose only tufts are pinched gets 409 `no_leaves`.
+
 ## Rules that must always hold
 1. A cut removes exactly that branch and everything growing from it, and none of it ever comes back.
 2. New growth never exceeds the energy that the tree has gathered.
 3. A wired limb keeps its bend only if the wire stayed on long enough.
-4. Only the current caretaker can cut, pinch or wire a tree, and only the judge can set its shape.
+4. Only the current caretaker can cut, pinch, strip or wire a tree, and only the judge can set its shape.
 5. A tree ages exactly one season a day, even if nobody visits or the server is down, and passes to
    the next member each spring.
 6. A limb's history is never rewritten, and outlasts the limb.
@@ -21,6 +27,9 @@
     nothing.
 16. A plan that's accepted gives exactly the `results` and `tree` of the trial with the same steps and
     `version`.
+17. Stripping changes nothing about a tree but that limb's buds. Its wood, its wire, its branches and the
+    tree's energy stay as they were.
+18. A strip in a trial or a plan does exactly what the single action does.
 
 ## Other rules
 - A tree is planted as a sapling in its fourth spring. Its history from the nursery only says when
@@ -42,7 +51,10 @@
 - A limb can't be bent past 120 degrees from its parent, nor the trunk past 70 from upright.
 - A tree never dies, and never sheds a limb by itself. At 400 limbs its pot is full, and it grows no
   shoots until it's pruned. It stores at most 40,000 units of energy.
-- Side buds on young wood sometimes wake by themselves, except on the trunk.
+- Dormant buds on young wood, even stripped ones, sometimes wake by themselves, except on the trunk.
+- A tree can be stripped of its last leaf. It then gathers nothing until a bud wakes, and any cut wakes one.
+- A strip gets the refusals that all actions share, then `is_trunk`, and then `no_leaves`. It's one action,
+  and records a `bud_slept` for each tuft that it takes, in the order `tip`, `upper`, `lower`.
 - A pinched bud keeps its leaves in any shade. From its `rests_until` it's like any other, so if that's
   in winter, shade can put it to sleep at once. A bud that was saved as dormant has no rest to finish.
 - `year_score` counts a wire, whoever put it on, just if it sets by the start of the next spring. Any
@@ -56,6 +68,7 @@
 - A step that its single action would refuse with 400, such as a `bend` of 0, makes the list malformed.
   That 400 comes before any other refusal, as it does for a single action, and has no `step`. Nor do an
   overdue season's 503, `not_caretaker` and `tree_changed`.
+- Trials have no rate limit, and the numbers on a crowded picture may overlap.
 - While a tree's season is overdue, as for a moment after an outage, working on it, trying steps on it,
   changing its shape or changing who is in its club gets 503 with Retry-After, and a deleted account
   leaves the club afterwards. Reads show the tree as it was last saved.
