@@ -128,5 +128,8 @@ pub fn explain(refusal: Refusal) -> error.Error {
     :by_tree(:bend_too_sharp) =>
       error.conflict("That limb won't bend so far.", code: "bend_too_sharp")
     :by_tree(:not_wired) => error.conflict("That limb has no wire.", code: "not_wired")
+    :by_tree(:trunk_keeps_leaves) =>
+      error.conflict("The trunk can't be stripped.", code: "is_trunk")
+    :by_tree(:no_leaves) => error.conflict("That limb has no leaves to take.", code: "no_leaves")
   }
 }

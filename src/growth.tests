@@ -88,6 +88,29 @@ test "a tree that's cut back to a stump wakes its buds, and grows again" (seed: 
   expect tree.limbs.size >= 4
 }
 
+test "a tree that's stripped of every leaf gathers nothing, and grows again after a cut" (
+  seed: u64,
+) {
+  var tree = grown(seed, 12)
+
+  // Young wood wakes by itself, so this takes more than one go.
+  for _ in 0..12 {
+    for id in tree.limbs.keys()[1..] {
+      tree.strip(id) catch :no_leaves {}
+    }
+
+    gathered = tree.gathered
+    advance(edit tree, seed)
+    expect tree.gathered == gathered
+  }
+
+  expect tree.tuft_count() == 0
+  tree.cut(pick(tree, 1 + u8(seed % 3)))
+  first_new = tree.next_id
+  for _ in 0..4 { checked_advance(edit tree, seed) }
+  expect tree.limbs.has(first_new)
+}
+
 test "a neglected tree fills its pot, and stays alive" {
   tree = grown(3, 160)
   expect tree.limbs.size == max_limbs and not Canopy(tree).tufts.is_empty()

@@ -27,6 +27,13 @@ test "a limb's life, from its bud to its cut" {
   expect told(edit tree, t => t.cut(2)) == "2 cut, 1 lost_branch 2, 3 fell_with 2, 4 fell_with 2"
 }
 
+test "a strip's buds are told from the tip down" {
+  var tree = seedling(0)
+  tree.sprout(trunk, :tip, 0, 20)
+  for site in [Site.lower, :upper] { tree.set_bud(2, site, :awake) }
+  expect told(edit tree, t => t.strip(2)) == "2 bud_slept tip, 2 bud_slept upper, 2 bud_slept lower"
+}
+
 test "a wire's life" {
   var tree = seedling(10)
   expect told(edit tree, t => t.wire(trunk, -25)) == "1 wired -25"

@@ -70,7 +70,7 @@ pub type Tree {
       limb.is_scarred(@age) == ((old @limbs).get(id) is some(was) and was.is_scarred(@age))
     }
   }
-  // Only these four do a caretaker's work.
+  // Only these four do what a tree couldn't do by itself. A strip does no more than shade can.
   claim every method except [cut, pinch, wire, unwire] { only_grew(old self, self) }
   // Nothing ends a pinched bud's rest early, unless its limb is cut away.
   claim every method { keeps_pinches(old self, self) }
@@ -206,6 +206,8 @@ pub type Refusal =
   | already_wired
   | bend_too_sharp
   | not_wired
+  | trunk_keeps_leaves
+  | no_leaves
 
 // Whether the limb `id` is `base`, or grows from it through any number of others.
 spec fn is_in_branch(limbs: Map<Int, Limb>, id: Int, base: Int) -> Bool {
@@ -315,6 +317,35 @@ pub fn Tree.pinch(edit self, id: Int, site: Site) {
   if limb.bud(site) is not :awake { fail Refusal.bud_not_awake }
   limb.buds[Int(site)] = :pinched(@age + seasons_of_rest)
   limb.stir_dormant_buds()
+}
+
+pub spec fn Tree.can_strip(self, id: Int) -> Bool {
+  id != trunk and @limbs.get(id) is some(limb) and any i in 0..3 { limb.buds[i] is :awake }
+}
+
+// That limb's awake buds are dormant, and nothing else has changed.
+pub spec fn was_stripped(before: Tree, after: Tree, id: Int) -> Bool {
+  was = before.limbs.get(id) else return false
+  now = after.limbs.get(id) else return false
+  differs_only_at(before, after, id)
+    and (after.gathered, after.pruned) == (before.gathered, before.pruned)
+    and now == Limb { ..was, buds: now.buds }
+    and every i in 0..3 {
+      now.buds[i] == if was.buds[i] is :awake { Bud.dormant } else { was.buds[i] }
+    }
+}
+
+// Pulls off a limb's leaves. A pinched bud keeps its own, since nothing may end its rest early.
+pub fn Tree.strip(edit self, id: Int) {
+  claim succeeds == (old self).can_strip(id)
+  claim if succeeds { was_stripped(old self, self, id) } else { identical(self, old self) }
+
+  edit limb = @limbs.get(id) else fail Refusal.no_such_limb
+  if id == trunk { fail Refusal.trunk_keeps_leaves }
+  if not limb.buds.has(:awake) { fail Refusal.no_leaves }
+  for edit bud in limb.buds {
+    if bud is :awake { bud = :dormant }
+  }
 }
 
 pub type Bend = Int where -90 <= it <= 90 and it != 0

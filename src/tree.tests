@@ -70,6 +70,30 @@ test "a pinched bud rests for two years, and stirs its neighbours" {
   expect tree.pinch(trunk, :tip) fails :bud_not_awake
 }
 
+test "a strip puts a limb's awake buds to sleep, and leaves the rest as they are" {
+  var tree = forked()
+  tree.cut(6)
+  tree.set_bud(4, :lower, :awake)
+  tree.strip(4)
+  expect tree.limbs[4].buds == [:stirring, :grown, :dormant]
+  expect tree.strip(4) fails :no_leaves
+  expect tree.strip(6) fails :no_such_limb
+}
+
+test "the trunk can't be stripped, with or without leaves" {
+  var tree = each(seedling(0), forked())
+  expect tree.strip(trunk) fails :trunk_keeps_leaves
+}
+
+test "a pinched bud keeps its leaves through a strip" {
+  var tree = forked()
+  tree.pinch(7, :tip)
+  expect tree.strip(7) fails :no_leaves
+  tree.set_bud(7, :lower, :awake)
+  tree.strip(7)
+  expect tree.limbs[7].buds == [:pinched(8), :stirring, :dormant]
+}
+
 // Bends a trunk of this thickness from 5 degrees to 20, and takes the wire off after `seasons`.
 // Returns its angle then, and whether it's scarred.
 fn after_wiring(thickness: Int, seasons: Int) -> (Int, Bool) {
