@@ -61,7 +61,7 @@ pub fn Bonsai.turn_season(edit self, club: Club) {
 // Each action adds to a limb's history, so this limits how much one caretaker can store.
 const max_actions_a_season = 1_000
 
-pub type Action = cut | pinch(Site) | wire(Bend) | unwire
+pub type Action = cut | pinch(Site) | wire(Bend) | unwire | strip
 pub type Refusal = season_is_turning | not_caretaker | enough_for_today | by_tree(tree.Refusal)
 
 // The job that ages a tree may run late. Until it has, nobody knows whose turn it is.
@@ -73,6 +73,7 @@ spec fn is_possible(on: Tree, limb: Int, action: Action) -> Bool {
     :pinch(site) => on.can_pinch(limb, site)
     :wire(bend) => on.can_wire(limb, bend)
     :unwire => on.can_unwire(limb)
+    :strip => on.can_strip(limb)
   }
 }
 
@@ -82,6 +83,7 @@ pub spec fn was_done(before: Tree, after: Tree, limb: Int, action: Action) -> Bo
     :pinch(site) => tree.was_pinched(before, after, limb, site)
     :wire(bend) => tree.was_wired(before, after, limb, bend)
     :unwire => tree.was_unwired(before, after, limb)
+    :strip => tree.was_stripped(before, after, limb)
   }
 }
 
@@ -153,6 +155,7 @@ fn Bonsai.act(edit self, limb: Int, action: Action) {
       :pinch(site) => @tree.pinch(limb, site)
       :wire(bend) => @tree.wire(limb, bend)
       :unwire => @tree.unwire(limb)
+      :strip => @tree.strip(limb)
     }
   } catch reason {
     fail Refusal.by_tree(reason)

@@ -18,6 +18,7 @@ pub fn add_routes(edit router: http.Router<Text>) {
   router.write("POST /clubs/:club/trees/:tree/limbs/:limb/pinch", pinch)
   router.write("POST /clubs/:club/trees/:tree/limbs/:limb/wire", wire)
   router.write("DELETE /clubs/:club/trees/:tree/limbs/:limb/wire", unwire)
+  router.write("POST /clubs/:club/trees/:tree/limbs/:limb/strip", strip)
 }
 
 type Caller = SignedIn<Text>
@@ -54,6 +55,10 @@ fn wire(
 
 fn unwire(caller: Caller, request: Request, club: Str, tree: Str, limb: Int) -> Response {
   tend(caller, request, club, tree, limb, :unwire)
+}
+
+fn strip(caller: Caller, request: Request, club: Str, tree: Str, limb: Int) -> Response {
+  tend(caller, request, club, tree, limb, :strip)
 }
 
 pub data Change is Json { limb: Int, event: Event }

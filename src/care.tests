@@ -164,6 +164,7 @@ test "a caretaker who has been removed can't touch the tree, even through a club
         bo.post("{path}/limbs/{limb_in_leaf(ann, tree)}/pinch", `{"site":"tip"}`),
         bo.post("{path}/limbs/1/wire", `{"bend":5}`),
         bo.delete("{path}/limbs/2/wire"),
+        bo.post("{path}/limbs/{limb_in_leaf(ann, tree)}/strip", ""),
       ]
 
       expect replies.all(reply => reply.status() == 404)

@@ -19,6 +19,9 @@ fn work_on_a_tree(judge: TestClient, club: Str, name: Str) {
   _ = judge.post("{tree}/limbs/2/wire", `{"bend":20}`)
   _ = judge.delete("{tree}/limbs/2/wire")
   _ = judge.post("{twig}/cut", "")
+  stripped = "{tree}/limbs/{limb_in_leaf(judge, tree)}"
+  _ = judge.post("{stripped}/strip", "")
+  _ = judge.post("{stripped}/cut", "")
   _ = judge.get("{tree}/limbs/2/history")
   _ = judge.put("{tree}/shape", `{"style":"slanting","size":250}`)
 }

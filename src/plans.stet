@@ -26,7 +26,7 @@ data AtLimb is Json { limb: Int }
 data Pinch is Json { limb: Int, site: Site }
 data Wiring is Json { limb: Int, bend: Bend }
 
-type SentStep = cut(AtLimb) | pinch(Pinch) | wire(Wiring) | unwire(AtLimb)
+type SentStep = cut(AtLimb) | pinch(Pinch) | wire(Wiring) | unwire(AtLimb) | strip(AtLimb)
 SentStep is Json { tag = :member("do") }
 
 type SentSteps = List<SentStep> where 1 <= it.size <= 200
@@ -37,6 +37,7 @@ fn steps_of(sent: SentSteps) -> List<Step> {
     :pinch(at) => Step { limb: at.limb, action: :pinch(at.site) }
     :wire(at) => Step { limb: at.limb, action: :wire(at.bend) }
     :unwire(at) => Step { limb: at.limb, action: :unwire }
+    :strip(at) => Step { limb: at.limb, action: :strip }
   })
 }
 

@@ -21,6 +21,7 @@ fn cut(limb: Int) -> SentStep { :cut(AtLimb { limb }) }
 fn pinch(limb: Int, site: Site = :tip) -> SentStep { :pinch(Pinch { limb, site }) }
 fn wire(limb: Int, bend: Bend) -> SentStep { :wire(Wiring { limb, bend }) }
 fn unwire(limb: Int) -> SentStep { :unwire(AtLimb { limb }) }
+fn strip(limb: Int) -> SentStep { :strip(AtLimb { limb }) }
 
 fn try_steps(client: TestClient, tree: Str, steps: [SentStep], suffix: Str = "") -> Reply {
   client.post("{tree}/trial{suffix}", json.object().put("steps", steps).finish())
@@ -43,6 +44,7 @@ fn send_alone(client: TestClient, tree: Str, step: SentStep) -> Reply {
     :wire(at) =>
       client.post("{tree}/limbs/{at.limb}/wire", json.object().put("bend", at.bend).finish())
     :unwire(at) => client.delete("{tree}/limbs/{at.limb}/wire")
+    :strip(at) => client.post("{tree}/limbs/{at.limb}/strip", "")
   }
 }
 
@@ -100,7 +102,7 @@ test "any member's trial gives the single actions' replies, and changes nothing"
 test "a trial's picture is the one that its steps would leave, with or without numbers" {
   with_server(() => {
     (ann, bob, tree) = ann_and_bob()
-    steps = [wire(1, 20), cut(5)]
+    steps = [strip(limb_in_leaf(ann, tree)), wire(1, 20), cut(5)]
     before = everything(ann, tree)
     plain = try_steps(bob, tree, steps, "/picture")
     numbered = try_steps(bob, tree, steps, "/picture?numbers=true")
@@ -127,7 +129,18 @@ test "the first step that can't be done gets its single action's refusal" {
   with_server(() => {
     (ann, _, tree) = ann_and_bob()
     good = [wire(2, 10), cut(5)]
-    bad = [cut(5), cut(0), cut(1), pinch(1), wire(2, 10), wire(1, 90), unwire(1)]
+    bad = [
+      cut(5),
+      cut(0),
+      cut(1),
+      pinch(1),
+      wire(2, 10),
+      wire(1, 90),
+      unwire(1),
+      strip(5),
+      strip(1),
+      strip(2),
+    ]
     suffix = each("", "/picture")
     replies = bad.map(step => try_steps(ann, tree, good + [step, cut(1)], suffix))
     for step in good { expect send_alone(ann, tree, step).status() == 200 }
@@ -153,6 +166,8 @@ fn bad_lists() -> List<Text> {
     `[{"do":"cut","limb":1},{"do":"wire","limb":1,"bend":0}]`,
     `[{"do":"wire","limb":1,"bend":91}]`,
     `[{"do":"pinch","limb":1,"site":"root"}]`,
+    `[{"do":"strip"}]`,
+    `[{"do":"strip","limb":2,"site":"tip"}]`,
   ]
 }
 
@@ -433,6 +448,7 @@ fn steps_on(limbs: [Int], drawn: Drawn) -> List<SentStep> {
     :pinch(site) => pinch(limbs[choice], site)
     :wire(bend) => wire(limbs[choice], bend)
     :unwire => unwire(limbs[choice])
+    :strip => strip(limbs[choice])
   })
 }
 

@@ -112,7 +112,7 @@ fn Witness.check(self, id: Int, lines: [Line]) {
 }
 
 // A limb is chosen among those that could take the action, so that most are accepted.
-type Step = season | year | cut(u8) | pinch(u8, Site) | wire(u8, Bend) | unwire(u8)
+type Step = season | year | cut(u8) | pinch(u8, Site) | wire(u8, Bend) | unwire(u8) | strip(u8)
 
 fn Witness.choose(self, choice: u8, suits: fn(Sight) -> Bool) -> Int {
   ids = @standing.keys().filter(id => suits(@standing[id])).reversed()
@@ -129,6 +129,7 @@ fn Witness.plan(self, step: Step) -> (Int, (Int, bonsai.Action)?) {
       (0, (@choose(choice, sight => sight.leaves[Int(site)] is :awake), :pinch(site)))
     :wire(choice, bend) => (0, (@choose(choice, sight => sight.wire is none), :wire(bend)))
     :unwire(choice) => (0, (@choose(choice, sight => sight.wire is not none), :unwire))
+    :strip(choice) => (0, (@choose(choice, sight => sight.leaves.has(:awake)), :strip))
   }
 }
 
@@ -180,6 +181,7 @@ test "however a tree is treated, each limb's history accounts for it" (seed: u64
         :pinch(site) => elm.pinch(id, site)
         :wire(bend) => elm.wire(id, bend)
         :unwire => elm.unwire(id)
+        :strip => elm.strip(id)
       }
     } catch _ {}
 
@@ -237,6 +239,7 @@ fn send(client: TestClient, limb: Str, action: bonsai.Action) -> Int {
     :pinch(site) => client.post("{limb}/pinch", json.object().put("site", site.name).finish())
     :wire(bend) => client.post("{limb}/wire", json.object().put("bend", bend).finish())
     :unwire => client.delete("{limb}/wire")
+    :strip => client.post("{limb}/strip", "")
   }
 
   reply.status()
@@ -252,15 +255,12 @@ fn read_history(client: TestClient, limb: Str) -> List<Line> {
 }
 
 // Ann has the tree in its first year, and then she and Bo take turns.
-fn who_did(line: Line) -> Text? {
-  if line.event is :sprouted(_)
-      | :branched(_)
-      | :thickened(_)
-      | :bud_woke(_)
-      | :bud_slept(_)
-      | :scarred {
+fn who_did(line: Line, was_stripped: Bool) -> Text? {
+  if line.event is :sprouted(_) | :branched(_) | :thickened(_) | :bud_woke(_) | :scarred {
     return none
   }
+
+  if line.event is :bud_slept(_) and not was_stripped { return none }
 
   if (line.age - planted_at) % 8 < 4 { "ann" } else { "bo" }
 }
@@ -276,6 +276,7 @@ test "the history that's served accounts for each limb, and says who did what" (
     elm = new_tree(ann, club)
     var shown = json.decode<Shown>(ann.get(elm).body)
     var witness = Witness { first: shown.sights(), standing: shown.sights() }
+    var stripped = Set<(Int, Int, Site)>()  // Each tuft that was pulled off, by its limb and age.
     for step in steps {
       (seasons, work) = witness.plan(step)
       for _ in 0..seasons { wait(day + 1m, jumps: 2) }
@@ -283,6 +284,10 @@ test "the history that's served accounts for each limb, and says who did what" (
       if work is some((id, action)) {
         caretaker = if shown.caretaker.name == "ann" { ann } else { bo }
         expect send(caretaker, "{elm}/limbs/{id}", action) is 200 | 409
+        if action is :strip and id != tree.trunk {
+          in_leaf = Site.all.filter(site => witness.standing[id].leaves[Int(site)] is :awake)
+          stripped.extend(in_leaf.map(site => (id, shown.age, site)))
+        }
       }
 
       shown = json.decode<Shown>(ann.get(elm).body)
@@ -294,7 +299,10 @@ test "the history that's served accounts for each limb, and says who did what" (
     for id, _ in witness.first {
       lines = read_history(bo, "{elm}/limbs/{id}")
       witness.check(id, lines)
-      for line in lines { expect line.by?.name == who_did(line) }
+      for line in lines {
+        was_stripped = line.event is :bud_slept(it) and stripped.has((id, line.age, it.site))
+        expect line.by?.name == who_did(line, was_stripped)
+      }
     }
   })
 }

@@ -43,11 +43,13 @@ pub fn new_tree(judge: TestClient, club: Str, name: Str = "Elm") -> Text {
 }
 
 // The id of a limb whose tip is awake.
-pub fn limb_in_leaf(client: TestClient, tree: Str) -> Int {
+pub fn limb_in_leaf(client: TestClient, tree: Str, apart_from: Int? = none) -> Int {
   seen = client.get(tree)
   for i in reverse 0..seen.int_at("limbs.size") {
-    if seen.json_at("limbs.{i}.buds").contains(`"site":"tip","state":"awake"`) {
-      return seen.int_at("limbs.{i}.id")
+    id = seen.int_at("limbs.{i}.id")
+    if id != apart_from
+        and seen.json_at("limbs.{i}.buds").contains(`"site":"tip","state":"awake"`) {
+      return id
     }
   }
 

@@ -147,6 +147,7 @@ data Grove {
   dis_club: Text,
   tree: Text,
   twig: Int,
+  stripped_twig: Int,
   bos_id: Text,
   version: Text,
 }
@@ -159,8 +160,9 @@ fn grove() -> Grove {
   wait(day * 4 + 1m, jumps: 8)
   expect ann.delete(member_path(ann, club, 2)).status() == 204
   (twig, bos_id) = (limb_in_leaf(ann, tree), ann.get(club).text_at("members.1.id"))
+  stripped_twig = limb_in_leaf(ann, tree, apart_from: twig)
   version = ann.post("{tree}/trial", trial).text_at("version")
-  Grove { ann, bo, cy, di, club, dis_club, tree, twig, bos_id, version }
+  Grove { ann, bo, cy, di, club, dis_club, tree, twig, stripped_twig, bos_id, version }
 }
 
 const steps = `[{"do":"wire","limb":2,"bend":10},{"do":"unwire","limb":2}]`
@@ -179,6 +181,7 @@ const writes: List<(Text, Text, Text)> = [
   ("POST", "/clubs/:club/trees/:tree/plan", plan),
   ("PUT", "/clubs/:club/trees/:tree/shape", `{"style":"cascade","size":300}`),
   ("POST", "/clubs/:club/trees/:tree/limbs/:limb/pinch", `{"site":"tip"}`),
+  ("POST", "/clubs/:club/trees/:tree/limbs/:limb/strip", ""),
   ("POST", "/clubs/:club/trees/:tree/limbs/:limb/wire", `{"bend":10}`),
   ("DELETE", "/clubs/:club/trees/:tree/limbs/:limb/wire", ""),
   ("POST", "/clubs/:club/trees/:tree/limbs/:limb/cut", ""),
@@ -202,6 +205,7 @@ fn Grove.call_every_route(self, clients: [TestClient]) -> List<Text> {
     path = pattern
       .replace("/clubs/:club/trees/:tree", @tree)
       .replace("/clubs/:club", @club)
+      .replace(":limb/strip", "{@stripped_twig}/strip")
       .replace(":limb", "{@twig}")
       .replace(":member", @bos_id)
     expect not path.contains(":")
