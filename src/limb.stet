@@ -119,3 +119,14 @@ pub fn Limb.stir_dormant_buds(edit self) {
     if bud is :dormant { bud = :stirring }
   }
 }
+
+pub fn Limb.put_awake_buds_to_sleep(edit self) {
+  claim self == Limb { ..old self, buds: @buds }
+  claim every i in 0..3 {
+    @buds[i] == if (old @buds)[i] is :awake { Bud.dormant } else { (old @buds)[i] }
+  }
+
+  for edit bud in @buds {
+    if bud is :awake { bud = :dormant }
+  }
+}

@@ -3,6 +3,8 @@
 // What must never happen, and what stops it:
 // - A cut takes too much or too little, a tree grows wood that it hasn't paid for, or a bend sets
 //   too soon. The claims in tree.stet rule those out, and only that module can change a tree.
+// - A strip changes more than one limb's awake buds, or ends a pinch. `Tree.strip` proves that it
+//   doesn't, and single actions, trials and plans all reach it through `Bonsai.act`.
 // - A route saves an older copy of a tree, the wrong member works on one, a pinch is undone, a
 //   season comes early, a member takes another's place in the order, or a record is rewritten.
 //   `State.rules` refuses those, and it's proved that no route or job tries.

@@ -302,6 +302,9 @@ test "the history that's served accounts for each limb, and says who did what" (
       for line in lines {
         was_stripped = line.event is :bud_slept(it) and stripped.has((id, line.age, it.site))
         expect line.by?.name == who_did(line, was_stripped)
+
+        // Nothing else but winter takes a bud's leaves.
+        if line.event is :bud_slept(_) { expect was_stripped or line.age % 4 == 3 }
       }
     }
   })

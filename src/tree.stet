@@ -328,7 +328,8 @@ pub spec fn was_stripped(before: Tree, after: Tree, id: Int) -> Bool {
   was = before.limbs.get(id) else return false
   now = after.limbs.get(id) else return false
   differs_only_at(before, after, id)
-    and (after.gathered, after.pruned) == (before.gathered, before.pruned)
+    and (after.gathered, after.pruned, after.next_id)
+      == (before.gathered, before.pruned, before.next_id)
     and now == Limb { ..was, buds: now.buds }
     and every i in 0..3 {
       now.buds[i] == if was.buds[i] is :awake { Bud.dormant } else { was.buds[i] }
@@ -343,9 +344,7 @@ pub fn Tree.strip(edit self, id: Int) {
   edit limb = @limbs.get(id) else fail Refusal.no_such_limb
   if id == trunk { fail Refusal.trunk_keeps_leaves }
   if not limb.buds.has(:awake) { fail Refusal.no_leaves }
-  for edit bud in limb.buds {
-    if bud is :awake { bud = :dormant }
-  }
+  limb.put_awake_buds_to_sleep()
 }
 
 pub type Bend = Int where -90 <= it <= 90 and it != 0
