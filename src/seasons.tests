@@ -1,3 +1,4 @@
+import json
 import server/scenarios { becomes_true, day, kill, move_clock, start, wait }
 import ./scenes { found_club, join_with, log_in, new_member, new_tree, sign_up, with_server }
 
@@ -82,6 +83,18 @@ test "the largest tree can be seen, scored and cut back" {
       done = ann.with_header("idempotency-key", "longest").post("{tree}/plan", plan)
       expect done.json_at("results") == tried.json_at("results")
     }
+
+    // One plan can strip every limb that has leaves.
+    seen = json.parse(ann.get(tree).body)
+    in_leaf = List.filled_by(399, i => i + 2).filter(id => {
+      seen.at("limbs").item(id - 1).at("buds").json().contains(`"awake"`)
+    })
+
+    strips = in_leaf.first_items(200).map(id => "\{\"do\":\"strip\",\"limb\":{id}\}").join(",")
+    version = ann.post("{tree}/trial", "\{\"steps\":[{strips}]\}").json_at("version")
+    stripped = ann.post("{tree}/plan", "\{\"steps\":[{strips}],\"version\":{version}\}")
+    expect stripped.int_at("results.size") == in_leaf.size and not stripped.contains(`"awake"`)
+    expect stripped.int_at("tree.score.fill") == 0 and ann.get("{tree}/picture").status() == 200
 
     // The trunk's only child is limb 2, so 399 limbs go, and the trunk records its loss.
     expect ann.post("{tree}/limbs/2/cut", "").int_at("changes.size") == 400

@@ -9,7 +9,8 @@ import web
 data Login is Json { name: Text, password: Text }
 data Joined is Json { token: Text }
 data Made is Json { id: Text }
-data Limb is Json { id: Int, parent: Int?, angle: Int }
+data Bud is Json { state: Text }
+data Limb is Json { id: Int, parent: Int?, angle: Int, buds: List<Bud> }
 data Tree is Json { limbs: List<Limb> }
 data Trees is Json { trees: List<Made> }
 data Entry is Json { age: Int }
@@ -23,6 +24,10 @@ const max_steps = 200
 
 fn check(holds: Bool, what: Str) {
   if not holds { panic("it isn't true that {what}") }
+}
+
+fn limbs_in_leaf(tree: Tree) -> List<Int> {
+  tree.limbs.filter(limb => limb.buds.has(Bud { state: "awake" })).map(limb => limb.id)
 }
 
 // Starts the server, and waits until it says that it's ready.
@@ -82,10 +87,18 @@ fn main() {
     _ = api.post("/clubs/{club}/trees/{other}/plan", :json(plan))
   }
 
+  // A third tree loses every leaf.
+  bare = trees[2].id
+  for id in limbs_in_leaf(api.get_json<Tree>("/clubs/{club}/trees/{bare}")) {
+    _ = api.request("/clubs/{club}/trees/{bare}/limbs/{id}/strip", web.Request { method: "POST" })
+  }
+
   // It's all really on the disk.
   _ = exec.stop(server, :kill, 0s)
   server = start()
   check(api.get_json<Tree>("/clubs/{club}/trees/{tree}") == before, "the tree is as it was")
+  leafy = limbs_in_leaf(api.get_json<Tree>("/clubs/{club}/trees/{bare}"))
+  check(leafy.is_empty(), "the stripped tree has no leaves")
   for id in [tree, other] {
     var entries = 0, from = ""
     loop {
