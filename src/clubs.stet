@@ -12,7 +12,7 @@ import ./access { Viewer }
 import ./bonsai { Bonsai }
 import ./care
 import ./club { Club, Member, Name, joining_keeps_order, leaving_keeps_order, max_members }
-import ./state { State, TreeKey, database }
+import ./state { State, TreeKey, database, edits_trees_of_one_club }
 
 pub fn add_routes(edit router: http.Router<Text>) {
   router.write("POST /clubs", found)

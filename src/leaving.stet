@@ -62,6 +62,7 @@ fn remove_member(edit state: State, viewer: Viewer, member_id: Str, now: Moment)
   proved require state.club_at(viewer.club_id()) == viewer.club
   claim if succeeds { has_left(old state, state, viewer.club_id(), member_id) }
   claim if succeeds and (old state).is_valid() { state.is_valid() }
+  claim edits_trees_of_one_club(old state, state)
   claim every other: Text {
     other == viewer.club_id() or is_left_alone(old state, state, other)
   }

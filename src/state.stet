@@ -92,6 +92,16 @@ pub spec fn State.is_valid(self) -> Bool {
   }
 }
 
+pub spec fn edits_trees_of_one_club(before: State, after: State) -> Bool {
+  every one: TreeKey {
+    every other: TreeKey {
+      one.0 == other.0
+        or identical(after.trees.row(one), before.trees.row(one))
+        or identical(after.trees.row(other), before.trees.row(other))
+    }
+  }
+}
+
 pub proof fn new_state_is_valid() { claim State {}.is_valid() }
 
 pub fn State.plant_tree(edit self, club_id: Str, id: Str, take bonsai: Bonsai) {
@@ -198,6 +208,10 @@ pub State is saved_state.Stored {
     if not tx.skips_proof {
       proved require if before.is_valid() { after.is_valid() }
       proved require if before.is_valid() { in_care }
+
+      // A change holds each tree that it edits in memory, and one club's are as many as a list
+      // shows.
+      proved require edits_trees_of_one_club(before, after)
     }
 
     tree_edit_rules(before, after, edit tx)
