@@ -30,6 +30,7 @@
 17. Stripping changes nothing about a tree but that limb's buds. Its wood, its wire, its branches and the
     tree's energy stay as they were.
 18. A strip in a trial or a plan does exactly what the single action does.
+19. A deleted account always leaves all of its clubs, and nobody else's place, tree or record is lost.
 
 ## Other rules
 - A tree is planted as a sapling in its fourth spring. Its history from the nursery only says when
@@ -43,6 +44,7 @@
   year's score goes to whoever has the tree as its winter ends.
 - When the judge leaves, the longest-standing member takes over. When the last member leaves, the
   club and its trees are deleted.
+- A deleted account leaves its clubs one at a time, and within a minute unless a season is overdue.
 - A club's code changes whenever someone leaves. Records keep a leaver's id, but not their name.
 - Discarding a tree deletes its history and its years.
 - A wire's time is counted in changes of season, winter included, and is fixed when it goes on: two,

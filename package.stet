@@ -8,5 +8,7 @@ limits src/main.stet
   may edit ($DATA or data) including $MORE_DATA
   only src/seasons may use src/access.for_season
   only src/access may use settings.Secret.expose
+  only src/accounts may use saved_state.Database.background
+  nobody may use saved_state.Tx.act_for
   nobody may use members.add_account, members.sign_up_as_guest, members.sign_up_with_identity
   nobody may use saved_state.Tx.skip_proof

@@ -19,7 +19,10 @@ pub fn add_routes(edit router: http.Router<Text>) {
     group.write("DELETE /me", leave)
   })
 
-  members.on_removed(edit router, database, clubs.leave_every_club)
+  database.background(
+    edit router,
+    operator => members.clean_up_removed(operator, database, clubs.leave_next_club),
+  )
 }
 
 // One that can't be read as text is no invitation.

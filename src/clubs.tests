@@ -1,6 +1,9 @@
+import sim
 import tasks
-import server/scenarios { anonymous, becomes_true, day, main_host, wait }
-import ./scenes { found_club, join_with, member_path, new_member, new_tree, sign_up, with_server }
+import server/scenarios { anonymous, becomes_true, checkpoint, day, main_host, wait }
+import ./scenes {
+  found_club, join_with, log_in, member_path, new_member, new_tree, sign_up, with_server,
+}
 
 with scenarios
 
@@ -80,6 +83,43 @@ test "deleting an account takes it out of its clubs, and an old session needs th
     expect bo.delete("/me").status() == 403
     expect bo.call("DELETE", "/me", `{"password":"bo password"}`).status() == 204
     expect becomes_true(10s, () => ann.get(club).int_at("members.size") == 1)
+  })
+}
+
+test "whatever fails, two deleted accounts leave every club, and nothing of anyone else's is lost" {
+  with_server(() => {
+    ann = sign_up("ann")
+    (moss, fern, own) = (found_club(ann), found_club(ann, "Fern"), found_club(ann, "Lichen"))
+    trees = [moss, fern, own].map(club => new_tree(ann, club))
+    own_code = ann.get(own).text_at("code")
+    (bo, cy) = (new_member(ann, moss, "bo"), new_member(ann, moss, "cy"))
+    for client in [cy, bo] { _ = join_with(client, ann.get(fern).text_at("code")) }
+    wait(day * 4 + 1m, jumps: 8)
+    before = trees[..2].map(tree => (cy.get(tree).json_at("limbs"), cy.get("{tree}/years").body))
+
+    leavers = [log_in("ann"), log_in("bo")]
+    since = checkpoint()
+    sim.allow_panics(5)
+    simulate(() => {
+      _ = tasks.map_index(2, i => leavers[i].delete("/me"))
+      wait(2s)
+    })
+
+    // The store stops a job with a panic when a read from the disk fails, and then tries it again.
+    expect sim.panic_count() == 0 or since.was_logged("couldn't be read from the disk")
+
+    // Either request may have been lost.
+    for leaver in leavers { _ = leaver.delete("/me") }
+    wait(1m)
+    expect [moss, fern].all(club => cy.get(club).int_at("members.size") == 1)
+    expect join_with(cy, own_code).status() == 404
+    expect cy.get("/clubs").body.count(`"code"`) == 2
+    for i, (limbs, years) in before {
+      expect cy.get(trees[i]).json_at("limbs") == limbs
+      expect years.contains(`,"name":"ann"`)
+      expect cy.get("{trees[i]}/years").body == years.replace(`,"name":"ann"`, "")
+      expect cy.post("{trees[i]}/limbs/2/cut", "").status() == 200
+    }
   })
 }
 

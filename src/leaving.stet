@@ -37,25 +37,27 @@ spec fn has_left(before: State, after: State, id: Text, leaver: Str) -> Bool {
     and every key: TreeKey { key.0 != id or is_handed_on(before, after, key, leaver) }
 }
 
-// Takes a deleted account out of its clubs. The library calls it as that member.
-pub fn leave_every_club(edit state: State, edit tx: Tx, _member_id: Str) {
+// Takes a deleted account out of one club, since all of its clubs' trees may not fit in memory. The
+// library calls it as that member, in one change after another, until it returns false.
+pub fn leave_next_club(edit state: State, edit tx: Tx, _member_id: Str) -> Bool {
   claim if succeeds {
     every id: Text {
       is_left_alone(old state, state, id) or has_left(old state, state, id, tx.user_id)
     }
   }
 
-  claim if succeeds and (old state).is_valid() { state.is_valid() }
-
-  for id in state.clubs.all_with_key(it => it.member, tx.user_id).keys() {
-    invariant every each: Text {
-      is_left_alone(old state, state, each) or has_left(old state, state, each, tx.user_id)
-    }
-
-    invariant if (old state).is_valid() { state.is_valid() }
-
-    remove_member(edit state, access.admit(state, tx.user_id, id), tx.user_id, tx.now)
+  // It only stops once they're in no club.
+  claim if succeeds and not result {
+    every id: Text { state.club_at(id)?.has(tx.user_id) != true }
   }
+
+  claim if succeeds and (old state).is_valid() { state.is_valid() }
+  claim edits_trees_of_one_club(old state, state)
+
+  ids = state.clubs.all_with_key(it => it.member, tx.user_id).keys()
+  id = ids.first() else return false
+  remove_member(edit state, access.admit(state, tx.user_id, id), tx.user_id, tx.now)
+  true
 }
 
 fn remove_member(edit state: State, viewer: Viewer, member_id: Str, now: Moment) {

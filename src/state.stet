@@ -15,6 +15,14 @@ pub data ClubIndexes { code: store.Index<Text>, member: store.Index<Text> }
 
 pub ClubIndexes is store.Indexes<Text, Private<Club>> {
   fn add_keys(edit self, _id: Text, stored: Private<Club>) {
+    claim every key: Text {
+      @member.has(key) == ((old @member).has(key) or stored.read_for_index(@member).has(key))
+    }
+
+    claim every key: Text {
+      @code.has(key) == ((old @code).has(key) or key == stored.read_for_index(@code).code)
+    }
+
     @code.add_unique(stored.read_for_index(@code).code)
     for member in stored.read_for_index(@member).members { @member.add(member.id) }
   }

@@ -77,6 +77,8 @@ fn plant_old_trees(clubs: [Club]) {
       }
     }
 
+    // This moves the rows out of the journal, as the server's upkeep would have long ago.
+    database.erase_removed_data()
     database.close()
   }
 }
