@@ -108,6 +108,49 @@ test "pinching a tip wakes the buds beside it, and each of those can be pinched 
   })
 }
 
+// All that a refused request has to leave alone.
+fn tree_and_records(client: TestClient, tree: Str, limbs: [Int]) -> List<Text> {
+  version = client.post("{tree}/trial", `{"steps":[{"do":"cut","limb":2}]}`).text_at("version")
+  histories = limbs.map(limb => client.get("{tree}/limbs/{limb}/history").body)
+  histories + [client.get(tree).body, version]
+}
+
+test "a cut, a strip or an unwiring with a body is refused, and changes nothing" {
+  with_server(() => {
+    (ann, _, tree) = ann_and_bo()
+    twig = limb_in_leaf(ann, tree)
+    expect ann.post("{tree}/limbs/1/wire", `{"bend":10}`).status() == 200
+    before = tree_and_records(ann, tree, [1, 2, twig])
+    for reply in [
+      ann.post("{tree}/limbs/2/cut", `{"site": "upper"}`),
+      ann.post("{tree}/limbs/{twig}/strip", `{"site": "upper"}`),
+      ann.call("DELETE", "{tree}/limbs/1/wire", `{"bend": 5}`),
+    ] {
+      expect reply.status() == 400 and reply.text_at("error") == "unknown_name"
+    }
+
+    for body in ["junk", "[]"] { expect ann.post("{tree}/limbs/2/cut", body).status() == 400 }
+    expect tree_and_records(ann, tree, [1, 2, twig]) == before
+  })
+}
+
+test "a cut's body is checked before whose turn it is, and may be empty or an empty object" {
+  with_server(() => {
+    (ann, bo, tree) = ann_and_bo()
+    cut = "{tree}/limbs/2/cut"
+    expect bo.post(cut, `{"site": "upper"}`).status() == 400
+    expect bo.post(cut, "").text_at("error") == "not_caretaker"
+
+    reply = match each(0..3) {
+      0 => ann.post(cut, "")
+      1 => ann.post(cut, `{}`)
+      else => ann.with_header("content-type", "application/json").call_with_bytes("POST", cut, [])
+    }
+
+    expect reply.status() == 200
+  })
+}
+
 test "when both members cut at the moment of handover, only that year's caretaker can" {
   with_server(() => {
     (ann, bo, tree) = ann_and_bo()
