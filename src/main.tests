@@ -1,7 +1,7 @@
 // Tests that find every route by themselves.
 import server/access_test { Customer }
 import server/request_search
-import server/scenarios { TestClient, day, wait }
+import server/scenarios { TestClient, day, served_routes, wait }
 import ./scenes {
   found_club, limb_in_leaf, log_in, member_path, new_member, new_tree, sign_up, with_server,
 }
@@ -79,6 +79,39 @@ test "each route keeps clubs apart, and shuts out someone who has left" with sce
     // checks that the one they left is no longer listed.
     :outlives_removal("GET /clubs"),
   ])
+}
+
+test "every route that may be sent a body refuses a bad one as a pinch does" with scenarios {
+  with_server(() => {
+    ann = sign_up("ann")
+    club = found_club(ann)
+    _ = new_member(ann, club, "bo")
+    (tree, bo) = (new_tree(ann, club), member_path(ann, club, 1))
+    twig = "{tree}/limbs/{limb_in_leaf(ann, tree)}"
+    expect ann.post("{twig}/wire", `{"bend":10}`).status() == 200
+    before = [club, tree].map(path => ann.get(path).body)
+
+    // These read a password from JSON or a form, and have refusals of their own.
+    with_password = ["/join", "/login", "/me"]
+    body = each("junk", " ", "[]", "null", "0", `""`, `{`, `{}{}`, `{"stray":null}`, "site=upper")
+    pinch = ann.post("{twig}/pinch", body)
+    var lax = List<Text>()
+    for (method, pattern) in served_routes() {
+      if method == "GET" or with_password.has(pattern) { continue }
+      path = pattern
+        .replace("/clubs/:club/trees/:tree/limbs/:limb", twig)
+        .replace("/clubs/:club/trees/:tree", tree)
+        .replace("/clubs/:club/members/:member", bo)
+        .replace("/clubs/:club", club)
+      reply = log_in("ann").call(method, path, body)
+      if reply.status() != 400 or reply.text_at("error") != pinch.text_at("error") {
+        lax.push("{method} {pattern}")
+      }
+    }
+
+    expect lax == []
+    expect [club, tree].map(path => ann.get(path).body) == before
+  })
 }
 
 // This sends thousands of generated requests, and fails if one breaks a rule in state.stet, causes
