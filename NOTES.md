@@ -31,6 +31,7 @@
     tree's energy stay as they were.
 18. A strip in a trial or a plan does exactly what the single action does.
 19. A deleted account always leaves all of its clubs, and nobody else's place, tree or record is lost.
+20. A request with a body that its action doesn't take changes nothing.
 
 ## Other rules
 - A tree is planted as a sapling in its fourth spring. Its history from the nursery only says when
@@ -70,6 +71,8 @@
 - A step that its single action would refuse with 400, such as a `bend` of 0, makes the list malformed.
   That 400 comes before any other refusal, as it does for a single action, and has no `step`. Nor do an
   overdue season's 503, `not_caretaker` and `tree_changed`.
+- A cut, a strip or an unwiring checks its body when a pinch would, so its 400 comes before
+  `not_caretaker`, and before a 404 for a club, tree or limb that isn't there.
 - Trials have no rate limit, and the numbers on a crowded picture may overlap.
 - While a tree's season is overdue, as for a moment after an outage, working on it, trying steps on it,
   changing its shape or changing who is in its club gets 503 with Retry-After, and a deleted account

@@ -7,6 +7,7 @@ import server/members
 import server/verbs { Verbs }
 import ./access { Invitation }
 import ./clubs
+import ./no_body { NoBody }
 import ./state { database }
 
 pub fn add_routes(edit router: http.Router<Text>) {
@@ -41,7 +42,7 @@ fn log_in(_: Anyone<NoLimit>, request: Request) -> Response {
   members.log_in_by_name(request, database)
 }
 
-fn log_out(caller: SignedIn<Text>, request: Request) -> Response {
+fn log_out(caller: SignedIn<Text>, request: Request, _: NoBody) -> Response {
   members.log_out(request, caller, database)
 }
 

@@ -8,6 +8,7 @@ import ./access
 import ./bonsai { Action, Bonsai, Refusal }
 import ./history { Event }
 import ./limb { Site }
+import ./no_body { NoBody }
 import ./shape { Score }
 import ./state { State, database }
 import ./tree { Bend }
@@ -23,7 +24,7 @@ pub fn add_routes(edit router: http.Router<Text>) {
 
 type Caller = SignedIn<Text>
 
-fn cut(caller: Caller, request: Request, club: Str, tree: Str, limb: Int) -> Response {
+fn cut(caller: Caller, request: Request, club: Str, tree: Str, limb: Int, _: NoBody) -> Response {
   tend(caller, request, club, tree, limb, :cut)
 }
 
@@ -53,11 +54,18 @@ fn wire(
   tend(caller, request, club, tree, limb, :wire(body.bend))
 }
 
-fn unwire(caller: Caller, request: Request, club: Str, tree: Str, limb: Int) -> Response {
+fn unwire(
+  caller: Caller,
+  request: Request,
+  club: Str,
+  tree: Str,
+  limb: Int,
+  _: NoBody,
+) -> Response {
   tend(caller, request, club, tree, limb, :unwire)
 }
 
-fn strip(caller: Caller, request: Request, club: Str, tree: Str, limb: Int) -> Response {
+fn strip(caller: Caller, request: Request, club: Str, tree: Str, limb: Int, _: NoBody) -> Response {
   tend(caller, request, club, tree, limb, :strip)
 }
 

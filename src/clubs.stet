@@ -12,6 +12,7 @@ import ./access { Viewer }
 import ./bonsai { Bonsai }
 import ./care
 import ./club { Club, Member, Name, joining_keeps_order, leaving_keeps_order, max_members }
+import ./no_body { NoBody }
 import ./state { State, TreeKey, database, edits_trees_of_one_club }
 
 pub fn add_routes(edit router: http.Router<Text>) {
@@ -111,7 +112,7 @@ fn show(caller: SignedIn<Text>, request: Request, club: Str) -> ClubView {
   database.read(request, state => club_view(access.admit(state, caller.id, club)))
 }
 
-fn remove(caller: SignedIn<Text>, request: Request, club: Str, member: Str) -> Response {
+fn remove(caller: SignedIn<Text>, request: Request, club: Str, member: Str, _: NoBody) -> Response {
   database.write(request, caller, (state, tx) => {
     viewer = access.admit(state, tx.user_id, club)
     viewer.require_may_remove(member)

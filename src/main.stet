@@ -11,6 +11,8 @@
 // - A year is recorded with a bend that could still spring back. `State.rules` only takes the
 //   tree's last `year_score`, and `judged_bends_last` in tree.stet proves that its bends have set.
 // - A limb changes without a record of it. `State.add_to_change` writes one in the same change.
+// - A route ignores its body, and does what wasn't meant. One that has no use for a body takes
+//   `NoBody`, and main.tests sends bad ones to every route.
 // - A trial saves something. It's a `read` route, so that wouldn't compile.
 // - A plan is half done, or differs from its steps or its trial. It's one change, `save_plan` in
 //   plans.stet proves what it saves and replies, and `State.rules` gives a changed tree a new

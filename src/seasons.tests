@@ -121,12 +121,9 @@ test "a caretaker who leaves while spring is overdue keeps their year, and nobod
     club = found_club(ann)
     (bo, _) = (new_member(ann, club, "bo"), new_member(ann, club, "cy"))
     (tree, anns_id) = (new_tree(ann, club), ann.get(club).text_at("judge"))
-    path = if each(true, false) { "{club}/members/{anns_id}" } else { "/me" }
+    (path, body) = each(("{club}/members/{anns_id}", ""), ("/me", `{"password":"ann password"}`))
     move_clock(day * 4 + 1h)
-    expect becomes_true(
-      10s,
-      () => ann.call("DELETE", path, `{"password":"ann password"}`).status() == 204,
-    )
+    expect becomes_true(10s, () => ann.call("DELETE", path, body).status() == 204)
     wait(5m)
     expect bo.get(club).int_at("members.size") == 2
     expect bo.get("{tree}/years").text_at("years.0.caretaker.id") == anns_id

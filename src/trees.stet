@@ -8,6 +8,7 @@ import ./access { Viewer }
 import ./bonsai { Bonsai, season_length }
 import ./care
 import ./club { Name }
+import ./no_body { NoBody }
 import ./picture
 import ./shape { Shape }
 import ./state { State, database }
@@ -121,7 +122,7 @@ fn save_shape(edit state: State, viewer: Viewer, id: Str, shape: Shape, now: Mom
   reshaped
 }
 
-fn discard(caller: SignedIn<Text>, request: Request, club: Str, tree: Str) -> Response {
+fn discard(caller: SignedIn<Text>, request: Request, club: Str, tree: Str, _: NoBody) -> Response {
   database.write(request, caller, (state, tx) => {
     access.admit(state, tx.user_id, club).require_judge()
     if not state.trees.has((club, tree)) { fail error.not_found() }
