@@ -1,4 +1,4 @@
-import server/scenarios { TestClient, day, wait }
+import server/scenarios { Reply, TestClient, day, wait }
 import ./scenes { found_club, member_path, new_member, new_tree, sign_up, with_server }
 import ./tree { Bend, Tree, seedling, trunk }
 
@@ -129,6 +129,79 @@ test "of two wires put on in autumn, the year counts the one that sets by spring
     freed = bo.delete("{tree}/limbs/{thick + 1}/wire")
     expect freed.text_at("changes.0.event.kind") == "sprang_back"
     expect bo.get(tree).int_at("limbs.{thick}.angle") == untouched.int_at("limbs.{thick}.angle")
+  })
+}
+
+// Ann wires a thin limb at this age. Returns Bo and Cy, who are next, the tree, and the limb's id.
+fn wired_at(age: Int) -> (TestClient, TestClient, Text, Int) {
+  ann = sign_up("ann")
+  club = found_club(ann)
+  (bo, cy) = (new_member(ann, club, "bo"), new_member(ann, club, "cy"))
+  tree = new_tree(ann, club)
+  wait(1m)
+  wait_for_age(ann, tree, age)
+  at = wire_limb(ann, tree, mm => mm < 6)
+  expect ann.get(tree).int_at("limbs.{at}.wire.bites_at") == age + 6
+  (bo, cy, tree, at + 1)
+}
+
+fn wait_for_age(client: TestClient, tree: Str, age: Int) {
+  while client.get(tree).int_at("age") < age { wait(day, jumps: 2) }
+}
+
+fn scars_in(reply: Reply, at: Str = "") -> (Int, Int) {
+  (reply.int_at("{at}score.scars"), reply.int_at("{at}year_score.scars"))
+}
+
+test "a wire that bites as spring begins is a scar in the year that's ending" {
+  with_server(() => {
+    (bo, _, tree, limb) = wired_at(14)
+    for age in 14..=20 {
+      wait_for_age(bo, tree, age)
+      seen = bo.get(tree)
+      expect scars_in(seen) == if age < 16 { (0, 0) } else if age < 20 { (0, 1) } else { (1, 1) }
+      expect seen.json_at("limbs.{limb - 1}.is_scarred") == "{age == 20}"
+      cost = if 16 <= age < 20 { 3 } else { 0 }
+      expect seen.int_at("year_score.total") == max(seen.int_at("score.total") - cost, 0)
+    }
+
+    years = bo.get("{tree}/years")
+    expect years.int_at("years.0.score.scars") == 0 and years.int_at("years.1.score.scars") == 1
+    expect years.int_at("years.1.year") == 5 and years.text_at("years.1.caretaker.name") == "bo"
+  })
+}
+
+test "taking a wire off before it bites takes its scar out of the year" {
+  with_server(() => {
+    (bo, _, tree, limb) = wired_at(14)
+    wait_for_age(bo, tree, 19)
+    tried = bo.post("{tree}/trial", "\{\"steps\":[\{\"do\":\"unwire\",\"limb\":{limb}\}]\}")
+    expect scars_in(tried, "tree.") == (0, 0) and scars_in(tried, "results.0.") == (0, 0)
+    expect scars_in(bo.get(tree)) == (0, 1)
+
+    freed = bo.delete("{tree}/limbs/{limb}/wire")
+    expect freed.text_at("changes.0.event.kind") == "kept_bend" and scars_in(freed) == (0, 0)
+    wait_for_age(bo, tree, 20)
+    expect bo.get("{tree}/years").int_at("years.1.score.scars") == 0
+    expect bo.get(tree).json_at("limbs.{limb - 1}.is_scarred") == "false"
+  })
+}
+
+test "a wire that bites after spring begins is the next year's scar, and a limb counts once" {
+  with_server(() => {
+    (_, cy, tree, limb) = wired_at(15)
+    wait_for_age(cy, tree, 20)
+    expect cy.get("{tree}/years").int_at("years.1.score.scars") == 0
+    expect scars_in(cy.get(tree)) == (0, 1)
+    wait_for_age(cy, tree, 21)
+    expect scars_in(cy.get(tree)) == (1, 1)
+
+    expect scars_in(cy.delete("{tree}/limbs/{limb}/wire")) == (1, 1)
+    expect scars_in(cy.post("{tree}/limbs/{limb}/wire", `{"bend":-10}`)) == (1, 1)
+    for age in 22..=cy.get(tree).int_at("limbs.{limb - 1}.wire.bites_at") {
+      wait_for_age(cy, tree, age)
+      expect scars_in(cy.get(tree)) == (1, 1)
+    }
   })
 }
 
