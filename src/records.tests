@@ -267,6 +267,31 @@ test "however a tree is wired, its year has the shape that's left if spring take
   expect recorded(elm) == shape.score(freed, slanting)
 }
 
+// Each season's wires, with no bend for one that only comes off.
+type Years = [List<(u8, Bend?)>; 12]
+
+test "however a tree is wired, no caretaker is handed a scar that the year before wasn't charged" (
+  seed: u64,
+  years: Years,
+) {
+  var elm = bonsai.from_nursery(seed)
+  for wires in years {
+    for (choice, bend) in wires {
+      id = elm.limbs.key_at(Int(choice) % elm.limbs.size)
+      elm.unwire(id) catch :not_wired {}
+      if bend is some(degrees) {
+        elm.wire(id, degrees) catch :bend_too_sharp {}
+      }
+    }
+
+    was = copy elm
+    growth.advance(edit elm, seed)
+    if elm.age % 4 == 0 {
+      expect recorded(was).scars == shape.score(elm, slanting).scars
+    }
+  }
+}
+
 test "another club can't see a tree's years" {
   with_server(() => {
     (ann, cy) = (sign_up("ann"), sign_up("cy"))

@@ -119,4 +119,10 @@ pub fn score(tree: Tree, shape: Shape) -> Score {
 }
 
 // What today's tree would score for its year, in which only the bends that last count.
-pub fn year_score(tree: Tree, shape: Shape) -> Score { score(with_lasting_bends(tree), shape) }
+pub fn year_score(tree: Tree, shape: Shape) -> Score {
+  // It's charged once for each limb that would be handed on with a scar.
+  spec spring = tree.age + 4 - tree.age % 4
+  claim result.scars == tree.limbs.count((_, limb) => limb.is_scarred(spring))
+
+  score(with_lasting_bends(tree), shape)
+}
