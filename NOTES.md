@@ -32,6 +32,8 @@
 18. A strip in a trial or a plan does exactly what the single action does.
 19. A deleted account always leaves all of its clubs, and nobody else's place, tree or record is lost.
 20. A request with a body that its action doesn't take changes nothing.
+21. A wire that has bitten by the time spring begins counts as a scar in the year that's ending, and no
+    limb counts twice.
 
 ## Other rules
 - A tree is planted as a sapling in its fourth spring. Its history from the nursery only says when
@@ -61,7 +63,8 @@
 - A pinched bud keeps its leaves in any shade. From its `rests_until` it's like any other, so if that's
   in winter, shade can put it to sleep at once. A bud that was saved as dormant has no rest to finish.
 - `year_score` counts a wire, whoever put it on, just if it sets by the start of the next spring. Any
-  other wired limb is scored as if it had sprung back. Scars count as they do in `score`.
+  other wired limb is scored as if it had sprung back. A wire that will have bitten by then counts as a
+  scar, whoever put it on. A scar costs every later year too.
 - A year's score never changes once it's recorded, even if the way of scoring does.
 - A tree that was saved with a 32-bit seed gets a new one before its next season.
 - A bare twig counts against neatness, as a stray tuft does. It's any limb with no leaves and no

@@ -10,6 +10,7 @@
 //   `State.rules` refuses those, and it's proved that no route or job tries.
 // - A year is recorded with a bend that could still spring back. `State.rules` only takes the
 //   tree's last `year_score`, and `judged_bends_last` in tree.stet proves that its bends have set.
+// - A caretaker hands on a scar that their year wasn't charged for. `year_score` proves its count.
 // - A limb changes without a record of it. `State.add_to_change` writes one in the same change.
 // - A route ignores its body, and does what wasn't meant. One that has no use for a body takes
 //   `NoBody`, and main.tests sends bad ones to every route.

@@ -125,7 +125,10 @@ test "of two wires put on in autumn, the year counts the one that sets by spring
       expect spring.json_at("limbs.{at}.wire") == both.json_at("limbs.{at}.wire")
     }
 
-    expect spring.json_at("year_score") == spring.json_at("score")
+    // The first would bite as his year ends.
+    today = json.decode<Score>(spring.json_at("score"))
+    expect json.decode<Score>(spring.json_at("year_score"))
+      == Score { ..today, total: today.total - 3, scars: 1 }
     freed = bo.delete("{tree}/limbs/{thick + 1}/wire")
     expect freed.text_at("changes.0.event.kind") == "sprang_back"
     expect bo.get(tree).int_at("limbs.{thick}.angle") == untouched.int_at("limbs.{thick}.angle")

@@ -103,7 +103,7 @@ pub fn strays(tree: Tree, canopy: Canopy, pads: [Pad]) -> Map<Int, Int> {
   counts
 }
 
-pub fn score(tree: Tree, shape: Shape) -> Score {
+fn score_with_scars(tree: Tree, shape: Shape, scars: Size) -> Score {
   canopy = Canopy(tree)
   pads = shape.pads()
   samples = pads.flat_map(pad => pad.samples())
@@ -114,8 +114,14 @@ pub fn score(tree: Tree, shape: Shape) -> Score {
   fill = percent(covered, samples.size)
   neatness = percent(inside, canopy.tufts.size + bare_twigs)
   lean = max(100 - 3 * (trunk_lean(tree, canopy) - shape.style.lean).abs(), 0)
-  scars = tree.limbs.count((_, limb) => limb.is_scarred(tree.age))
   Score { total: total(fill, neatness, lean, scars), fill, neatness, lean, scars }
+}
+
+// How many limbs have a scar at this age, if no wire comes off first.
+fn scars_at(tree: Tree, age: Int) -> Size { tree.limbs.count((_, limb) => limb.is_scarred(age)) }
+
+pub fn score(tree: Tree, shape: Shape) -> Score {
+  score_with_scars(tree, shape, scars_at(tree, tree.age))
 }
 
 // What today's tree would score for its year, in which only the bends that last count.
@@ -124,5 +130,5 @@ pub fn year_score(tree: Tree, shape: Shape) -> Score {
   spec spring = tree.age + 4 - tree.age % 4
   claim result.scars == tree.limbs.count((_, limb) => limb.is_scarred(spring))
 
-  score(with_lasting_bends(tree), shape)
+  score_with_scars(with_lasting_bends(tree), shape, scars_at(tree, tree.next_spring()))
 }

@@ -148,6 +148,9 @@ pub fn seedling(angle: Angle) -> Tree {
   Tree { limbs, next_id: trunk + 1, gathered: seed_energy, reserve: seed_energy - stem.wood }
 }
 
+// The age at which its next year begins.
+pub fn Tree.next_spring(self) -> Int { (@age / 4 + 1) * 4 }
+
 // How many of its buds have leaves.
 pub fn Tree.tuft_count(self) -> Int {
   claim never panics
@@ -422,10 +425,9 @@ pub fn with_lasting_bends(tree: Tree) -> Tree {
   claim result.age == tree.age and result.limbs.keys() == tree.limbs.keys()
   claim every id, limb in tree.limbs { result.limbs.get(id) == settled_by(limb, spring) }
 
-  next_spring = (tree.age / 4 + 1) * 4
   var judged = copy tree
   for _, edit limb in judged.limbs {
-    if limb.wire is some(wire) and wire.sets_at() > next_spring { limb.wire = none }
+    if limb.wire is some(wire) and wire.sets_at() > tree.next_spring() { limb.wire = none }
   }
 
   judged
