@@ -1,6 +1,6 @@
 import json
-import server/scenarios { Reply, anonymous, as_user, checkpoint, start }
-import ./scenes { sign_up, with_server }
+import server/scenarios { Reply, anonymous, as_user, checkpoint, start, wait }
+import ./scenes { found_club, new_member, sign_up, with_server }
 
 with scenarios
 
@@ -72,5 +72,22 @@ test "the invitation is in no reply or log" {
     expect not replies.any(reply => reply.contains("stone"))
     log = since.log_lines().join("\n")
     expect log.contains("/join") and not log.contains("stone")
+  })
+}
+
+test "a wrong password doesn't delete an account, even a minute after logging in" {
+  with_server(() => {
+    ann = sign_up("ann")
+    club = found_club(ann)
+    _ = [new_member(ann, club, "bo"), new_member(ann, club, "cy")]
+    (bo, cy) = (scenes.log_in("bo"), scenes.log_in("cy"))
+    wait(1m)
+
+    refused = cy.call("DELETE", "/me", `{"password": "not the password"}`)
+    expect refused.status() == 403 and refused.text_at("error") == "bad_password"
+    wait(1m)
+    expect cy.get(club).text_at("members.2.name") == "cy"
+    expect cy.call("DELETE", "/me", `{"password": "cy password"}`).status() == 204
+    expect bo.delete("/me").status() == 204
   })
 }
