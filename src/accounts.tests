@@ -1,5 +1,5 @@
 import json
-import server/scenarios { Reply, anonymous, as_user, checkpoint, start, wait }
+import server/scenarios { Reply, TestClient, anonymous, as_user, checkpoint, start, wait }
 import ./scenes { found_club, new_member, sign_up, with_server }
 
 with scenarios
@@ -89,5 +89,41 @@ test "a wrong password doesn't delete an account, even a minute after logging in
     expect cy.get(club).text_at("members.2.name") == "cy"
     expect cy.call("DELETE", "/me", `{"password": "cy password"}`).status() == 204
     expect bo.delete("/me").status() == 204
+  })
+}
+
+// The ways that someone might send a password, or try to.
+type Sending = in_json | in_form | mislabelled | misnamed | in_a_list | as_a_number
+
+fn delete_with(client: TestClient, password: Str, sending: Sending) -> Reply {
+  quoted = json.quote(password)
+  match sending {
+    :in_json => client.call("DELETE", "/me", "\{\"password\":{quoted}\}")
+    :in_form => client.call("DELETE", "/me", "password={password.percent_encode()}", :form)
+    :mislabelled => client.call("DELETE", "/me", "\{\"password\":{quoted}\}", :form)
+    :misnamed => client.call("DELETE", "/me", "\{\"pasword\":{quoted}\}")
+    :in_a_list => client.call("DELETE", "/me", "\{\"password\":[{quoted}]\}")
+    :as_a_number => client.call("DELETE", "/me", "\{\"password\":{password.size}\}")
+  }
+}
+
+test "however a wrong password is sent, a new login is refused just as an old one is" (
+  wrong: Text,
+) {
+  if wrong == "ann password" { return }
+
+  with_server(() => {
+    old_login = sign_up("ann")
+    wait(11m)
+    new_login = scenes.log_in("ann")
+    for sending in Sending.all {
+      (usual, reply) =
+        (delete_with(old_login, wrong, sending), delete_with(new_login, wrong, sending))
+      expect usual.status() is 400..=415
+      expect (reply.status(), reply.body) == (usual.status(), usual.body)
+      wait(1m)  // Guesses are limited to two a minute.
+    }
+
+    expect new_login.call("DELETE", "/me", each("", `{}`, `{"password":null}`)).status() == 204
   })
 }
