@@ -31,7 +31,7 @@
     tree's energy stay as they were.
 18. A strip in a trial or a plan does exactly what the single action does.
 19. A deleted account always leaves all of its clubs, and nobody else's place, tree or record is lost.
-20. A request with a body that its action doesn't take changes nothing.
+20. A request with a body that its action doesn't take, or with a wrong password, changes nothing.
 21. A wire that has bitten by the time spring begins counts as a scar in the year that's ending, and no
     limb counts twice.
 
@@ -84,6 +84,8 @@
   discarded. Once that has made a season overdue, leaving and removal wait until there's room.
 - The invitation is checked before the name and the password, and one that can't be read as text is
   wrong. Wrong guesses have no rate limit. Changing the invitation doesn't affect existing accounts.
+- `DELETE /me` sends no password just if its body is empty, `{}` or `{"password": null}`. Any other body
+  needs the right one, however new the login is.
 - A club has at most 12 members and 24 trees, a person is in at most 20 clubs, and a tree takes at
   most 1,000 actions a season, counting each step of a plan. A club's or a tree's name has 1 to 80
   characters.

@@ -1,5 +1,6 @@
 // Signing up, logging in and leaving.
 import error
+import json { Json }
 import settings
 import server/account
 import server/http { Anyone, NoLimit, Request, Response, SignedIn }
@@ -46,8 +47,18 @@ fn log_out(caller: SignedIn<Text>, request: Request, _: NoBody) -> Response {
   members.log_out(request, caller, database)
 }
 
-// Ten minutes after logging in, a member has to send their password to do this.
-fn leave(caller: SignedIn<Text>, request: Request) -> Response {
+data Deletion is Json { password: Text? }
+
+// `password_if_sent` also finds none in a body that has one in the wrong form, so it can't tell.
+fn sends_no_password(body: http.Body) -> Bool {
+  if body.bytes.is_empty() { return true }
+  deletion = json.decode_strict<Deletion>(body.bytes) catch _ { return false }
+  deletion.password is none
+}
+
+// For ten minutes after logging in, a member can do this without sending their password.
+fn leave(caller: SignedIn<Text>, request: Request, body: http.Body) -> Response {
   password = account.password_if_sent(request)
-  members.delete_account(request, caller, password, database, password_grace: 600s)
+  password_grace = if sends_no_password(body) { 600s } else { 0s }
+  members.delete_account(request, caller, password, database, password_grace)
 }

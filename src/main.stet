@@ -27,6 +27,7 @@
 //   doesn't.
 // - A stranger signs up while an invitation is set. The claims below put its check before every
 //   sign-up. Only access.stet may read its text.
+// - A wrong password deletes an account. accounts.tests draws some, and sends them in several ways.
 // - A few accounts' trees fill the memory. They're kept on disk, and test/crowd.stet tries it.
 // - A deleted account stays in a club for lack of memory. `State.rules` proves that no change edits
 //   the trees of two clubs, and test/leaver.stet tries it.
