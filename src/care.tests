@@ -216,3 +216,31 @@ test "a caretaker who has been removed can't touch the tree, even through a club
     expect ann.get(tree).body == before
   })
 }
+
+data ShownBud is Json { state: Text, light: Int }
+
+test "the tufts on a level limb don't shade each other" {
+  with_server(() => {
+    (ann, _, tree) = ann_and_bo()
+    (lean, turn) = each((60, 30), (-60, -30), (30, 60))
+    for i, angle in [lean, turn] {
+      bend = json.object().put("bend", angle - ann.get(tree).int_at("limbs.{i}.angle")).finish()
+      expect ann.post("{tree}/limbs/{i + 1}/wire", bend).status() == 200
+    }
+
+    for link in links(ann, tree) {
+      if link.parent == 2 {
+        expect ann.post("{tree}/limbs/{link.id}/cut", "").status() == 200
+      }
+    }
+
+    days_pass(1)
+    seen = ann.get(tree)
+    if lean == 60 {
+      expect seen.json_at("limbs.1.start") == "[35,20]" and seen.json_at("limbs.1.end") == "[75,20]"
+    }
+
+    expect json.decode<List<ShownBud>>(seen.json_at("limbs.1.buds"))
+      == List.filled(3, ShownBud { state: "awake", light: 100 })
+  })
+}
