@@ -81,13 +81,15 @@ fn shade_from(tuft: Point, point: Point) -> F64 {
   if is_beneath { 1.0 - drop / shadow_depth } else { 0.0 }
 }
 
+spec fn is_above(tuft: Tuft, point: Point) -> Bool { tuft.at.y - point.y >= 0.001 }
+
 pub fn Canopy.light_at(self, point: Point) -> Percent {
-  // Shade only falls downward.
-  claim if every tuft in @tufts { tuft.at.y <= point.y } { result == 100 }
+  // Shade only falls downward, and not from a tuft that's level.
+  claim if every tuft in @tufts { not is_above(tuft, point) } { result == 100 }
 
   var light = 100.0
   for tuft in @tufts {
-    invariant if every each in @tufts { each.at.y <= point.y } { light == 100.0 }
+    invariant if every each in @tufts { not is_above(each, point) } { light == 100.0 }
 
     light *= 1.0 - 0.3 * shade_from(tuft.at, point)
   }

@@ -29,11 +29,22 @@ fn light_near_seedling(x: F64, y: F64) -> Int { Canopy(seedling(0)).light_at(Poi
 
 // Its one tuft is at (0, 40).
 test light_near_seedling {
-  0.0, 40.0  => 100
-  0.0, 41.0  => 100
-  0.0, 29.0  => 73
-  0.0, -15.0 => 85
-  0.0, -70.0 => 100
-  19.0, 29.0 => 73
-  20.0, 29.0 => 100
+  0.0, 40.0    => 100
+  0.0, 41.0    => 100
+  0.0, 39.9991 => 100
+  0.0, 39.9989 => 70
+  0.0, 29.0    => 73
+  0.0, -15.0   => 85
+  0.0, -70.0   => 100
+  19.0, 29.0   => 73
+  20.0, 29.0   => 100
+}
+
+test "a level limb's tufts are in full light, whatever the trunk's lean" {
+  (lean, side) = (each(-30..=70), each(1, -1))
+  var tree = seedling(lean * side)
+  tree.sprout(trunk, :tip, (90 - lean) * side, 40)
+  for site in Site.all { tree.set_bud(2, site, :awake) }
+  canopy = Canopy(tree)
+  expect canopy.tufts.map(tuft => canopy.light_at(tuft.at)) == [100, 100, 100]
 }
