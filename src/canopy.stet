@@ -74,10 +74,14 @@ pub type Percent = Int where 0 <= it <= 100
 // How far below a tuft its shadow reaches.
 const shadow_depth = 110.0
 
+// Heights that are closer than this are level, since rounding alone can set them apart.
+const least_drop = 0.001
+
 // From 0 to 1. A shadow widens and fades on its way down.
 fn shade_from(tuft: Point, point: Point) -> F64 {
   drop = tuft.y - point.y
-  is_beneath = 0.0 < drop < shadow_depth and (tuft.x - point.x).abs() < tuft_radius + drop / 3.0
+  is_beneath =
+    least_drop <= drop < shadow_depth and (tuft.x - point.x).abs() < tuft_radius + drop / 3.0
   if is_beneath { 1.0 - drop / shadow_depth } else { 0.0 }
 }
 
