@@ -1,10 +1,9 @@
 # Notes
 
 ## Open question
-- Should stripping take a pinched bud's leaves? The ticket for stripping says that every tuft comes off,
-  but rule 10 says that a pinch lasts two years, and the ticket doesn't name it. If a strip made that bud
-  dormant, a cut could wake it the next season. So for now a strip leaves a pinched bud and its tuft
-  alone, and takes the awake ones. A limb whose only tufts are pinched gets 409 `no_leaves`.
+- Does rule 20 reach beyond the actions on a limb? The ticket only names cutting, stripping and unwiring.
+  For now, discarding a tree, removing a member and logging out refuse a body in the same way. Signing up,
+  logging in and a `DELETE /me` with the right password still ignore fields that they don't know.
 
 ## Rules that must always hold
 1. A cut removes exactly that branch and everything growing from it, and none of it ever comes back.
@@ -69,8 +68,8 @@
 - A tree that was saved with a 32-bit seed gets a new one before its next season.
 - A bare twig counts against neatness, as a stray tuft does. It's any limb with no leaves and no
   branch, even the trunk. `strays` is for the tree as it stands, like `score`.
-- A `version` never comes back, even if the shape or the caretaker does. Setting the shape that a tree
-  already has leaves its `version` good.
+- Unless a backup is restored, a `version` never comes back, even if the shape or the caretaker does.
+  Setting the shape that a tree already has leaves its `version` good.
 - A step that its single action would refuse with 400, such as a `bend` of 0, makes the list malformed.
   That 400 comes before any other refusal, as it does for a single action, and has no `step`. Nor do an
   overdue season's 503, `not_caretaker` and `tree_changed`.
