@@ -77,22 +77,37 @@ fn require_up_to_date(state: State, viewer: Viewer, now: Moment) {
 
 data Invitation is Json { code: Text }
 
+// Adds the caller to the club that has this code, and returns its id.
+fn add_member(edit state: State, tx: Tx, code: Str) -> Text {
+  claim if succeeds { state.clubs.differs_only_at((old state).clubs, result) }
+  claim if succeeds {
+    (old state).club_at(result) is some(was)
+      and state.club_at(result) is some(now)
+      and now.keeps_order_of(was)
+      and was.members.all(member => now.has(member.id))
+      and now.members.all(member => member.id == tx.user_id or was.has(member.id))
+      and (now.lists_nobody_twice() or not was.lists_nobody_twice())
+  }
+
+  (id, club) = access.club_with_code(state, code)
+  if club.has(tx.user_id) {
+    fail error.conflict("You're in this club.", code: "already_member")
+  }
+
+  if club.members.size == max_members {
+    fail error.conflict("The club is full.", code: "club_full")
+  }
+
+  spec was = club
+  larger = Club { ..club, members: club.members + [caller_as_member(tx)] }
+  proof joining_keeps_order(was, larger)
+  state.clubs.put(id, Private(id, larger))
+  id
+}
+
 fn join(caller: SignedIn<Text>, request: Request, invitation: Invitation) -> Response {
   database.write(request, caller, (state, tx) => {
-    (id, club) = access.club_with_code(state, invitation.code)
-    if club.has(tx.user_id) {
-      fail error.conflict("You're in this club.", code: "already_member")
-    }
-
-    if club.members.size == max_members {
-      fail error.conflict("The club is full.", code: "club_full")
-    }
-
-    spec was = club
-    larger = Club { ..club, members: club.members + [caller_as_member(tx)] }
-    proof joining_keeps_order(was, larger)
-    state.clubs.put(id, Private(id, larger))
-
+    id = add_member(edit state, tx, invitation.code)
     viewer = access.admit(state, tx.user_id, id)
     require_up_to_date(state, viewer, tx.now)
     Created(club_view(viewer)).respond()

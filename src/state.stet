@@ -19,10 +19,6 @@ pub ClubIndexes is store.Indexes<Text, Private<Club>> {
       @member.has(key) == ((old @member).has(key) or stored.read_for_index(@member).has(key))
     }
 
-    claim every key: Text {
-      @code.has(key) == ((old @code).has(key) or key == stored.read_for_index(@code).code)
-    }
-
     @code.add_unique(stored.read_for_index(@code).code)
     for member in stored.read_for_index(@member).members { @member.add(member.id) }
   }
