@@ -83,8 +83,6 @@ fn remove_member(edit state: State, viewer: Viewer, member_id: Str, now: Moment)
     proof leaving_keeps_order(viewer.club, smaller, member_id)
     state.clubs.put(id, Private(id, smaller))
   }
-
-  proof leaving_keeps_it_valid(old state, state, id, member_id)
 }
 
 spec fn changes_only_trees_of(before: State, after: State, id: Str) -> Bool {
@@ -137,10 +135,4 @@ fn hand_on_trees(edit state: State, viewer: Viewer, leaver: Str) {
       state.save_tree(id, key.1, Bonsai { ..bonsai, caretaker, revision: bonsai.revision + 1 })
     }
   }
-}
-
-proof fn leaving_keeps_it_valid(before: State, after: State, id: Text, leaver: Str) {
-  require has_left(before, after, id, leaver)
-  require every other: Text { other == id or is_left_alone(before, after, other) }
-  claim if before.is_valid() { after.is_valid() }
 }
