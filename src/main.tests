@@ -31,6 +31,9 @@ fn club_of_three(name: Str) -> Customer {
   club = found_club(judge, "{name}'s club")
   (member, spare) = (new_member(judge, club, "{name}2"), new_member(judge, club, "{name}3"))
   work_on_a_tree(judge, club, name)
+
+  // Without an example, the search makes up bodies that DELETE /me refuses, and keeps on trying.
+  _ = sign_up("{name}4").delete("/me")
   Customer {
     people: [judge, member],
     leavers: [(spare, judge.new_request("DELETE", member_path(judge, club, 2), ""))],
@@ -117,6 +120,5 @@ test "every route that may be sent a body refuses a bad one as a pinch does" wit
 // This sends thousands of generated requests, and fails if one breaks a rule in state.stet, causes
 // a panic or gets a 500.
 test "no sequence of requests breaks a rule" (seed: request_search.Seed) with scenarios {
-  set_time_limit(120s)
   request_search.run(with_server, seed, club_of_three)
 }
