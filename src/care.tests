@@ -1,8 +1,8 @@
 import tasks
 import time
-import server/scenarios { Reply, TestClient, checkpoint, day, kill, move_clock, start, wait }
+import server/scenarios { Reply, TestClient, checkpoint, kill, move_clock, start, wait }
 import ./scenes {
-  found_club, limb_in_leaf, member_path, new_member, new_tree, sign_up, with_server,
+  days_pass, found_club, limb_in_leaf, member_path, new_member, new_tree, sign_up, with_server,
 }
 
 with scenarios
@@ -13,8 +13,6 @@ fn ann_and_bo() -> (TestClient, TestClient, Text) {
   club = found_club(ann)
   (ann, new_member(ann, club, "bo"), new_tree(ann, club))
 }
-
-fn days_pass(days: Int) { wait(day * days + 1m, jumps: 2 * days) }
 
 fn last_entry(client: TestClient, limb: Str) -> Text {
   page = client.get("{limb}/history")

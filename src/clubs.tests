@@ -1,8 +1,8 @@
 import sim
 import tasks
-import server/scenarios { anonymous, becomes_true, checkpoint, day, main_host, wait }
+import server/scenarios { anonymous, becomes_true, checkpoint, main_host, wait }
 import ./scenes {
-  found_club, join_with, log_in, member_path, new_member, new_tree, sign_up, with_server,
+  days_pass, found_club, join_with, log_in, member_path, new_member, new_tree, sign_up, with_server,
 }
 
 with scenarios
@@ -79,7 +79,7 @@ test "deleting an account takes it out of its clubs, and an old session needs th
     ann = sign_up("ann")
     club = found_club(ann)
     bo = new_member(ann, club, "bo")
-    wait(day)
+    days_pass(1)
     expect bo.delete("/me").status() == 403
     expect bo.call("DELETE", "/me", `{"password":"bo password"}`).status() == 204
     expect becomes_true(10s, () => ann.get(club).int_at("members.size") == 1)
@@ -94,7 +94,7 @@ test "whatever fails, two deleted accounts leave every club, and nothing of anyo
     own_code = ann.get(own).text_at("code")
     (bo, cy) = (new_member(ann, moss, "bo"), new_member(ann, moss, "cy"))
     for client in [cy, bo] { _ = join_with(client, ann.get(fern).text_at("code")) }
-    wait(day * 4 + 1m, jumps: 8)
+    days_pass(4)
     before = trees[..2].map(tree => (cy.get(tree).json_at("limbs"), cy.get("{tree}/years").body))
 
     leavers = [log_in("ann"), log_in("bo")]

@@ -1,9 +1,10 @@
 // Tests that find every route by themselves.
 import server/access_test { Customer }
 import server/request_search
-import server/scenarios { TestClient, day, served_routes, wait }
+import server/scenarios { TestClient, served_routes, wait }
 import ./scenes {
-  found_club, limb_in_leaf, log_in, member_path, new_member, new_tree, sign_up, with_server,
+  days_pass, found_club, limb_in_leaf, log_in, member_path, new_member, new_tree, sign_up,
+  with_server,
 }
 
 // Plants a tree, and uses each route that changes it.
@@ -47,7 +48,7 @@ fn established_club(name: Str) -> Customer {
 
   // In three years, the other club's trees go right round its three members.
   old_tree = new_tree(judge, club, "{name}'s oak")
-  wait(day * 12 + 1m, jumps: 24)
+  days_pass(12)
   _ = judge.get("{old_tree}/years")
 
   // The access test can't tell whose turn it is with a tree that it plants. So the others inherit

@@ -1,7 +1,7 @@
 import tasks
-import server/scenarios { send_sigterm, Reply, TestClient, day, kill, main_host, start, wait }
+import server/scenarios { Reply, TestClient, kill, main_host, send_sigterm, start }
 import ./scenes {
-  expect_numbered, found_club, limb_in_leaf, member_path, new_member, new_tree, sign_up,
+  days_pass, expect_numbered, found_club, limb_in_leaf, member_path, new_member, new_tree, sign_up,
   with_server,
 }
 
@@ -15,7 +15,6 @@ fn ann_and_bob() -> (TestClient, TestClient, Text) {
 }
 
 fn club_of(tree: Str) -> Str { tree.cut_text("/trees/").0 }
-fn days_pass(days: Int) { wait(day * days + 1m, jumps: 2 * days) }
 
 fn cut(limb: Int) -> SentStep { :cut(AtLimb { limb }) }
 fn pinch(limb: Int, site: Site = :tip) -> SentStep { :pinch(Pinch { limb, site }) }

@@ -1,5 +1,5 @@
-import server/scenarios { Reply, TestClient, day, wait }
-import ./scenes { found_club, member_path, new_member, new_tree, sign_up, with_server }
+import server/scenarios { Reply, TestClient }
+import ./scenes { days_pass, found_club, member_path, new_member, new_tree, sign_up, with_server }
 import ./tree { Bend, Tree, seedling, trunk }
 
 with scenarios
@@ -14,7 +14,7 @@ test "a limb's history begins in the nursery, and goes on between visits" {
     second = ann.get("{tree}/limbs/1/history?limit=1&from={first.text_at("next")}")
     expect second.json_at("entries.0.event") == `{"kind":"branched","branch":2}`
 
-    wait(day * 2 + 1m, jumps: 4)
+    days_pass(2)
     thickness = ann.get(tree).int_at("limbs.0.thickness")
     expect ann.get("{tree}/limbs/1/history").body
       .contains(`"season":"autumn","event":{"kind":"thickened","thickness":` + "{thickness}\}\}")
@@ -30,15 +30,15 @@ test "each year keeps its caretaker, and the score that they left against the sh
     club = found_club(ann)
     bo = new_member(ann, club, "bo")
     tree = new_tree(ann, club)
-    wait(day * 3 + 1m, jumps: 6)
+    days_pass(3)
     in_winter = ann.get(tree).json_at("score")
     expect ann.get("{tree}/years").int_at("years.size") == 0
 
-    wait(day, jumps: 2)
+    days_pass(1)
     cascade = `{"style":"cascade","size":300}`
     expect bo.put("{tree}/shape", cascade).text_at("error") == "not_judge"
     expect ann.put("{tree}/shape", cascade).json_at("shape") == cascade
-    wait(day * 4, jumps: 8)
+    days_pass(4)
 
     years = bo.get("{tree}/years")
     expect years.int_at("years.size") == 2 and years.int_at("years.0.year") == 4
@@ -60,7 +60,7 @@ test "a wire that's put on in winter changes the score, but not the year's" {
     ann = sign_up("ann")
     club = found_club(ann)
     tree = new_tree(ann, club)
-    wait(day * 3 + 1m, jumps: 6)
+    days_pass(3)
     untouched = ann.get(tree).json_at("score")
 
     reply = ann.post("{tree}/limbs/1/wire", `{"bend":30}`)
@@ -71,7 +71,7 @@ test "a wire that's put on in winter changes the score, but not the year's" {
       expect seen.json_at("{at}year_score") == untouched
     }
 
-    wait(day, jumps: 2)
+    days_pass(1)
     years = ann.get("{tree}/years")
     expect years.int_at("years.0.year") == 4 and years.json_at("years.0.score") == untouched
     expect ann.get(tree).json_at("limbs.0.wire") == shown.json_at("limbs.0.wire")
@@ -93,7 +93,7 @@ test "of two wires put on in autumn, the year counts the one that sets by spring
     club = found_club(ann)
     bo = new_member(ann, club, "bo")
     tree = new_tree(ann, club)
-    wait(day * 2 + 1m, jumps: 4)
+    days_pass(2)
     untouched = ann.get(tree)
 
     thin = wire_limb(ann, tree, mm => mm < 6)
@@ -109,14 +109,14 @@ test "of two wires put on in autumn, the year counts the one that sets by spring
     expect both.json_at("year_score") == one.json_at("score")
 
     // Winter drops some leaves, so one run takes the second wire off to see what the first earns.
-    wait(day, jumps: 2)
+    days_pass(1)
     earned = ann.get(tree).json_at("year_score")
     if each(true, false) {
       expect ann.delete("{tree}/limbs/{thick + 1}/wire").json_at("score") == earned
       return
     }
 
-    wait(day, jumps: 2)
+    days_pass(1)
     expect ann.get("{tree}/years").json_at("years.0.score") == earned
 
     // Both set within Bo's year, but he takes the second off too soon.
@@ -141,15 +141,10 @@ fn wired_at(age: Int) -> (TestClient, TestClient, Text, Int) {
   club = found_club(ann)
   (bo, cy) = (new_member(ann, club, "bo"), new_member(ann, club, "cy"))
   tree = new_tree(ann, club)
-  wait(1m)
-  wait_for_age(ann, tree, age)
+  days_pass(age - 12)
   at = wire_limb(ann, tree, mm => mm < 6)
   expect ann.get(tree).int_at("limbs.{at}.wire.bites_at") == age + 6
   (bo, cy, tree, at + 1)
-}
-
-fn wait_for_age(client: TestClient, tree: Str, age: Int) {
-  while client.get(tree).int_at("age") < age { wait(day, jumps: 2) }
 }
 
 fn scars_in(reply: Reply, at: Str = "") -> (Int, Int) {
@@ -160,8 +155,9 @@ test "a wire that bites as spring begins is a scar in the year that's ending" {
   with_server(() => {
     (bo, _, tree, limb) = wired_at(14)
     for age in 14..=20 {
-      wait_for_age(bo, tree, age)
+      if age > 14 { days_pass(1) }
       seen = bo.get(tree)
+      expect seen.int_at("age") == age
       expect scars_in(seen) == if age < 16 { (0, 0) } else if age < 20 { (0, 1) } else { (1, 1) }
       expect seen.json_at("limbs.{limb - 1}.is_scarred") == "{age == 20}"
       cost = if 16 <= age < 20 { 3 } else { 0 }
@@ -177,14 +173,14 @@ test "a wire that bites as spring begins is a scar in the year that's ending" {
 test "taking a wire off before it bites takes its scar out of the year" {
   with_server(() => {
     (bo, _, tree, limb) = wired_at(14)
-    wait_for_age(bo, tree, 19)
+    days_pass(5)  // It's 19, and the wire bites at 20.
     tried = bo.post("{tree}/trial", "\{\"steps\":[\{\"do\":\"unwire\",\"limb\":{limb}\}]\}")
     expect scars_in(tried, "tree.") == (0, 0) and scars_in(tried, "results.0.") == (0, 0)
     expect scars_in(bo.get(tree)) == (0, 1)
 
     freed = bo.delete("{tree}/limbs/{limb}/wire")
     expect freed.text_at("changes.0.event.kind") == "kept_bend" and scars_in(freed) == (0, 0)
-    wait_for_age(bo, tree, 20)
+    days_pass(1)
     expect bo.get("{tree}/years").int_at("years.1.score.scars") == 0
     expect bo.get(tree).json_at("limbs.{limb - 1}.is_scarred") == "false"
   })
@@ -193,16 +189,16 @@ test "taking a wire off before it bites takes its scar out of the year" {
 test "a wire that bites after spring begins is the next year's scar, and a limb counts once" {
   with_server(() => {
     (_, cy, tree, limb) = wired_at(15)
-    wait_for_age(cy, tree, 20)
+    days_pass(5)  // It's 20, and the wire bites at 21.
     expect cy.get("{tree}/years").int_at("years.1.score.scars") == 0
     expect scars_in(cy.get(tree)) == (0, 1)
-    wait_for_age(cy, tree, 21)
+    days_pass(1)
     expect scars_in(cy.get(tree)) == (1, 1)
 
     expect scars_in(cy.delete("{tree}/limbs/{limb}/wire")) == (1, 1)
     expect scars_in(cy.post("{tree}/limbs/{limb}/wire", `{"bend":-10}`)) == (1, 1)
-    for age in 22..=cy.get(tree).int_at("limbs.{limb - 1}.wire.bites_at") {
-      wait_for_age(cy, tree, age)
+    for _ in 22..=cy.get(tree).int_at("limbs.{limb - 1}.wire.bites_at") {
+      days_pass(1)
       expect scars_in(cy.get(tree)) == (1, 1)
     }
   })
@@ -300,7 +296,7 @@ test "another club can't see a tree's years" {
     (ann, cy) = (sign_up("ann"), sign_up("cy"))
     (moss, fern) = (found_club(ann), found_club(cy, "Fern"))
     years = "{new_tree(ann, moss)}/years"
-    wait(day * 4 + 1m, jumps: 8)
+    days_pass(4)
     expect ann.get(years).int_at("years.size") == 1
     expect cy.get(years).status() == 404 and cy.get(years.replace(moss, fern)).status() == 404
   })

@@ -1,11 +1,11 @@
 // Plays drawn games, rebuilds each limb from its history, and compares that with the limb itself.
 import json { Json }
-import server/scenarios { TestClient, day, kill, start, wait }
+import server/scenarios { TestClient, kill, start }
 import ./bonsai
 import ./growth
 import ./history { Event }
 import ./limb { Site }
-import ./scenes { found_club, log_in, new_member, new_tree, sign_up, with_server }
+import ./scenes { days_pass, found_club, log_in, new_member, new_tree, sign_up, with_server }
 import ./tree { Bend, Tree }
 
 type Leaves = bare | awake | pinched(until: Int)
@@ -279,8 +279,11 @@ test "the history that's served accounts for each limb, and says who did what" (
     var stripped = Set<(Int, Int, Site)>()  // Each tuft that was pulled off, by its limb and age.
     for step in steps {
       (seasons, work) = witness.plan(step)
-      for _ in 0..seasons { wait(day + 1m, jumps: 2) }
-      if seasons > 0 { (ann, bo) = (log_in("ann"), log_in("bo")) }  // A session lasts 30 days.
+      if seasons > 0 {
+        days_pass(seasons)
+        (ann, bo) = (log_in("ann"), log_in("bo"))  // A session lasts 30 days.
+      }
+
       if work is some((id, action)) {
         caretaker = if shown.caretaker.name == "ann" { ann } else { bo }
         expect send(caretaker, "{elm}/limbs/{id}", action) is 200 | 409

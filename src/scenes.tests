@@ -1,9 +1,19 @@
 // Helpers for the tests that run the real server on a simulated network, disk and clock.
 import json { Json }
-import server/scenarios { Reply, TestClient, anonymous, as_user }
+import server/scenarios { Reply, TestClient, anonymous, as_user, day, wait }
 import ./main
 
 pub fn with_server(scenario: fn()) { scenarios.run(main.main, scenario) }
+
+// Waits until just after a new tree's season has turned this many times. The extra minute gives the
+// job that turns it time to run.
+pub fn days_pass(days: Int) { time_passes(day * days + 1m) }
+
+// A long wait moves the clock in about a hundred jumps, and each takes time to simulate. The job
+// that turns a season runs once a day, so it misses no turn with two jumps for each day.
+pub fn time_passes(time: Duration) {
+  wait(time, jumps: 2 * max(time.seconds() / day.seconds(), 1))
+}
 
 pub fn sign_up(name: Str) -> TestClient {
   as_user(name).with_login(anonymous().post("/join", "name={name}&password={name}+password", :form))

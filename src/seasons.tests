@@ -1,6 +1,8 @@
 import json
 import server/scenarios { becomes_true, day, kill, move_clock, start, wait }
-import ./scenes { found_club, join_with, log_in, new_member, new_tree, sign_up, with_server }
+import ./scenes {
+  found_club, join_with, log_in, new_member, new_tree, sign_up, time_passes, with_server,
+}
 
 with scenarios
 
@@ -11,7 +13,9 @@ test "a tree ages a season each day, and passes to the next member each spring" 
     _ = [new_member(ann, club, "bo"), new_member(ann, club, "cy")]
     tree = new_tree(ann, club)
     limbs = ann.get(tree).int_at("limbs.size")
-    wait(day - 1m, jumps: 2)
+
+    // These waits are exact, so a season that came a minute early or late would show.
+    time_passes(day - 1m)
     expect ann.get(tree).text_at("season") == "spring"
     wait(2m)
 
@@ -19,7 +23,7 @@ test "a tree ages a season each day, and passes to the next member each spring" 
     for _ in 0..12 {
       seen = ann.get(tree)
       diary.push("{seen.text_at("season")} {seen.text_at("caretaker.name")}")
-      wait(day, jumps: 2)
+      time_passes(day)
     }
 
     expect diary.join(", ")
@@ -43,7 +47,7 @@ test "a tree makes up the seasons that passed while the server was down" {
 
     // Setting the clock back doesn't make it younger, or repeat a season.
     move_clock(-48h)
-    wait(day * 2, jumps: 4)
+    time_passes(day * 2)
     seen = ann.get(tree)
     expect seen.int_at("age") == 25 and seen.text_at("caretaker.name") == "bo"
     expect seen.text_at("next_season_at").starts_with("2027-03-15T09:00")

@@ -6,8 +6,8 @@ import server/rules
 import server/saved_state
 import server/saved_state_disk
 import server/scenarios {
-  Reply, TestClient, anonymous, checkpoint, day, main_host, move_clock, run_command, send_sigterm,
-  served_routes, start, wait,
+  Reply, TestClient, anonymous, checkpoint, main_host, run_command, send_sigterm, served_routes,
+  start,
 }
 import server/store
 import ./access
@@ -15,7 +15,7 @@ import ./bonsai { Bonsai }
 import ./club { Club }
 import ./growth
 import ./main
-import ./scenes { found_club, join_with, limb_in_leaf, member_path, new_member, new_tree, sign_up }
+import ./scenes { days_pass, found_club, limb_in_leaf, member_path, new_member, new_tree, sign_up }
 import ./state { database }
 import ./tree { Tree }
 
@@ -115,7 +115,7 @@ test "whoever has found an old tree's seed can't foretell its next year" {
     elm = new_tree(ann, found_club(ann))
     _ = offline("set-seeds", "12345")
     foretold = json.decode<Twigs>(offline("foretell", "4"))
-    wait(day * 4 + 1m, jumps: 8)
+    days_pass(4)
     expect ann.get(elm).int_at("age") == 16
     expect json.decode<Twigs>(ann.get(elm).body) != foretold
   })
@@ -127,7 +127,7 @@ test "neither the reply to planting nor the log has a seed in it" {
     planted =
       ann.post("{found_club(ann)}/trees", `{"name":"Yew","shape":{"style":"broom","size":200}}`)
     expect planted.status() == 201
-    wait(day + 1m, jumps: 2)
+    days_pass(1)
     log = since.log_lines().join("\n")
     seed = offline("print-seeds").trim().to_u64() else panic("it's a number")
     for spelling in ["{seed}", seed.hex(1)] {
@@ -157,7 +157,7 @@ fn grove() -> Grove {
   (club, dis_club) = (found_club(ann), found_club(di, "Fern"))
   (bo, cy) = (new_member(ann, club, "bo"), new_member(ann, club, "cy"))
   tree = new_tree(ann, club)
-  wait(day * 4 + 1m, jumps: 8)
+  days_pass(4)
   expect ann.delete(member_path(ann, club, 2)).status() == 204
   (twig, bos_id) = (limb_in_leaf(ann, tree), ann.get(club).text_at("members.1.id"))
   stripped_twig = limb_in_leaf(ann, tree, apart_from: twig)

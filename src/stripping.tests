@@ -1,9 +1,9 @@
 // Strips limbs through the server, on trees that it has grown by itself.
 import json { Json }
 import tasks
-import server/scenarios { Reply, TestClient, day, kill, start, wait }
+import server/scenarios { Reply, TestClient, kill, start }
 import ./limb { Site }
-import ./scenes { found_club, new_member, new_tree, sign_up, with_server }
+import ./scenes { days_pass, found_club, new_member, new_tree, sign_up, with_server }
 
 with scenarios
 
@@ -33,8 +33,6 @@ fn Seen.branches(self, id: Int) -> List<Limb> { @limbs.filter(limb => limb.paren
 // Ann is the tree's caretaker, and Bob is another member. `p` is the limb that the scene is about.
 data Scene { ann: TestClient, bob: TestClient, tree: Text, p: Int }
 
-fn day_passes() { wait(day + 1m, jumps: 2) }
-
 // Lets some trees grow until one of them has a limb that suits.
 fn scene_with(suits: fn(Seen, Limb) -> Bool) -> Scene {
   ann = sign_up("ann")
@@ -47,7 +45,7 @@ fn scene_with(suits: fn(Seen, Limb) -> Bool) -> Scene {
       return Scene { ann, bob: new_member(ann, club, "bob"), tree, p: p.id }
     }
 
-    day_passes()
+    days_pass(1)
   }
 
   panic("some tree grows such a limb")
@@ -193,7 +191,7 @@ test "the trunk can't be stripped when it has leaves either" {
   with_server(() => {
     scene = scene_with((seen, limb) => seen.age == 12 and limb.id == 2)
     expect scene.act(2, "cut").status() == 200
-    day_passes()
+    days_pass(1)
     before = scene.everything()
     expect not scene.look().limbs[0].sites("awake").is_empty()
     expect refusal(scene.act(1, "strip")) == "409 is_trunk" and scene.everything() == before
@@ -208,13 +206,13 @@ test "a stripped bud on old wood sleeps until a cut wakes it" {
 
     branches = scene.look().branches(scene.p).map(limb => limb.id)
     expect scene.strip().status() == 200
-    day_passes()
+    days_pass(1)
     expect scene.limb().sites("dormant").has(:upper)
     expect scene.look().branches(scene.p).map(limb => limb.id) == branches
 
     expect scene.act(branches[0], "cut").status() == 200
     expect refusal(scene.strip()) == "409 no_leaves" and scene.limb().sites("stirring").has(:upper)
-    day_passes()
+    days_pass(1)
     expect scene.look().season == "autumn" and scene.limb().sites("awake").has(:upper)
   })
 }
@@ -232,7 +230,7 @@ test "a strip spares a pinched bud, so a cut can't wake it early" {
     expect changes(scene.strip()) == ["{scene.p} bud_slept lower"]
     expect refusal(scene.strip()) == "409 no_leaves"
     expect scene.act(scene.look().branches(scene.p)[0].id, "cut").status() == 200
-    day_passes()
+    days_pass(1)
     expect scene.limb().buds.has(resting)
   })
 }

@@ -1,6 +1,6 @@
-import server/scenarios { becomes_true, checkpoint, day, wait }
+import server/scenarios { becomes_true, checkpoint }
 import ./scenes {
-  expect_numbered, found_club, member_path, new_member, new_tree, sign_up, with_server,
+  days_pass, expect_numbered, found_club, member_path, new_member, new_tree, sign_up, with_server,
 }
 
 with scenarios
@@ -81,7 +81,7 @@ test "the judge can discard a tree, and the rest go when the club ends" {
     club = found_club(ann)
     bo = new_member(ann, club, "bo")
     (elm, _) = (new_tree(ann, club), new_tree(ann, club, "Yew"))
-    wait(day * 4 + 1m, jumps: 8)
+    days_pass(4)
     since = checkpoint()
     expect bo.delete(elm).text_at("error") == "not_judge"
     expect ann.delete(elm).status() == 204 and ann.delete(elm).status() == 404
