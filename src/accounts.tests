@@ -30,15 +30,15 @@ test "while an invitation is set, it takes exactly that text to sign up, and non
     _ = sign_up("ann")
     start(["INVITATION=moss and stone"])
     for wrong in wrong_invitations {
-      (free, taken) = (join_as("bo", wrong), join_as("ann", wrong))
+      (free, taken) = (join_as("bob", wrong), join_as("ann", wrong))
       expect free.status() == 403 and free.text_at("error") == "not_invited"
       expect taken.status() == 403 and taken.body == free.body
     }
 
     for body in ["", `{`, "[]"] { expect anonymous().post("/join", body).status() == 403 }
 
-    bo = as_user("bo").with_login(join_as("bo", `"moss and stone"`))
-    expect bo.get("/clubs").status() == 200 and scenes.log_in("ann").get("/clubs").status() == 200
+    bob = as_user("bob").with_login(join_as("bob", `"moss and stone"`))
+    expect bob.get("/clubs").status() == 200 and scenes.log_in("ann").get("/clubs").status() == 200
     expect join_as("ann", `"moss and stone"`).text_at("error") == "taken"
 
     form = "name=cy&password=a+long+password"
@@ -79,8 +79,8 @@ test "a wrong password doesn't delete an account, even a minute after logging in
   with_server(() => {
     ann = sign_up("ann")
     club = found_club(ann)
-    _ = [new_member(ann, club, "bo"), new_member(ann, club, "cy")]
-    (bo, cy) = (scenes.log_in("bo"), scenes.log_in("cy"))
+    _ = [new_member(ann, club, "bob"), new_member(ann, club, "cy")]
+    (bob, cy) = (scenes.log_in("bob"), scenes.log_in("cy"))
     wait(1m)
 
     refused = cy.call("DELETE", "/me", `{"password": "not the password"}`)
@@ -88,7 +88,7 @@ test "a wrong password doesn't delete an account, even a minute after logging in
     wait(1m)
     expect cy.get(club).text_at("members.2.name") == "cy"
     expect cy.call("DELETE", "/me", `{"password": "cy password"}`).status() == 204
-    expect bo.delete("/me").status() == 204
+    expect bob.delete("/me").status() == 204
   })
 }
 

@@ -2,17 +2,11 @@ import tasks
 import time
 import server/scenarios { Reply, TestClient, checkpoint, kill, move_clock, start, wait }
 import ./scenes {
-  days_pass, found_club, limb_in_leaf, member_path, new_member, new_tree, sign_up, with_server,
+  ann_and_bob, days_pass, found_club, limb_in_leaf, member_path, new_member, new_tree, sign_up,
+  with_server,
 }
 
 with scenarios
-
-// Ann has the tree first, and Bo is next.
-fn ann_and_bo() -> (TestClient, TestClient, Text) {
-  ann = sign_up("ann")
-  club = found_club(ann)
-  (ann, new_member(ann, club, "bo"), new_tree(ann, club))
-}
 
 fn last_entry(client: TestClient, limb: Str) -> Text {
   page = client.get("{limb}/history")
@@ -29,7 +23,7 @@ fn links(client: TestClient, tree: Str) -> List<Link> {
 
 test "a cut removes a whole branch for good, and its history remains" {
   with_server(() => {
-    (ann, bo, tree) = ann_and_bo()
+    (ann, bob, tree) = ann_and_bob()
     before = links(ann, tree)
     var branch = Set.of([3])
     for link in before {
@@ -41,26 +35,26 @@ test "a cut removes a whole branch for good, and its history remains" {
     expect ann.post("{tree}/limbs/3/cut", "").text_at("changes.0.event.kind") == "cut"
     kill()
     start([])
-    expect links(bo, tree) == before.filter(link => not branch.has(link.id))
+    expect links(bob, tree) == before.filter(link => not branch.has(link.id))
     days_pass(5)
-    expect links(bo, tree).all(link => not branch.has(link.id))
+    expect links(bob, tree).all(link => not branch.has(link.id))
     for id in branch {
-      expect last_entry(bo, "{tree}/limbs/{id}")
+      expect last_entry(bob, "{tree}/limbs/{id}")
         == if id == 3 { "cut by ann" } else { "fell_with by ann" }
     }
 
-    expect bo.post("{tree}/limbs/3/cut", "").status() == 404
-    expect bo.post("{tree}/limbs/1/cut", "").text_at("error") == "is_trunk"
+    expect bob.post("{tree}/limbs/3/cut", "").status() == 404
+    expect bob.post("{tree}/limbs/1/cut", "").text_at("error") == "is_trunk"
   })
 }
 
 test "a wire that one caretaker puts on can be left for the next" {
   with_server(() => {
-    (ann, bo, tree) = ann_and_bo()
+    (ann, bob, tree) = ann_and_bob()
     trunk = "{tree}/limbs/1"
     angle = ann.get(tree).int_at("limbs.0.angle")
     lean = ann.get(tree).int_at("lean.now")
-    expect bo.post("{trunk}/wire", `{"bend":20}`).text_at("error") == "not_caretaker"
+    expect bob.post("{trunk}/wire", `{"bend":20}`).text_at("error") == "not_caretaker"
     expect ann.post("{trunk}/wire", `{"bend":0}`).status() == 400
     expect ann.post("{trunk}/wire", `{"bend":90}`).text_at("error") == "bend_too_sharp"
     expect ann.post("{trunk}/wire", `{"bend":20}`).status() == 200
@@ -77,14 +71,15 @@ test "a wire that one caretaker puts on can be left for the next" {
 
     days_pass(3)
     expect ann.delete("{trunk}/wire").text_at("error") == "not_caretaker"
-    expect bo.delete("{trunk}/wire").status() == 200 and last_entry(ann, trunk) == "kept_bend by bo"
+    expect bob.delete("{trunk}/wire").status() == 200
+      and last_entry(ann, trunk) == "kept_bend by bob"
     expect ann.get(tree).int_at("limbs.0.angle") == angle - 15
   })
 }
 
 test "a bud can be pinched once" {
   with_server(() => {
-    (ann, _, tree) = ann_and_bo()
+    (ann, _, tree) = ann_and_bob()
     twig = "{tree}/limbs/{limb_in_leaf(ann, tree)}"
     expect ann.post("{twig}/pinch", `{"site":"tip"}`).status() == 200
     expect last_entry(ann, twig) == "pinched by ann" and ann.get(tree).contains(`"rests_until":20`)
@@ -94,13 +89,13 @@ test "a bud can be pinched once" {
 
 test "pinching a tip wakes the buds beside it, and each of those can be pinched by name" {
   with_server(() => {
-    (ann, bo, tree) = ann_and_bo()
+    (ann, bob, tree) = ann_and_bob()
     path = "{tree}/limbs/{limb_in_leaf(ann, tree)}/pinch"
     expect ann.post(path, `{"site":"tip"}`).status() == 200
     days_pass(1)
     site = each("upper", "lower")
     bud = json.object().put("site", site).finish()
-    expect sign_up("cy").post(path, bud).status() == 404 and bo.post(path, bud).status() == 403
+    expect sign_up("cy").post(path, bud).status() == 404 and bob.post(path, bud).status() == 403
     reply = ann.post(path, bud)
     expect reply.int_at("changes.size") == 1 and reply.text_at("changes.0.event.site") == site
   })
@@ -115,7 +110,7 @@ fn tree_and_records(client: TestClient, tree: Str, limbs: [Int]) -> List<Text> {
 
 test "a cut, a strip or an unwiring with a body is refused, and changes nothing" {
   with_server(() => {
-    (ann, _, tree) = ann_and_bo()
+    (ann, _, tree) = ann_and_bob()
     twig = limb_in_leaf(ann, tree)
     expect ann.post("{tree}/limbs/1/wire", `{"bend":10}`).status() == 200
     before = tree_and_records(ann, tree, [1, 2, twig])
@@ -134,10 +129,10 @@ test "a cut, a strip or an unwiring with a body is refused, and changes nothing"
 
 test "a cut's body is checked before whose turn it is, and may be empty or an empty object" {
   with_server(() => {
-    (ann, bo, tree) = ann_and_bo()
+    (ann, bob, tree) = ann_and_bob()
     cut = "{tree}/limbs/2/cut"
-    expect bo.post(cut, `{"site": "upper"}`).status() == 400
-    expect bo.post(cut, "").text_at("error") == "not_caretaker"
+    expect bob.post(cut, `{"site": "upper"}`).status() == 400
+    expect bob.post(cut, "").text_at("error") == "not_caretaker"
 
     reply = match each(0..3) {
       0 => ann.post(cut, "")
@@ -151,22 +146,22 @@ test "a cut's body is checked before whose turn it is, and may be empty or an em
 
 test "when both members cut at the moment of handover, only that year's caretaker can" {
   with_server(() => {
-    (ann, bo, tree) = ann_and_bo()
+    (ann, bob, tree) = ann_and_bob()
     days_pass(3)
     spring = time.parse(ann.get(tree).text_at("next_season_at")) else panic("it's a time")
     move_clock(spring - Moment.from_ms(checkpoint().at) + each(-1s, 0s, 1s))
-    clients = [ann, bo, ann, bo]
+    clients = [ann, bob, ann, bob]
     statuses = simulate(only: [], () => tasks.map_index(4, i => {
       clients[i].post("{tree}/limbs/2/cut", "").status()
     }))
 
     // Whoever was told to try again does.
     wait(5s)
-    retry = bo.post("{tree}/limbs/2/cut", "").status()
+    retry = bob.post("{tree}/limbs/2/cut", "").status()
     expect (statuses + [retry]).count(status => status == 200) == 1
-    page = bo.get("{tree}/limbs/2/history")
+    page = bob.get("{tree}/limbs/2/history")
     cut = "entries.{page.int_at("entries.size") - 1}"
-    expect [(15, "ann"), (16, "bo")].has((page.int_at("{cut}.age"), page.text_at("{cut}.by.name")))
+    expect [(15, "ann"), (16, "bob")].has((page.int_at("{cut}.age"), page.text_at("{cut}.by.name")))
   })
 }
 
@@ -176,7 +171,7 @@ fn wire_with_key(client: TestClient, tree: Str, limb: Int) -> Reply {
 
 test "whatever fails, an acknowledged action is kept, and a retry isn't recorded twice" {
   with_server(() => {
-    (ann, _, tree) = ann_and_bo()
+    (ann, _, tree) = ann_and_bob()
     replies = simulate(() => tasks.map_index(2, i => wire_with_key(ann, tree, i + 1)))
     for i, reply in replies {
       if reply.end is :status(200) { expect ann.get(tree).int_at("limbs.{i}.wire.bend") == 5 }
@@ -193,19 +188,19 @@ test "a caretaker who has been removed can't touch the tree, even through a club
   with_server(() => {
     ann = sign_up("ann")
     club = found_club(ann)
-    bo = new_member(ann, club, "bo")
+    bob = new_member(ann, club, "bob")
     tree = [new_tree(ann, club), new_tree(ann, club)][1]
-    expect bo.post("{tree}/limbs/2/wire", `{"bend":5}`).status() == 200
+    expect bob.post("{tree}/limbs/2/wire", `{"bend":5}`).status() == 200
     expect ann.delete(member_path(ann, club, 1)).status() == 204
 
     before = ann.get(tree).body
-    for path in [tree, tree.replace(club, found_club(bo, "Fern"))] {
+    for path in [tree, tree.replace(club, found_club(bob, "Fern"))] {
       replies = [
-        bo.post("{path}/limbs/2/cut", ""),
-        bo.post("{path}/limbs/{limb_in_leaf(ann, tree)}/pinch", `{"site":"tip"}`),
-        bo.post("{path}/limbs/1/wire", `{"bend":5}`),
-        bo.delete("{path}/limbs/2/wire"),
-        bo.post("{path}/limbs/{limb_in_leaf(ann, tree)}/strip", ""),
+        bob.post("{path}/limbs/2/cut", ""),
+        bob.post("{path}/limbs/{limb_in_leaf(ann, tree)}/pinch", `{"site":"tip"}`),
+        bob.post("{path}/limbs/1/wire", `{"bend":5}`),
+        bob.delete("{path}/limbs/2/wire"),
+        bob.post("{path}/limbs/{limb_in_leaf(ann, tree)}/strip", ""),
       ]
 
       expect replies.all(reply => reply.status() == 404)
@@ -219,7 +214,7 @@ data ShownBud is Json { state: Text, light: Int }
 
 test "the tufts on a level limb don't shade each other" {
   with_server(() => {
-    (ann, _, tree) = ann_and_bo()
+    (ann, _, tree) = ann_and_bob()
     (lean, turn) = each((60, 30), (-60, -30), (30, 60))
     for i, angle in [lean, turn] {
       bend = json.object().put("bend", angle - ann.get(tree).int_at("limbs.{i}.angle")).finish()

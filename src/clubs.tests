@@ -20,17 +20,17 @@ test "a club's founder is its judge" {
 
 test "people join with a code that only the judge sees" {
   with_server(() => {
-    (ann, bo) = (sign_up("ann"), sign_up("bo"))
+    (ann, bob) = (sign_up("ann"), sign_up("bob"))
     club = found_club(ann)
     code = ann.get(club).text_at("code")
-    expect bo.get(club).status() == 404 and bo.get("/clubs").int_at("clubs.size") == 0
-    expect join_with(bo, "a guess").status() == 404
+    expect bob.get(club).status() == 404 and bob.get("/clubs").int_at("clubs.size") == 0
+    expect join_with(bob, "a guess").status() == 404
 
-    joined = join_with(bo, code)
-    expect joined.status() == 201 and joined.text_at("members.1.name") == "bo"
-    expect bo.get("/clubs").text_at("clubs.0.name") == "Moss"
-    expect not [joined, bo.get(club), bo.get("/clubs")].any(reply => reply.contains(code))
-    expect join_with(bo, code).text_at("error") == "already_member"
+    joined = join_with(bob, code)
+    expect joined.status() == 201 and joined.text_at("members.1.name") == "bob"
+    expect bob.get("/clubs").text_at("clubs.0.name") == "Moss"
+    expect not [joined, bob.get(club), bob.get("/clubs")].any(reply => reply.contains(code))
+    expect join_with(bob, code).text_at("error") == "already_member"
   })
 }
 
@@ -40,7 +40,7 @@ test "when two people ask for a club's last place, only one gets it" {
     club = found_club(ann)
     for i in 0..10 { _ = new_member(ann, club, "member{i}") }
     code = ann.get(club).text_at("code")
-    rivals = [sign_up("bo"), sign_up("cy")]
+    rivals = [sign_up("bob"), sign_up("cy")]
     statuses =
       simulate(only: [], () => tasks.map_index(2, i => join_with(rivals[i], code).status()))
     expect statuses.sorted() == [201, 409] and ann.get(club).int_at("members.size") == 12
@@ -51,12 +51,12 @@ test "the judge can remove a member, whose old code no longer works" {
   with_server(() => {
     ann = sign_up("ann")
     club = found_club(ann)
-    (bo, cy) = (new_member(ann, club, "bo"), new_member(ann, club, "cy"))
-    (code, bo_path) = (ann.get(club).text_at("code"), member_path(ann, club, 1))
-    expect cy.delete(bo_path).status() == 403
-    expect ann.delete(bo_path).status() == 204 and ann.delete(bo_path).status() == 404
-    expect bo.get(club).status() == 404 and join_with(bo, code).status() == 404
-    expect bo.get("/clubs").int_at("clubs.size") == 0
+    (bob, cy) = (new_member(ann, club, "bob"), new_member(ann, club, "cy"))
+    (code, bob_path) = (ann.get(club).text_at("code"), member_path(ann, club, 1))
+    expect cy.delete(bob_path).status() == 403
+    expect ann.delete(bob_path).status() == 204 and ann.delete(bob_path).status() == 404
+    expect bob.get(club).status() == 404 and join_with(bob, code).status() == 404
+    expect bob.get("/clubs").int_at("clubs.size") == 0
   })
 }
 
@@ -64,12 +64,12 @@ test "the next member succeeds a judge who leaves, and the club ends with the la
   with_server(() => {
     ann = sign_up("ann")
     club = found_club(ann)
-    bo = new_member(ann, club, "bo")
+    bob = new_member(ann, club, "bob")
     expect ann.delete(member_path(ann, club, 0)).status() == 204
-    seen = bo.get(club)
-    expect seen.text_at("members.0.name") == "bo"
+    seen = bob.get(club)
+    expect seen.text_at("members.0.name") == "bob"
     expect seen.text_at("judge") == seen.text_at("members.0.id")
-    expect bo.delete(member_path(bo, club, 0)).status() == 204
+    expect bob.delete(member_path(bob, club, 0)).status() == 204
     expect join_with(ann, seen.text_at("code")).status() == 404
   })
 }
@@ -78,10 +78,10 @@ test "deleting an account takes it out of its clubs, and an old session needs th
   with_server(() => {
     ann = sign_up("ann")
     club = found_club(ann)
-    bo = new_member(ann, club, "bo")
+    bob = new_member(ann, club, "bob")
     days_pass(1)
-    expect bo.delete("/me").status() == 403
-    expect bo.call("DELETE", "/me", `{"password":"bo password"}`).status() == 204
+    expect bob.delete("/me").status() == 403
+    expect bob.call("DELETE", "/me", `{"password":"bob password"}`).status() == 204
     expect becomes_true(10s, () => ann.get(club).int_at("members.size") == 1)
   })
 }
@@ -92,12 +92,12 @@ test "whatever fails, two deleted accounts leave every club, and nothing of anyo
     (moss, fern, own) = (found_club(ann), found_club(ann, "Fern"), found_club(ann, "Lichen"))
     trees = [moss, fern, own].map(club => new_tree(ann, club))
     own_code = ann.get(own).text_at("code")
-    (bo, cy) = (new_member(ann, moss, "bo"), new_member(ann, moss, "cy"))
-    for client in [cy, bo] { _ = join_with(client, ann.get(fern).text_at("code")) }
+    (bob, cy) = (new_member(ann, moss, "bob"), new_member(ann, moss, "cy"))
+    for client in [cy, bob] { _ = join_with(client, ann.get(fern).text_at("code")) }
     days_pass(4)
     before = trees[..2].map(tree => (cy.get(tree).json_at("limbs"), cy.get("{tree}/years").body))
 
-    leavers = [log_in("ann"), log_in("bo")]
+    leavers = [log_in("ann"), log_in("bob")]
     since = checkpoint()
     sim.allow_panics(5)
     simulate(() => {
@@ -127,16 +127,16 @@ test "even when the disk is full, a member can be removed, leave, or delete thei
   with_server(() => {
     ann = sign_up("ann")
     club = found_club(ann)
-    bo = new_member(ann, club, "bo")
-    bos_tree = [new_tree(ann, club), new_tree(ann, club)][1]
-    bo_path = member_path(ann, club, 1)
+    bob = new_member(ann, club, "bob")
+    bobs_tree = [new_tree(ann, club), new_tree(ann, club)][1]
+    bob_path = member_path(ann, club, 1)
     main_host().edit_disk(disk => disk.free_bytes = 0)
     expect ann.post("/clubs", `{"name":"Fern"}`).status() == 507
 
-    (client, path) = each((ann, bo_path), (bo, bo_path), (bo, "/me"))
+    (client, path) = each((ann, bob_path), (bob, bob_path), (bob, "/me"))
     expect client.delete(path).status() == 204
     expect becomes_true(10s, () => ann.get(club).int_at("members.size") == 1)
-    expect ann.get(bos_tree).text_at("caretaker.name") == "ann"
+    expect ann.get(bobs_tree).text_at("caretaker.name") == "ann"
     expect ann.delete(member_path(ann, club, 0)).status() == 204
   })
 }

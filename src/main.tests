@@ -89,8 +89,8 @@ test "every route that may be sent a body refuses a bad one as a pinch does" wit
   with_server(() => {
     ann = sign_up("ann")
     club = found_club(ann)
-    _ = new_member(ann, club, "bo")
-    (tree, bo) = (new_tree(ann, club), member_path(ann, club, 1))
+    _ = new_member(ann, club, "bob")
+    (tree, bob) = (new_tree(ann, club), member_path(ann, club, 1))
     twig = "{tree}/limbs/{limb_in_leaf(ann, tree)}"
     expect ann.post("{twig}/wire", `{"bend":10}`).status() == 200
     before = [club, tree].map(path => ann.get(path).body)
@@ -105,7 +105,7 @@ test "every route that may be sent a body refuses a bad one as a pinch does" wit
       path = pattern
         .replace("/clubs/:club/trees/:tree/limbs/:limb", twig)
         .replace("/clubs/:club/trees/:tree", tree)
-        .replace("/clubs/:club/members/:member", bo)
+        .replace("/clubs/:club/members/:member", bob)
         .replace("/clubs/:club", club)
       reply = log_in("ann").call(method, path, body)
       if reply.status() != 400 or reply.text_at("error") != pinch.text_at("error") {

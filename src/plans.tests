@@ -1,20 +1,11 @@
 import tasks
 import server/scenarios { Reply, TestClient, kill, main_host, send_sigterm, start }
 import ./scenes {
-  days_pass, expect_numbered, found_club, limb_in_leaf, member_path, new_member, new_tree, sign_up,
-  with_server,
+  ann_and_bob, club_of, days_pass, expect_numbered, found_club, limb_in_leaf, member_path,
+  new_member, new_tree, sign_up, with_server,
 }
 
 with scenarios
-
-// Ann has the tree first, and Bob is next.
-fn ann_and_bob() -> (TestClient, TestClient, Text) {
-  ann = sign_up("ann")
-  club = found_club(ann)
-  (ann, new_member(ann, club, "bob"), new_tree(ann, club))
-}
-
-fn club_of(tree: Str) -> Str { tree.cut_text("/trees/").0 }
 
 fn cut(limb: Int) -> SentStep { :cut(AtLimb { limb }) }
 fn pinch(limb: Int, site: Site = :tip) -> SentStep { :pinch(Pinch { limb, site }) }

@@ -1,5 +1,8 @@
 import server/scenarios { Reply, TestClient }
-import ./scenes { days_pass, found_club, member_path, new_member, new_tree, sign_up, with_server }
+import ./scenes {
+  ann_and_bob, club_of, days_pass, found_club, member_path, new_member, new_tree, sign_up,
+  with_server,
+}
 import ./tree { Bend, Tree, seedling, trunk }
 
 with scenarios
@@ -26,32 +29,29 @@ test "a limb's history begins in the nursery, and goes on between visits" {
 
 test "each year keeps its caretaker, and the score that they left against the shape of the time" {
   with_server(() => {
-    ann = sign_up("ann")
-    club = found_club(ann)
-    bo = new_member(ann, club, "bo")
-    tree = new_tree(ann, club)
+    (ann, bob, tree) = ann_and_bob()
     days_pass(3)
     in_winter = ann.get(tree).json_at("score")
     expect ann.get("{tree}/years").int_at("years.size") == 0
 
     days_pass(1)
     cascade = `{"style":"cascade","size":300}`
-    expect bo.put("{tree}/shape", cascade).text_at("error") == "not_judge"
+    expect bob.put("{tree}/shape", cascade).text_at("error") == "not_judge"
     expect ann.put("{tree}/shape", cascade).json_at("shape") == cascade
     days_pass(4)
 
-    years = bo.get("{tree}/years")
+    years = bob.get("{tree}/years")
     expect years.int_at("years.size") == 2 and years.int_at("years.0.year") == 4
     expect years.text_at("years.0.caretaker.name") == "ann"
     expect years.text_at("years.0.shape.style") == "broom"
     expect years.json_at("years.0.score") == in_winter
-    expect years.text_at("years.1.caretaker.name") == "bo"
+    expect years.text_at("years.1.caretaker.name") == "bob"
     expect years.json_at("years.1.shape") == cascade
 
     // The record outlasts its caretaker's membership, but their name doesn't.
-    expect bo.delete(member_path(bo, club, 1)).status() == 204
+    expect bob.delete(member_path(bob, club_of(tree), 1)).status() == 204
     later = ann.get("{tree}/years")
-    expect later.int_at("years.size") == 2 and not later.contains(`"bo"`)
+    expect later.int_at("years.size") == 2 and not later.contains(`"bob"`)
   })
 }
 
@@ -89,10 +89,7 @@ fn wire_limb(client: TestClient, tree: Str, suits: fn(Int) -> Bool) -> Int {
 
 test "of two wires put on in autumn, the year counts the one that sets by spring" {
   with_server(() => {
-    ann = sign_up("ann")
-    club = found_club(ann)
-    bo = new_member(ann, club, "bo")
-    tree = new_tree(ann, club)
+    (ann, bob, tree) = ann_and_bob()
     days_pass(2)
     untouched = ann.get(tree)
 
@@ -119,8 +116,8 @@ test "of two wires put on in autumn, the year counts the one that sets by spring
     days_pass(1)
     expect ann.get("{tree}/years").json_at("years.0.score") == earned
 
-    // Both set within Bo's year, but he takes the second off too soon.
-    spring = bo.get(tree)
+    // Both set within Bob's year, but he takes the second off too soon.
+    spring = bob.get(tree)
     for at in [thin, thick] {
       expect spring.json_at("limbs.{at}.wire") == both.json_at("limbs.{at}.wire")
     }
@@ -129,22 +126,22 @@ test "of two wires put on in autumn, the year counts the one that sets by spring
     today = json.decode<Score>(spring.json_at("score"))
     expect json.decode<Score>(spring.json_at("year_score"))
       == Score { ..today, total: today.total - 3, scars: 1 }
-    freed = bo.delete("{tree}/limbs/{thick + 1}/wire")
+    freed = bob.delete("{tree}/limbs/{thick + 1}/wire")
     expect freed.text_at("changes.0.event.kind") == "sprang_back"
-    expect bo.get(tree).int_at("limbs.{thick}.angle") == untouched.int_at("limbs.{thick}.angle")
+    expect bob.get(tree).int_at("limbs.{thick}.angle") == untouched.int_at("limbs.{thick}.angle")
   })
 }
 
-// Ann wires a thin limb at this age. Returns Bo and Cy, who are next, the tree, and the limb's id.
+// Ann wires a thin limb at this age. Returns Bob and Cy, who are next, the tree, and the limb's id.
 fn wired_at(age: Int) -> (TestClient, TestClient, Text, Int) {
   ann = sign_up("ann")
   club = found_club(ann)
-  (bo, cy) = (new_member(ann, club, "bo"), new_member(ann, club, "cy"))
+  (bob, cy) = (new_member(ann, club, "bob"), new_member(ann, club, "cy"))
   tree = new_tree(ann, club)
   days_pass(age - 12)
   at = wire_limb(ann, tree, mm => mm < 6)
   expect ann.get(tree).int_at("limbs.{at}.wire.bites_at") == age + 6
-  (bo, cy, tree, at + 1)
+  (bob, cy, tree, at + 1)
 }
 
 fn scars_in(reply: Reply, at: Str = "") -> (Int, Int) {
@@ -153,10 +150,10 @@ fn scars_in(reply: Reply, at: Str = "") -> (Int, Int) {
 
 test "a wire that bites as spring begins is a scar in the year that's ending" {
   with_server(() => {
-    (bo, _, tree, limb) = wired_at(14)
+    (bob, _, tree, limb) = wired_at(14)
     for age in 14..=20 {
       if age > 14 { days_pass(1) }
-      seen = bo.get(tree)
+      seen = bob.get(tree)
       expect seen.int_at("age") == age
       expect scars_in(seen) == if age < 16 { (0, 0) } else if age < 20 { (0, 1) } else { (1, 1) }
       expect seen.json_at("limbs.{limb - 1}.is_scarred") == "{age == 20}"
@@ -164,25 +161,25 @@ test "a wire that bites as spring begins is a scar in the year that's ending" {
       expect seen.int_at("year_score.total") == max(seen.int_at("score.total") - cost, 0)
     }
 
-    years = bo.get("{tree}/years")
+    years = bob.get("{tree}/years")
     expect years.int_at("years.0.score.scars") == 0 and years.int_at("years.1.score.scars") == 1
-    expect years.int_at("years.1.year") == 5 and years.text_at("years.1.caretaker.name") == "bo"
+    expect years.int_at("years.1.year") == 5 and years.text_at("years.1.caretaker.name") == "bob"
   })
 }
 
 test "taking a wire off before it bites takes its scar out of the year" {
   with_server(() => {
-    (bo, _, tree, limb) = wired_at(14)
+    (bob, _, tree, limb) = wired_at(14)
     days_pass(5)  // It's 19, and the wire bites at 20.
-    tried = bo.post("{tree}/trial", "\{\"steps\":[\{\"do\":\"unwire\",\"limb\":{limb}\}]\}")
+    tried = bob.post("{tree}/trial", "\{\"steps\":[\{\"do\":\"unwire\",\"limb\":{limb}\}]\}")
     expect scars_in(tried, "tree.") == (0, 0) and scars_in(tried, "results.0.") == (0, 0)
-    expect scars_in(bo.get(tree)) == (0, 1)
+    expect scars_in(bob.get(tree)) == (0, 1)
 
-    freed = bo.delete("{tree}/limbs/{limb}/wire")
+    freed = bob.delete("{tree}/limbs/{limb}/wire")
     expect freed.text_at("changes.0.event.kind") == "kept_bend" and scars_in(freed) == (0, 0)
     days_pass(1)
-    expect bo.get("{tree}/years").int_at("years.1.score.scars") == 0
-    expect bo.get(tree).json_at("limbs.{limb - 1}.is_scarred") == "false"
+    expect bob.get("{tree}/years").int_at("years.1.score.scars") == 0
+    expect bob.get(tree).json_at("limbs.{limb - 1}.is_scarred") == "false"
   })
 }
 

@@ -5,7 +5,7 @@ import ./bonsai
 import ./growth
 import ./history { Event }
 import ./limb { Site }
-import ./scenes { days_pass, found_club, log_in, new_member, new_tree, sign_up, with_server }
+import ./scenes { ann_and_bob, days_pass, log_in, with_server }
 import ./tree { Bend, Tree }
 
 type Leaves = bare | awake | pinched(until: Int)
@@ -254,7 +254,7 @@ fn read_history(client: TestClient, limb: Str) -> List<Line> {
   }
 }
 
-// Ann has the tree in its first year, and then she and Bo take turns.
+// Ann has the tree in its first year, and then she and Bob take turns.
 fn who_did(line: Line, was_stripped: Bool) -> Text? {
   if line.event is :sprouted(_) | :branched(_) | :thickened(_) | :bud_woke(_) | :scarred {
     return none
@@ -262,7 +262,7 @@ fn who_did(line: Line, was_stripped: Bool) -> Text? {
 
   if line.event is :bud_slept(_) and not was_stripped { return none }
 
-  if (line.age - planted_at) % 8 < 4 { "ann" } else { "bo" }
+  if (line.age - planted_at) % 8 < 4 { "ann" } else { "bob" }
 }
 
 type ShortGame = List<Step> where it.size <= 12
@@ -270,10 +270,7 @@ type ShortGame = List<Step> where it.size <= 12
 test "the history that's served accounts for each limb, and says who did what" (steps: ShortGame)
     with scenarios {
   with_server(() => {
-    var ann = sign_up("ann")
-    club = found_club(ann)
-    var bo = new_member(ann, club, "bo")
-    elm = new_tree(ann, club)
+    var (ann, bob, elm) = ann_and_bob()
     var shown = json.decode<Shown>(ann.get(elm).body)
     var witness = Witness { first: shown.sights(), standing: shown.sights() }
     var stripped = Set<(Int, Int, Site)>()  // Each tuft that was pulled off, by its limb and age.
@@ -281,11 +278,11 @@ test "the history that's served accounts for each limb, and says who did what" (
       (seasons, work) = witness.plan(step)
       if seasons > 0 {
         days_pass(seasons)
-        (ann, bo) = (log_in("ann"), log_in("bo"))  // A session lasts 30 days.
+        (ann, bob) = (log_in("ann"), log_in("bob"))  // A session lasts 30 days.
       }
 
       if work is some((id, action)) {
-        caretaker = if shown.caretaker.name == "ann" { ann } else { bo }
+        caretaker = if shown.caretaker.name == "ann" { ann } else { bob }
         expect send(caretaker, "{elm}/limbs/{id}", action) is 200 | 409
         if action is :strip and id != tree.trunk {
           in_leaf = Site.all.filter(site => witness.standing[id].leaves[Int(site)] is :awake)
@@ -300,7 +297,7 @@ test "the history that's served accounts for each limb, and says who did what" (
     kill()
     start([])
     for id, _ in witness.first {
-      lines = read_history(bo, "{elm}/limbs/{id}")
+      lines = read_history(bob, "{elm}/limbs/{id}")
       witness.check(id, lines)
       for line in lines {
         was_stripped = line.event is :bud_slept(it) and stripped.has((id, line.age, it.site))

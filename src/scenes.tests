@@ -52,6 +52,16 @@ pub fn new_tree(judge: TestClient, club: Str, name: Str = "Elm") -> Text {
   "{club}/trees/{judge.post("{club}/trees", body).text_at("id")}"
 }
 
+// A club of two with one new tree. Ann is the judge and has the tree first, and Bob is next.
+pub fn ann_and_bob() -> (TestClient, TestClient, Text) {
+  ann = sign_up("ann")
+  club = found_club(ann)
+  (ann, new_member(ann, club, "bob"), new_tree(ann, club))
+}
+
+// The path of this tree's club.
+pub fn club_of(tree: Str) -> Str { tree.cut_text("/trees/").0 }
+
 // The id of a limb whose tip is awake.
 pub fn limb_in_leaf(client: TestClient, tree: Str, apart_from: Int? = none) -> Int {
   seen = client.get(tree)

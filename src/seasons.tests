@@ -1,7 +1,8 @@
 import json
 import server/scenarios { becomes_true, day, kill, move_clock, start, wait }
 import ./scenes {
-  found_club, join_with, log_in, new_member, new_tree, sign_up, time_passes, with_server,
+  ann_and_bob, found_club, join_with, log_in, new_member, new_tree, sign_up, time_passes,
+  with_server,
 }
 
 with scenarios
@@ -10,7 +11,7 @@ test "a tree ages a season each day, and passes to the next member each spring" 
   with_server(() => {
     ann = sign_up("ann")
     club = found_club(ann)
-    _ = [new_member(ann, club, "bo"), new_member(ann, club, "cy")]
+    _ = [new_member(ann, club, "bob"), new_member(ann, club, "cy")]
     tree = new_tree(ann, club)
     limbs = ann.get(tree).int_at("limbs.size")
 
@@ -28,7 +29,7 @@ test "a tree ages a season each day, and passes to the next member each spring" 
 
     expect diary.join(", ")
       == "summer ann, autumn ann, winter ann, "
-        + "spring bo, summer bo, autumn bo, winter bo, "
+        + "spring bob, summer bob, autumn bob, winter bob, "
         + "spring cy, summer cy, autumn cy, winter cy, spring ann"
     expect ann.get(tree).int_at("limbs.size") > limbs
   })
@@ -36,10 +37,7 @@ test "a tree ages a season each day, and passes to the next member each spring" 
 
 test "a tree makes up the seasons that passed while the server was down" {
   with_server(() => {
-    ann = sign_up("ann")
-    club = found_club(ann)
-    _ = new_member(ann, club, "bo")
-    tree = new_tree(ann, club)
+    (ann, _, tree) = ann_and_bob()
     kill()
     wait(day * 13 + 1h)
     start([])
@@ -49,7 +47,7 @@ test "a tree makes up the seasons that passed while the server was down" {
     move_clock(-48h)
     time_passes(day * 2)
     seen = ann.get(tree)
-    expect seen.int_at("age") == 25 and seen.text_at("caretaker.name") == "bo"
+    expect seen.int_at("age") == 25 and seen.text_at("caretaker.name") == "bob"
     expect seen.text_at("next_season_at").starts_with("2027-03-15T09:00")
   })
 }
@@ -109,11 +107,11 @@ test "the largest tree can be seen, scored and cut back" {
 // In these two the clock jumps, so that a request comes before the job has noticed.
 test "someone who joins while seasons are overdue isn't given a year that's already past" {
   with_server(() => {
-    (ann, bo) = (sign_up("ann"), sign_up("bo"))
+    (ann, bob) = (sign_up("ann"), sign_up("bob"))
     club = found_club(ann)
     (tree, code) = (new_tree(ann, club), ann.get(club).text_at("code"))
     move_clock(day * 8 + 1h)
-    expect becomes_true(10s, () => join_with(bo, code).status() == 201)
+    expect becomes_true(10s, () => join_with(bob, code).status() == 201)
     expect becomes_true(10s, () => ann.get("{tree}/years").int_at("years.size") == 2)
     expect ann.get("{tree}/years").text_at("years.1.caretaker.name") == "ann"
   })
@@ -123,14 +121,14 @@ test "a caretaker who leaves while spring is overdue keeps their year, and nobod
   with_server(() => {
     ann = sign_up("ann")
     club = found_club(ann)
-    (bo, _) = (new_member(ann, club, "bo"), new_member(ann, club, "cy"))
+    (bob, _) = (new_member(ann, club, "bob"), new_member(ann, club, "cy"))
     (tree, anns_id) = (new_tree(ann, club), ann.get(club).text_at("judge"))
     (path, body) = each(("{club}/members/{anns_id}", ""), ("/me", `{"password":"ann password"}`))
     move_clock(day * 4 + 1h)
     expect becomes_true(10s, () => ann.call("DELETE", path, body).status() == 204)
     wait(5m)
-    expect bo.get(club).int_at("members.size") == 2
-    expect bo.get("{tree}/years").text_at("years.0.caretaker.id") == anns_id
-    expect bo.get(tree).text_at("caretaker.name") == "bo"
+    expect bob.get(club).int_at("members.size") == 2
+    expect bob.get("{tree}/years").text_at("years.0.caretaker.id") == anns_id
+    expect bob.get(tree).text_at("caretaker.name") == "bob"
   })
 }

@@ -136,11 +136,11 @@ test "neither the reply to planting nor the log has a seed in it" {
   })
 }
 
-// Ann judges a club whose tree has a past year, and is now in Bo's care. Cy has been removed from
+// Ann judges a club whose tree has a past year, and is now in Bob's care. Cy has been removed from
 // it, and Di has only a club of her own.
 data Grove {
   ann: TestClient,
-  bo: TestClient,
+  bob: TestClient,
   cy: TestClient,
   di: TestClient,
   club: Text,
@@ -148,21 +148,21 @@ data Grove {
   tree: Text,
   twig: Int,
   stripped_twig: Int,
-  bos_id: Text,
+  bobs_id: Text,
   version: Text,
 }
 
 fn grove() -> Grove {
   (ann, di) = (sign_up("ann"), sign_up("di"))
   (club, dis_club) = (found_club(ann), found_club(di, "Fern"))
-  (bo, cy) = (new_member(ann, club, "bo"), new_member(ann, club, "cy"))
+  (bob, cy) = (new_member(ann, club, "bob"), new_member(ann, club, "cy"))
   tree = new_tree(ann, club)
   days_pass(4)
   expect ann.delete(member_path(ann, club, 2)).status() == 204
-  (twig, bos_id) = (limb_in_leaf(ann, tree), ann.get(club).text_at("members.1.id"))
+  (twig, bobs_id) = (limb_in_leaf(ann, tree), ann.get(club).text_at("members.1.id"))
   stripped_twig = limb_in_leaf(ann, tree, apart_from: twig)
   version = ann.post("{tree}/trial", trial).text_at("version")
-  Grove { ann, bo, cy, di, club, dis_club, tree, twig, stripped_twig, bos_id, version }
+  Grove { ann, bob, cy, di, club, dis_club, tree, twig, stripped_twig, bobs_id, version }
 }
 
 const steps = `[{"do":"wire","limb":2,"bend":10},{"do":"unwire","limb":2}]`
@@ -207,7 +207,7 @@ fn Grove.call_every_route(self, clients: [TestClient]) -> List<Text> {
       .replace("/clubs/:club", @club)
       .replace(":limb/strip", "{@stripped_twig}/strip")
       .replace(":limb", "{@twig}")
-      .replace(":member", @bos_id)
+      .replace(":member", @bobs_id)
     expect not path.contains(":")
     var targets: List<Text> = [path, path.replace(@club, @dis_club)]
     if path.ends_with("/picture") { targets.push("{path}?numbers=true") }
@@ -255,7 +255,7 @@ fn Grove.expect_hidden_from(
 test "until a tree next grows, no reply to anyone depends on its seed" {
   with_operator(() => {
     moss = grove()
-    seen = moss.expect_hidden_from([moss.di, moss.bo, moss.ann], is_first => {
+    seen = moss.expect_hidden_from([moss.di, moss.bob, moss.ann], is_first => {
       _ = offline("set-seeds", "{if is_first { 0 } else { u64.max_value() }}")
     })
 
@@ -271,7 +271,7 @@ test "until a tree next grows, no reply to anyone depends on its seed" {
 test "no reply to anyone but its judge depends on a club's code" {
   with_operator(() => {
     moss = grove()
-    moss.expect_hidden_from([anonymous(), moss.di, moss.cy, moss.bo], is_first => {
+    moss.expect_hidden_from([anonymous(), moss.di, moss.cy, moss.bob], is_first => {
       code = (if is_first { "0" } else { "f" }).repeat(32)
       _ = offline("replace-code", "{moss.ann.get(moss.club).text_at("code")} {code}")
       expect moss.ann.get(moss.club).text_at("code") == code
@@ -283,7 +283,7 @@ test "nobody outside a club can tell whether it or its tree is still there" {
   with_operator(() => {
     moss = grove()
     moss.expect_hidden_from([anonymous(), moss.di, moss.cy], is_first => if is_first {
-      for member in [moss.ann, moss.bo] {
+      for member in [moss.ann, moss.bob] {
         expect member.delete(member_path(member, moss.club, 0)).status() == 204
       }
     })

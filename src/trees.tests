@@ -9,21 +9,21 @@ test "the judge plants a sapling, which every member can see" {
   with_server(() => {
     ann = sign_up("ann")
     club = found_club(ann)
-    bo = new_member(ann, club, "bo")
+    bob = new_member(ann, club, "bob")
     yew = `{"name":"Yew","shape":{"style":"cascade","size":300}}`
-    expect bo.post("{club}/trees", yew).text_at("error") == "not_judge"
+    expect bob.post("{club}/trees", yew).text_at("error") == "not_judge"
     expect ann.post("{club}/trees", yew.replace("300", "451")).status() == 400
 
     tree = new_tree(ann, club)
-    seen = bo.get(tree)
+    seen = bob.get(tree)
     expect seen.int_at("year") == 4 and seen.text_at("season") == "spring"
     expect seen.int_at("limbs.size") > 5 and seen.json_at("limbs.0.start") == "[0,0]"
     expect seen.int_at("limbs.1.parent") == seen.int_at("limbs.0.id")
     expect seen.int_at("energy.in_wood") + seen.int_at("energy.reserve")
       == seen.int_at("energy.gathered")
-    expect bo.get("{club}/trees").json_at("trees.0.score") == seen.json_at("score")
-    expect bo.get("{tree}/picture").header("content-type") == "image/svg+xml; charset=utf-8"
-    expect sign_up("cy").get(tree).status() == 404 and bo.get("{club}/trees/0").status() == 404
+    expect bob.get("{club}/trees").json_at("trees.0.score") == seen.json_at("score")
+    expect bob.get("{tree}/picture").header("content-type") == "image/svg+xml; charset=utf-8"
+    expect sign_up("cy").get(tree).status() == 404 and bob.get("{club}/trees/0").status() == 404
   })
 }
 
@@ -67,10 +67,10 @@ test "new trees are shared out, and a leaver's go to the next member" {
   with_server(() => {
     ann = sign_up("ann")
     club = found_club(ann)
-    (bo, _) = (new_member(ann, club, "bo"), new_member(ann, club, "cy"))
+    (bob, _) = (new_member(ann, club, "bob"), new_member(ann, club, "cy"))
     trees = List.filled_by(4, _ => new_tree(ann, club))
-    expect trees.map(tree => ann.get(tree).text_at("caretaker.name")) == ["ann", "bo", "cy", "ann"]
-    expect bo.delete(member_path(bo, club, 1)).status() == 204
+    expect trees.map(tree => ann.get(tree).text_at("caretaker.name")) == ["ann", "bob", "cy", "ann"]
+    expect bob.delete(member_path(bob, club, 1)).status() == 204
     expect trees.map(tree => ann.get(tree).text_at("caretaker.name")) == ["ann", "cy", "cy", "ann"]
   })
 }
@@ -79,16 +79,16 @@ test "the judge can discard a tree, and the rest go when the club ends" {
   with_server(() => {
     ann = sign_up("ann")
     club = found_club(ann)
-    bo = new_member(ann, club, "bo")
+    bob = new_member(ann, club, "bob")
     (elm, _) = (new_tree(ann, club), new_tree(ann, club, "Yew"))
     days_pass(4)
     since = checkpoint()
-    expect bo.delete(elm).text_at("error") == "not_judge"
+    expect bob.delete(elm).text_at("error") == "not_judge"
     expect ann.delete(elm).status() == 204 and ann.delete(elm).status() == 404
     expect ann.get("{elm}/limbs/1/history").status() == 404
-    expect bo.get("{club}/trees").text_at("trees.0.name") == "Yew"
+    expect bob.get("{club}/trees").text_at("trees.0.name") == "Yew"
 
-    for member in [ann, bo] {
+    for member in [ann, bob] {
       expect member.delete(member_path(member, club, 0)).status() == 204
     }
 
