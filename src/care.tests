@@ -1,18 +1,14 @@
 import tasks
 import time
 import server/scenarios { Reply, TestClient, checkpoint, kill, move_clock, start, wait }
+import ./playing { everything, last_events, refusal, send_alone, version }
 import ./scenes {
   ann_and_bob, days_pass, found_club, limb_in_leaf, member_path, new_member, new_tree, sign_up,
   with_server,
 }
+import /test/api
 
 with scenarios
-
-fn last_entry(client: TestClient, limb: Str) -> Text {
-  page = client.get("{limb}/history")
-  at = "entries.{page.int_at("entries.size") - 1}"
-  "{page.text_at("{at}.event.kind")} by {page.text_at("{at}.by.name")}"
-}
 
 data Link is Json { id: Int, parent: Int? }
 data Links is Json { limbs: List<Link> }
@@ -39,8 +35,7 @@ test "a cut removes a whole branch for good, and its history remains" {
     days_pass(5)
     expect links(bob, tree).all(link => not branch.has(link.id))
     for id in branch {
-      expect last_entry(bob, "{tree}/limbs/{id}")
-        == if id == 3 { "cut by ann" } else { "fell_with by ann" }
+      expect last_events(bob, tree, id) == if id == 3 { "cut by ann" } else { "fell_with by ann" }
     }
 
     expect bob.post("{tree}/limbs/3/cut", "").status() == 404
@@ -72,7 +67,7 @@ test "a wire that one caretaker puts on can be left for the next" {
     days_pass(3)
     expect ann.delete("{trunk}/wire").text_at("error") == "not_caretaker"
     expect bob.delete("{trunk}/wire").status() == 200
-      and last_entry(ann, trunk) == "kept_bend by bob"
+    expect last_events(ann, tree, 1) == "kept_bend -15 by bob"
     expect ann.get(tree).int_at("limbs.0.angle") == angle - 15
   })
 }
@@ -80,10 +75,11 @@ test "a wire that one caretaker puts on can be left for the next" {
 test "a bud can be pinched once" {
   with_server(() => {
     (ann, _, tree) = ann_and_bob()
-    twig = "{tree}/limbs/{limb_in_leaf(ann, tree)}"
-    expect ann.post("{twig}/pinch", `{"site":"tip"}`).status() == 200
-    expect last_entry(ann, twig) == "pinched by ann" and ann.get(tree).contains(`"rests_until":20`)
-    expect ann.post("{twig}/pinch", `{"site":"tip"}`).text_at("error") == "bud_not_awake"
+    twig = limb_in_leaf(ann, tree)
+    expect send_alone(ann, tree, api.pinch(twig)).status() == 200
+    expect last_events(ann, tree, twig) == "pinched tip by ann"
+    expect ann.get(tree).contains(`"rests_until":20`)
+    expect refusal(send_alone(ann, tree, api.pinch(twig))) == "409 bud_not_awake"
   })
 }
 
@@ -101,29 +97,22 @@ test "pinching a tip wakes the buds beside it, and each of those can be pinched 
   })
 }
 
-// All that a refused request has to leave alone.
-fn tree_and_records(client: TestClient, tree: Str, limbs: [Int]) -> List<Text> {
-  version = client.post("{tree}/trial", `{"steps":[{"do":"cut","limb":2}]}`).text_at("version")
-  histories = limbs.map(limb => client.get("{tree}/limbs/{limb}/history").body)
-  histories + [client.get(tree).body, version]
-}
-
 test "a cut, a strip or an unwiring with a body is refused, and changes nothing" {
   with_server(() => {
     (ann, _, tree) = ann_and_bob()
     twig = limb_in_leaf(ann, tree)
     expect ann.post("{tree}/limbs/1/wire", `{"bend":10}`).status() == 200
-    before = tree_and_records(ann, tree, [1, 2, twig])
+    before = (everything(ann, tree), version(ann, tree))
     for reply in [
       ann.post("{tree}/limbs/2/cut", `{"site": "upper"}`),
       ann.post("{tree}/limbs/{twig}/strip", `{"site": "upper"}`),
       ann.call("DELETE", "{tree}/limbs/1/wire", `{"bend": 5}`),
     ] {
-      expect reply.status() == 400 and reply.text_at("error") == "unknown_name"
+      expect refusal(reply) == "400 unknown_name"
     }
 
     for body in ["junk", "[]"] { expect ann.post("{tree}/limbs/2/cut", body).status() == 400 }
-    expect tree_and_records(ann, tree, [1, 2, twig]) == before
+    expect (everything(ann, tree), version(ann, tree)) == before
   })
 }
 

@@ -2,18 +2,19 @@
 import server/access_test { Customer }
 import server/request_search
 import server/scenarios { TestClient, served_routes, wait }
+import ./playing { send_plan, try_steps }
 import ./scenes {
   days_pass, found_club, limb_in_leaf, log_in, member_path, new_member, new_tree, sign_up,
   with_server,
 }
+import /test/api { unwire, wire }
 
 // Plants a tree, and uses each route that changes it.
 fn work_on_a_tree(judge: TestClient, club: Str, name: Str) {
   tree = new_tree(judge, club, "{name}'s elm")
-  steps = `{"steps":[{"do":"wire","limb":2,"bend":10},{"do":"unwire","limb":2}]}`
-  _ = judge.post("{tree}/trial/picture?numbers=true", steps)
-  version = judge.post("{tree}/trial", steps).text_at("version")
-  _ = judge.post("{tree}/plan", steps.replace("]", "],\"version\":\"{version}\""))
+  steps = [wire(2, 10), unwire(2)]
+  _ = try_steps(judge, tree, steps, "/picture?numbers=true")
+  _ = send_plan(judge, tree, steps, try_steps(judge, tree, steps).text_at("version"))
 
   twig = "{tree}/limbs/{limb_in_leaf(judge, tree)}"
   _ = judge.post("{twig}/pinch", `{"site":"tip"}`)

@@ -1,75 +1,15 @@
 import tasks
-import server/scenarios { Reply, TestClient, kill, main_host, send_sigterm, start }
+import server/scenarios { kill, main_host, send_sigterm, start }
+import ./playing {
+  everything, last_events, refusal, send_alone, send_plan, step_for, try_steps, version,
+}
 import ./scenes {
   ann_and_bob, club_of, days_pass, expect_numbered, found_club, limb_in_leaf, member_path,
   new_member, new_tree, sign_up, with_server,
 }
+import /test/api { cut, pinch, strip, unwire, wire, wire_and_unwire }
 
 with scenarios
-
-fn cut(limb: Int) -> SentStep { :cut(AtLimb { limb }) }
-fn pinch(limb: Int, site: Site = :tip) -> SentStep { :pinch(Pinch { limb, site }) }
-fn wire(limb: Int, bend: Bend) -> SentStep { :wire(Wiring { limb, bend }) }
-fn unwire(limb: Int) -> SentStep { :unwire(AtLimb { limb }) }
-fn strip(limb: Int) -> SentStep { :strip(AtLimb { limb }) }
-
-fn try_steps(client: TestClient, tree: Str, steps: [SentStep], suffix: Str = "") -> Reply {
-  client.post("{tree}/trial{suffix}", json.object().put("steps", steps).finish())
-}
-
-fn version(client: TestClient, tree: Str) -> Text {
-  try_steps(client, tree, [wire(2, 1)]).text_at("version")
-}
-
-fn send_plan(client: TestClient, tree: Str, steps: [SentStep], tried_on: Str) -> Reply {
-  client.post("{tree}/plan", json.object().put("steps", steps).put("version", tried_on).finish())
-}
-
-// Sends a step as its single action.
-fn send_alone(client: TestClient, tree: Str, step: SentStep) -> Reply {
-  match step {
-    :cut(at) => client.post("{tree}/limbs/{at.limb}/cut", "")
-    :pinch(at) =>
-      client.post("{tree}/limbs/{at.limb}/pinch", json.object().put("site", at.site.name).finish())
-    :wire(at) =>
-      client.post("{tree}/limbs/{at.limb}/wire", json.object().put("bend", at.bend).finish())
-    :unwire(at) => client.delete("{tree}/limbs/{at.limb}/wire")
-    :strip(at) => client.post("{tree}/limbs/{at.limb}/strip", "")
-  }
-}
-
-// Describes a refusal, as in "404 not_found at 2".
-fn refusal(reply: Reply) -> Text {
-  place = if reply.contains(`"step":`) { " at {reply.int_at("step")}" } else { "" }
-  "{reply.status()} {reply.text_at("error")}{place}"
-}
-
-// The history of every limb that the tree has ever had, by its id less one.
-fn histories(client: TestClient, tree: Str) -> List<Text> {
-  var pages = List<Text>()
-  loop {
-    page = client.get("{tree}/limbs/{pages.size + 1}/history?limit=500")
-    if page.status() == 404 { return pages }
-    pages.push(page.body)
-  }
-}
-
-// The end of a limb's history, as in "wired 20 by ann, cut by ann".
-fn last_events(client: TestClient, tree: Str, limb: Int, count: Size) -> Text {
-  page = json.parse(client.get("{tree}/limbs/{limb}/history?limit=500").body)
-  lines = page.at("entries").items().map(entry => {
-    event = entry.at("event")
-    bend = if event.at("bend").opt_int() is some(degrees) { " {degrees}" } else { "" }
-    "{event.at("kind").text()}{bend} by {entry.at("by").at("name").opt_text() else "itself"}"
-  })
-
-  lines.last_items(count).join(", ")
-}
-
-// All that a member can see of a tree.
-fn everything(client: TestClient, tree: Str) -> List<Text> {
-  [client.get(tree).body, client.get("{tree}/picture").body] + histories(client, tree)
-}
 
 test "any member's trial gives the single actions' replies, and changes nothing" {
   with_server(() => {
@@ -273,7 +213,7 @@ test "a step on a limb that an earlier one cut refuses them all, and the other o
 
     expect everything(ann, tree) == before
     expect send_plan(ann, tree, [pinch(twig), cut(twig), cut(parent)], kept).status() == 200
-    expect last_events(ann, tree, twig, 2) == "pinched by ann, cut by ann"
+    expect last_events(ann, tree, twig, 2) == "pinched tip by ann, cut by ann"
     expect last_events(ann, tree, parent, 2) == "lost_branch by ann, cut by ann"
     expect not ann.get("{tree}/limbs/{twig}/history").contains("fell_with")
   })
@@ -348,17 +288,13 @@ test "a refused action, a trial or work on another tree leaves a version good" {
   })
 }
 
-// Wires the trunk by 10 and unwires it, this many times.
-fn pairs(count: Size) -> List<SentStep> {
-  List.filled_by(2 * count, i => if i % 2 == 0 { wire(1, 10) } else { unwire(1) })
-}
-
 test "a hundred pairs of wiring and unwiring add 200 entries, in order" {
   with_server(() => {
     (ann, _, tree) = ann_and_bob()
     history = "{tree}/limbs/1/history?limit=500"
     before = ann.get(history).int_at("entries.size")
-    expect send_plan(ann, tree, pairs(100), version(ann, tree)).int_at("results.size") == 200
+    expect send_plan(ann, tree, wire_and_unwire(1, 200), version(ann, tree)).int_at("results.size")
+      == 200
     expect ann.get(history).int_at("entries.size") == before + 200
     expect last_events(ann, tree, 1, 200)
       == List.filled(100, "wired 10 by ann, sprang_back 10 by ann").join(", ")
@@ -368,8 +304,8 @@ test "a hundred pairs of wiring and unwiring add 200 entries, in order" {
 test "each step of a plan is one of the season's actions, and a trial uses none" {
   with_server(() => {
     (ann, _, tree) = ann_and_bob()
-    for count in [100, 100, 100, 100, 99] {
-      expect send_plan(ann, tree, pairs(count), version(ann, tree)).status() == 200
+    for count in [200, 200, 200, 200, 198] {
+      expect send_plan(ann, tree, wire_and_unwire(1, count), version(ann, tree)).status() == 200
     }
 
     (kept, steps) = (version(ann, tree), [wire(1, 10), cut(5), cut(4)])
@@ -385,9 +321,10 @@ test "a plan that's sent again with its key gets the same reply, and is done onc
   with_server(() => {
     (ann, _, tree) = ann_and_bob()
     (keyed, kept) = (ann.with_header("idempotency-key", "plan-1"), version(ann, tree))
-    first = send_plan(keyed, tree, pairs(1), kept)
-    expect first.status() == 200 and send_plan(keyed, tree, pairs(1), kept).body == first.body
-    expect refusal(send_plan(ann, tree, pairs(1), kept)) == "409 tree_changed"
+    steps = [wire(1, 10), unwire(1)]
+    first = send_plan(keyed, tree, steps, kept)
+    expect first.status() == 200 and send_plan(keyed, tree, steps, kept).body == first.body
+    expect refusal(send_plan(ann, tree, steps, kept)) == "409 tree_changed"
     expect last_events(ann, tree, 1, 3)
       == "branched by itself, wired 10 by ann, sprang_back 10 by ann"
   })
@@ -432,16 +369,6 @@ type Choice = Int where 0 <= it < 6
 type Drawn = List<(Choice, bonsai.Action)> where it.size <= 12
 type Days = Int where 0 <= it <= 7
 
-fn steps_on(limbs: [Int], drawn: Drawn) -> List<SentStep> {
-  drawn.map(((choice, action)) => match action {
-    :cut => cut(limbs[choice])
-    :pinch(site) => pinch(limbs[choice], site)
-    :wire(bend) => wire(limbs[choice], bend)
-    :unwire => unwire(limbs[choice])
-    :strip => strip(limbs[choice])
-  })
-}
-
 // This goes on from the same disk twice, once with single actions and once with a plan.
 test "a plan leaves the tree and its histories as its steps do one at a time" (
   drawn: Drawn,
@@ -455,7 +382,8 @@ test "a plan leaves the tree and its histories as its steps do one at a time" (
     for step in [wire(1, 20), wire(3, -20)] { expect send_alone(ann, tree, step).status() == 200 }
     if days > 0 { days_pass(days) }
     twig = limb_in_leaf(ann, tree)
-    steps = [unwire(3)] + steps_on([1, 3, 4, 5, twig - 1, twig], drawn)
+    limbs = [1, 3, 4, 5, twig - 1, twig]
+    steps = [unwire(3)] + drawn.map(((choice, action)) => step_for(limbs[choice], action))
     kept = version(ann, tree)
     send_sigterm()
     files = main_host().edit_disk(disk => copy disk.files)

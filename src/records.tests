@@ -1,9 +1,11 @@
 import server/scenarios { Reply, TestClient }
+import ./playing { try_steps }
 import ./scenes {
   ann_and_bob, club_of, days_pass, found_club, member_path, new_member, new_tree, sign_up,
   with_server,
 }
 import ./tree { Bend, Tree, seedling, trunk }
+import /test/api { unwire }
 
 with scenarios
 
@@ -171,7 +173,7 @@ test "taking a wire off before it bites takes its scar out of the year" {
   with_server(() => {
     (bob, _, tree, limb) = wired_at(14)
     days_pass(5)  // It's 19, and the wire bites at 20.
-    tried = bob.post("{tree}/trial", "\{\"steps\":[\{\"do\":\"unwire\",\"limb\":{limb}\}]\}")
+    tried = try_steps(bob, tree, [unwire(limb)])
     expect scars_in(tried, "tree.") == (0, 0) and scars_in(tried, "results.0.") == (0, 0)
     expect scars_in(bob.get(tree)) == (0, 1)
 

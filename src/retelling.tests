@@ -5,6 +5,7 @@ import ./bonsai
 import ./growth
 import ./history { Event }
 import ./limb { Site }
+import ./playing { send_alone, step_for }
 import ./scenes { ann_and_bob, days_pass, log_in, with_server }
 import ./tree { Bend, Tree }
 
@@ -233,18 +234,6 @@ fn Shown.sights(self) -> Sights {
   })
 }
 
-fn send(client: TestClient, limb: Str, action: bonsai.Action) -> Int {
-  reply = match action {
-    :cut => client.post("{limb}/cut", "")
-    :pinch(site) => client.post("{limb}/pinch", json.object().put("site", site.name).finish())
-    :wire(bend) => client.post("{limb}/wire", json.object().put("bend", bend).finish())
-    :unwire => client.delete("{limb}/wire")
-    :strip => client.post("{limb}/strip", "")
-  }
-
-  reply.status()
-}
-
 fn read_history(client: TestClient, limb: Str) -> List<Line> {
   var lines = List<Line>(), from = ""
   loop {
@@ -283,7 +272,7 @@ test "the history that's served accounts for each limb, and says who did what" (
 
       if work is some((id, action)) {
         caretaker = if shown.caretaker.name == "ann" { ann } else { bob }
-        expect send(caretaker, "{elm}/limbs/{id}", action) is 200 | 409
+        expect send_alone(caretaker, elm, step_for(id, action)).status() is 200 | 409
         if action is :strip and id != tree.trunk {
           in_leaf = Site.all.filter(site => witness.standing[id].leaves[Int(site)] is :awake)
           stripped.extend(in_leaf.map(site => (id, shown.age, site)))

@@ -1,9 +1,11 @@
 import json
 import server/scenarios { becomes_true, day, kill, move_clock, start, wait }
+import ./playing { send_plan, try_steps }
 import ./scenes {
   ann_and_bob, found_club, join_with, log_in, new_member, new_tree, sign_up, time_passes,
   with_server,
 }
+import /test/api { strip, wire_and_unwire }
 
 with scenarios
 
@@ -76,13 +78,12 @@ test "the largest tree can be seen, scored and cut back" {
     expect ann.get(tree).int_at("limbs.size") == 400 and ann.get("{tree}/picture").status() == 200
 
     // The longest plan's reply is large, and is still kept for a retry.
-    pair = `{"do":"wire","limb":2,"bend":10},{"do":"unwire","limb":2}`
-    steps = "\"steps\":[{List.filled(100, pair).join(",")}]"
-    tried = ann.post("{tree}/trial", "\{{steps}\}")
-    expect ann.post("{tree}/trial/picture?numbers=true", "\{{steps}\}").body.count("<text") == 400
-    plan = "\{{steps},\"version\":{tried.json_at("version")}\}"
+    steps = wire_and_unwire(2, 200)
+    tried = try_steps(ann, tree, steps)
+    expect try_steps(ann, tree, steps, "/picture?numbers=true").body.count("<text") == 400
+    keyed = ann.with_header("idempotency-key", "longest")
     for _ in 0..2 {
-      done = ann.with_header("idempotency-key", "longest").post("{tree}/plan", plan)
+      done = send_plan(keyed, tree, steps, tried.text_at("version"))
       expect done.json_at("results") == tried.json_at("results")
     }
 
@@ -92,9 +93,8 @@ test "the largest tree can be seen, scored and cut back" {
       seen.at("limbs").item(id - 1).at("buds").json().contains(`"awake"`)
     })
 
-    strips = in_leaf.first_items(200).map(id => "\{\"do\":\"strip\",\"limb\":{id}\}").join(",")
-    version = ann.post("{tree}/trial", "\{\"steps\":[{strips}]\}").json_at("version")
-    stripped = ann.post("{tree}/plan", "\{\"steps\":[{strips}],\"version\":{version}\}")
+    strips = in_leaf.first_items(200).map(id => strip(id))
+    stripped = send_plan(ann, tree, strips, try_steps(ann, tree, strips).text_at("version"))
     expect stripped.int_at("results.size") == in_leaf.size and not stripped.contains(`"awake"`)
     expect stripped.int_at("tree.score.fill") == 0 and ann.get("{tree}/picture").status() == 200
 

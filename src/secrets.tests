@@ -18,6 +18,7 @@ import ./main
 import ./scenes { days_pass, found_club, limb_in_leaf, member_path, new_member, new_tree, sign_up }
 import ./state { database }
 import ./tree { Tree }
+import /test/api { plan_body, trial_body, unwire, wire }
 
 with scenarios
 
@@ -165,9 +166,9 @@ fn grove() -> Grove {
   Grove { ann, bob, cy, di, club, dis_club, tree, twig, stripped_twig, bobs_id, version }
 }
 
-const steps = `[{"do":"wire","limb":2,"bend":10},{"do":"unwire","limb":2}]`
-const trial = "\{\"steps\":{steps}\}"
-const plan = "\{\"steps\":{steps},\"version\":\":version\"\}"
+const steps = [wire(2, 10), unwire(2)]
+const trial = trial_body(steps)
+const plan = plan_body(steps, ":version")
 
 // Every route but the GETs, in an order that lets each of them work.
 const writes: List<(Text, Text, Text)> = [

@@ -3,7 +3,11 @@ import json { Json }
 import tasks
 import server/scenarios { Reply, TestClient, kill, start }
 import ./limb { Site }
+import ./playing {
+  changes, everything, last_events, refusal, send_alone, send_plan, try_steps, version,
+}
 import ./scenes { days_pass, found_club, new_member, new_tree, sign_up, with_server }
+import /test/api { ClientStep, cut, pinch, strip, wire, wire_and_unwire }
 
 with scenarios
 
@@ -64,56 +68,10 @@ fn Scene.limb(self) -> Limb {
   @look().limbs.first_where(limb => limb.id == @p) else panic("it's still there")
 }
 
-fn Scene.act(self, limb: Int, action: Str, body: Str = "") -> Reply {
-  @ann.post("{@tree}/limbs/{limb}/{action}", body)
-}
+// Ann sends this as a single action.
+fn Scene.act(self, step: ClientStep) -> Reply { send_alone(@ann, @tree, step) }
 
-fn Scene.strip(self) -> Reply { @act(@p, "strip") }
-
-// A body whose steps are these actions on P.
-fn Scene.steps(self, actions: [Str], version: Text? = none) -> Text {
-  steps = actions.map(action => Step { do: action, limb: @p })
-  json.encode(Steps { steps, version })
-}
-
-data Step is Json { do: Text, limb: Int, bend: Int? = none }
-data Steps is Json { steps: List<Step>, version: Text? = none }
-
-fn Scene.version(self) -> Text {
-  @bob.post("{@tree}/trial", @steps(["cut"])).text_at("version")
-}
-
-// The end of P's history, as in "bud_slept tip by ann, cut by ann".
-fn Scene.last_events(self, count: Size) -> Text {
-  page = json.parse(@bob.get("{@tree}/limbs/{@p}/history").body)
-  lines = page.at("entries").items().map(entry => {
-    who = entry.at("by").at("name").opt_text() else "itself"
-    "{describe(entry.at("event"))} by {who}"
-  })
-
-  lines.last_items(count).join(", ")
-}
-
-fn describe(event: json.Node) -> Text {
-  "{event.at("kind").text()} {event.at("site").opt_text() else ""}".trim()
-}
-
-// What an action's reply says has changed, as in "9 bud_slept tip".
-fn changes(reply: Reply) -> List<Text> {
-  json.parse(reply.body)
-    .at("changes")
-    .items()
-    .map(change => "{change.at("limb").int()} {describe(change.at("event"))}")
-}
-
-fn refusal(reply: Reply) -> Text { "{reply.status()} {reply.text_at("error")}" }
-
-// The tree, its picture, and the histories of P and the trunk.
-fn Scene.everything(self) -> List<Text> {
-  ["", "/picture", "/limbs/1/history", "/limbs/{@p}/history"].map(
-    path => @bob.get("{@tree}{path}").body
-  )
-}
+fn Scene.strip(self) -> Reply { @act(strip(@p)) }
 
 test "stripping a stray tuft makes the tree neater, changes nothing else, and outlasts a restart" {
   with_server(() => {
@@ -144,7 +102,7 @@ test "stripping a stray tuft makes the tree neater, changes nothing else, and ou
       }
 
       expect bob.get("{tree}/picture").body.count("<ellipse") == ellipses - 1
-      expect scene.last_events(1) == "bud_slept upper by ann"
+      expect last_events(bob, tree, p) == "bud_slept upper by ann"
       kill()
       start([])
     }
@@ -159,11 +117,12 @@ test "a wired twig that's stripped is a bare twig, and keeps its wire" {
         and seen.branches(limb.id).is_empty()
     })
 
-    expect scene.act(scene.p, "wire", `{"bend":1}`).status() == 200
+    Scene { bob, tree, p, .. } = scene
+    expect scene.act(wire(p, 1)).status() == 200
     before = scene.limb()
     expect before.strays == 0 and before.wire is not none
-    expect changes(scene.strip()) == ["{scene.p} bud_slept tip", "{scene.p} bud_slept lower"]
-    expect scene.last_events(2) == "bud_slept tip by ann, bud_slept lower by ann"
+    expect changes(scene.strip()) == ["{p} bud_slept tip", "{p} bud_slept lower"]
+    expect last_events(bob, tree, p, 2) == "bud_slept tip by ann, bud_slept lower by ann"
     expect scene.limb() == Limb { ..before, buds: scene.limb().buds, strays: 1 }
     expect refusal(scene.strip()) == "409 no_leaves"
   })
@@ -174,27 +133,28 @@ test "a strip that's refused changes nothing" {
     scene = scene_with(has_stray_tuft)
     Scene { bob, tree, p, .. } = scene
     twig = scene.look().branches(p)[0].id
-    expect scene.act(twig, "cut").status() == 200
-    (before, version, eve) = (scene.everything(), scene.version(), sign_up("eve"))
+    expect scene.act(cut(twig)).status() == 200
+    (before, kept, eve) = (everything(bob, tree), version(bob, tree), sign_up("eve"))
     for limb in [p, 1] {
-      expect refusal(bob.post("{tree}/limbs/{limb}/strip", "")) == "403 not_caretaker"
-      expect refusal(eve.post("{tree}/limbs/{limb}/strip", "")) == "404 not_found"
+      expect refusal(send_alone(bob, tree, strip(limb))) == "403 not_caretaker"
+      expect refusal(send_alone(eve, tree, strip(limb))) == "404 not_found"
     }
 
-    expect refusal(scene.act(1, "strip")) == "409 is_trunk"
-    expect refusal(scene.act(twig, "strip")) == "404 not_found"
-    expect scene.everything() == before and scene.version() == version
+    expect refusal(scene.act(strip(1))) == "409 is_trunk"
+    expect refusal(scene.act(strip(twig))) == "404 not_found"
+    expect everything(bob, tree) == before and version(bob, tree) == kept
   })
 }
 
 test "the trunk can't be stripped when it has leaves either" {
   with_server(() => {
     scene = scene_with((seen, limb) => seen.age == 12 and limb.id == 2)
-    expect scene.act(2, "cut").status() == 200
+    expect scene.act(cut(2)).status() == 200
     days_pass(1)
-    before = scene.everything()
+    before = everything(scene.bob, scene.tree)
     expect not scene.look().limbs[0].sites("awake").is_empty()
-    expect refusal(scene.act(1, "strip")) == "409 is_trunk" and scene.everything() == before
+    expect refusal(scene.act(strip(1))) == "409 is_trunk"
+      and everything(scene.bob, scene.tree) == before
   })
 }
 
@@ -210,7 +170,7 @@ test "a stripped bud on old wood sleeps until a cut wakes it" {
     expect scene.limb().sites("dormant").has(:upper)
     expect scene.look().branches(scene.p).map(limb => limb.id) == branches
 
-    expect scene.act(branches[0], "cut").status() == 200
+    expect scene.act(cut(branches[0])).status() == 200
     expect refusal(scene.strip()) == "409 no_leaves" and scene.limb().sites("stirring").has(:upper)
     days_pass(1)
     expect scene.look().season == "autumn" and scene.limb().sites("awake").has(:upper)
@@ -226,10 +186,10 @@ test "a strip spares a pinched bud, so a cut can't wake it early" {
     })
 
     resting = Bud { site: :upper, state: "pinched", rests_until: scene.look().age + 8 }
-    expect scene.act(scene.p, "pinch", `{"site":"upper"}`).status() == 200
+    expect scene.act(pinch(scene.p, :upper)).status() == 200
     expect changes(scene.strip()) == ["{scene.p} bud_slept lower"]
     expect refusal(scene.strip()) == "409 no_leaves"
-    expect scene.act(scene.look().branches(scene.p)[0].id, "cut").status() == 200
+    expect scene.act(cut(scene.look().branches(scene.p)[0].id)).status() == 200
     days_pass(1)
     expect scene.limb().buds.has(resting)
   })
@@ -238,37 +198,37 @@ test "a strip spares a pinched bud, so a cut can't wake it early" {
 test "a plan strips and cuts a limb as its trial did" {
   with_server(() => {
     scene = scene_with(has_stray_tuft)
-    Scene { ann, bob, tree, .. } = scene
-    before = scene.everything()
-    trial = scene.steps(["strip", "cut"])
-    tried = bob.post("{tree}/trial", trial)
-    plan = scene.steps(["strip", "cut"], tried.text_at("version"))
-    eve = sign_up("eve")
-    for (route, body) in [("trial", trial), ("trial/picture", trial), ("plan", plan)] {
-      expect refusal(eve.post("{tree}/{route}", body)) == "404 not_found"
+    Scene { ann, bob, tree, p } = scene
+    (before, steps) = (everything(bob, tree), [strip(p), cut(p)])
+    tried = try_steps(bob, tree, steps)
+    (kept, eve) = (tried.text_at("version"), sign_up("eve"))
+    for reply in [
+      try_steps(eve, tree, steps),
+      try_steps(eve, tree, steps, "/picture"),
+      send_plan(eve, tree, steps, kept),
+    ] {
+      expect refusal(reply) == "404 not_found"
     }
 
-    expect refusal(bob.post("{tree}/plan", plan)) == "403 not_caretaker"
-    expect scene.everything() == before
+    expect refusal(send_plan(bob, tree, steps, kept)) == "403 not_caretaker"
+    expect everything(bob, tree) == before
 
-    done = ann.post("{tree}/plan", plan)
+    done = send_plan(ann, tree, steps, kept)
     for field in ["results", "tree"] { expect done.json_at(field) == tried.json_at(field) }
-    expect scene.last_events(2) == "bud_slept upper by ann, cut by ann"
+    expect last_events(bob, tree, p, 2) == "bud_slept upper by ann, cut by ann"
   })
 }
 
 test "a trial can't strip a limb twice, and a single strip makes its version stale" {
   with_server(() => {
     scene = scene_with(has_stray_tuft)
-    Scene { ann, tree, .. } = scene
-    twice = ann.post("{tree}/trial", scene.steps(["strip", "strip"]))
-    expect refusal(twice) == "409 no_leaves" and twice.int_at("step") == 2
+    Scene { ann, tree, p, .. } = scene
+    expect refusal(try_steps(ann, tree, [strip(p), strip(p)])) == "409 no_leaves at 2"
     expect ann.post("{tree}/trial", `{"steps":[{"do":"strip"}]}`).status() == 400
 
-    tried = ann.post("{tree}/trial", scene.steps(["strip"]))
+    tried = try_steps(ann, tree, [strip(p)])
     expect scene.strip().body == tried.json_at("results.0")
-    plan = scene.steps(["strip"], tried.text_at("version"))
-    expect refusal(ann.post("{tree}/plan", plan)) == "409 tree_changed"
+    expect refusal(send_plan(ann, tree, [strip(p)], tried.text_at("version"))) == "409 tree_changed"
   })
 }
 
@@ -280,22 +240,14 @@ test "a strip is one of the season's actions, however many tufts it takes" {
 
     seen = scene.look()
     leafy = seen.limbs[1..].first_where(limb => has_two_tufts(seen, limb)) else panic("it has one")
+    Scene { ann, tree, .. } = scene
     for count in [200, 200, 200, 200, 199] {
-      steps = List.filled_by(count, i => {
-        if i % 2 == 0 {
-          Step { do: "wire", limb: 1, bend: 1 }
-        } else {
-          Step { do: "unwire", limb: 1 }
-        }
-      })
-
-      plan = json.encode(Steps { steps, version: scene.version() })
-      expect scene.ann.post("{scene.tree}/plan", plan).status() == 200
+      expect send_plan(ann, tree, wire_and_unwire(1, count), version(ann, tree)).status() == 200
     }
 
-    expect changes(scene.act(leafy.id, "strip")).size == 2
+    expect changes(scene.act(strip(leafy.id))).size == 2
     for limb in [scene.p, 1, leafy.id] {
-      expect refusal(scene.act(limb, "strip")) == "409 enough_for_today"
+      expect refusal(scene.act(strip(limb))) == "409 enough_for_today"
     }
   })
 }
@@ -304,11 +256,13 @@ test "when two strips and a pinch race for one tuft, just one of them gets it" {
   with_server(() => {
     scene = scene_with(has_stray_tuft)
     replies = simulate(only: [], () => tasks.map_index(3, i => {
-      if i < 2 { scene.strip() } else { scene.act(scene.p, "pinch", `{"site":"upper"}`) }
+      if i < 2 { scene.strip() } else { scene.act(pinch(scene.p, :upper)) }
     }))
 
     expect replies.map(reply => reply.status()).sorted() == [200, 409, 409]
     kind = if replies[2].status() == 200 { "pinched" } else { "bud_slept" }
-    expect scene.last_events(1) == "{kind} upper by ann" and scene.last_events(2).count("ann") == 1
+    Scene { bob, tree, p, .. } = scene
+    expect last_events(bob, tree, p) == "{kind} upper by ann"
+    expect last_events(bob, tree, p, 2).count("ann") == 1
   })
 }
