@@ -1,20 +1,17 @@
 import tasks
 import time
 import server/scenarios { Reply, TestClient, checkpoint, kill, move_clock, start, wait }
-import ./playing { everything, last_events, refusal, send_alone, version }
+import ./playing { everything, last_events, limb_in_leaf, look, refusal, send_alone, version }
 import ./scenes {
-  ann_and_bob, days_pass, found_club, limb_in_leaf, member_path, new_member, new_tree, sign_up,
-  with_server,
+  ann_and_bob, days_pass, found_club, member_path, new_member, new_tree, sign_up, with_server,
 }
 import /test/api
 
 with scenarios
 
-data Link is Json { id: Int, parent: Int? }
-data Links is Json { limbs: List<Link> }
-
-fn links(client: TestClient, tree: Str) -> List<Link> {
-  json.decode<Links>(client.get(tree).body).limbs
+// Each limb's id, and its parent's.
+fn links(client: TestClient, tree: Str) -> List<(Int, Int?)> {
+  look(client, tree).limbs.map(limb => (limb.id, limb.parent))
 }
 
 test "a cut removes a whole branch for good, and its history remains" {
@@ -22,8 +19,8 @@ test "a cut removes a whole branch for good, and its history remains" {
     (ann, bob, tree) = ann_and_bob()
     before = links(ann, tree)
     var branch = Set.of([3])
-    for link in before {
-      if link.parent is some(parent) and branch.has(parent) { branch.add(link.id) }
+    for (id, parent) in before {
+      if parent is some(below) and branch.has(below) { branch.add(id) }
     }
 
     expect branch.size > 1
@@ -31,9 +28,9 @@ test "a cut removes a whole branch for good, and its history remains" {
     expect ann.post("{tree}/limbs/3/cut", "").text_at("changes.0.event.kind") == "cut"
     kill()
     start([])
-    expect links(bob, tree) == before.filter(link => not branch.has(link.id))
+    expect links(bob, tree) == before.filter(((id, _)) => not branch.has(id))
     days_pass(5)
-    expect links(bob, tree).all(link => not branch.has(link.id))
+    expect links(bob, tree).all(((id, _)) => not branch.has(id))
     for id in branch {
       expect last_events(bob, tree, id) == if id == 3 { "cut by ann" } else { "fell_with by ann" }
     }
@@ -199,8 +196,6 @@ test "a caretaker who has been removed can't touch the tree, even through a club
   })
 }
 
-data ShownBud is Json { state: Text, light: Int }
-
 test "the tufts on a level limb don't shade each other" {
   with_server(() => {
     (ann, _, tree) = ann_and_bob()
@@ -210,10 +205,8 @@ test "the tufts on a level limb don't shade each other" {
       expect ann.post("{tree}/limbs/{i + 1}/wire", bend).status() == 200
     }
 
-    for link in links(ann, tree) {
-      if link.parent == 2 {
-        expect ann.post("{tree}/limbs/{link.id}/cut", "").status() == 200
-      }
+    for branch in look(ann, tree).branches(2) {
+      expect ann.post("{tree}/limbs/{branch.id}/cut", "").status() == 200
     }
 
     days_pass(1)
@@ -222,7 +215,7 @@ test "the tufts on a level limb don't shade each other" {
       expect seen.json_at("limbs.1.start") == "[35,20]" and seen.json_at("limbs.1.end") == "[75,20]"
     }
 
-    expect json.decode<List<ShownBud>>(seen.json_at("limbs.1.buds"))
-      == List.filled(3, ShownBud { state: "awake", light: 100 })
+    expect look(ann, tree).limbs[1].sites("awake") == Site.all
+    for i in 0..3 { expect seen.int_at("limbs.1.buds.{i}.light") == 100 }
   })
 }

@@ -2,10 +2,9 @@
 import server/access_test { Customer }
 import server/request_search
 import server/scenarios { TestClient, served_routes, wait }
-import ./playing { send_plan, try_steps }
+import ./playing { limb_in_leaf, send_plan, try_steps }
 import ./scenes {
-  days_pass, found_club, limb_in_leaf, log_in, member_path, new_member, new_tree, sign_up,
-  with_server,
+  days_pass, found_club, log_in, member_path, new_member, new_tree, sign_up, with_server,
 }
 import /test/api { unwire, wire }
 

@@ -1,11 +1,12 @@
 import tasks
 import server/scenarios { kill, main_host, send_sigterm, start }
 import ./playing {
-  everything, last_events, refusal, send_alone, send_plan, step_for, try_steps, version,
+  everything, expect_numbered, last_events, limb_in_leaf, refusal, send_alone, send_plan, step_for,
+  try_steps, version,
 }
 import ./scenes {
-  ann_and_bob, club_of, days_pass, expect_numbered, found_club, limb_in_leaf, member_path,
-  new_member, new_tree, sign_up, with_server,
+  ann_and_bob, club_of, days_pass, found_club, member_path, new_member, new_tree, sign_up,
+  with_server,
 }
 import /test/api { cut, pinch, strip, unwire, wire, wire_and_unwire }
 

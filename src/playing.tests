@@ -2,7 +2,18 @@
 import json
 import server/scenarios { Reply, TestClient }
 import ./bonsai { Action }
-import /test/api { ClientStep, cut, pinch, plan_body, strip, trial_body, unwire, wire }
+import /test/api { ClientStep, ShownTree, cut, pinch, plan_body, strip, trial_body, unwire, wire }
+
+pub fn look(client: TestClient, tree: Str) -> ShownTree {
+  json.decode<ShownTree>(client.get(tree).body) catch e { panic("that isn't a tree: {e}") }
+}
+
+// The id of the youngest limb whose tip is awake.
+pub fn limb_in_leaf(client: TestClient, tree: Str, apart_from: Int? = none) -> Int {
+  limbs = look(client, tree).limbs
+  found = limbs.last_where(limb => limb.id != apart_from and limb.sites("awake").has(:tip))
+  found?.id else panic("a sapling has leaves")
+}
 
 pub fn step_for(limb: Int, action: Action) -> ClientStep {
   match action {
@@ -83,4 +94,16 @@ pub fn everything(client: TestClient, tree: Str) -> List<Text> {
     seen.push(page.body)
     limb += 1
   }
+}
+
+// Expects a picture to number just the limbs in this tree's JSON, in red if they have strays.
+pub fn expect_numbered(picture: Reply, tree_json: Str) {
+  numbers = picture.body.split_text("<text ").list()[1..].map(element => {
+    (attributes, rest) = element.cut('>')
+    id = rest?.cut('<').0.to_int() else panic("it's a number")
+    (id, attributes.contains(`fill="red"`))
+  })
+
+  limbs = json.decode<ShownTree>(tree_json).limbs
+  expect numbers.sorted() == limbs.map(limb => (limb.id, limb.strays != 0))
 }

@@ -5,12 +5,13 @@ import ./bonsai
 import ./growth
 import ./history { Event }
 import ./limb { Site }
-import ./playing { send_alone, step_for }
+import ./playing { look, send_alone, step_for }
 import ./scenes { ann_and_bob, days_pass, log_in, with_server }
 import ./tree { Bend, Tree }
+import /test/api { ShownLimb, ShownPerson, ShownTree }
 
 type Leaves = bare | awake | pinched(until: Int)
-data Wired is Json { bend: Int, put_on: Int }
+data Wired { bend: Int, put_on: Int }
 
 // All that a member can see of a limb. `angle` is its own, without the wire.
 data Sight {
@@ -27,8 +28,7 @@ data Sight {
 
 type Sights = Map<Int, Sight>
 
-data Person is Json { name: Text }
-data Line is Json { age: Int, event: Event, by: Person? = none }
+data Line is Json { age: Int, event: Event, by: ShownPerson? = none }
 
 const planted_at = 12
 
@@ -197,22 +197,6 @@ test "however a tree is treated, each limb's history accounts for it" (seed: u64
   }
 }
 
-data ShownBud is Json { site: Site, state: Text, rests_until: Int? }
-
-data ShownLimb is Json {
-  id: Int,
-  parent: Int?,
-  site: Site,
-  born: Int,
-  length: Int,
-  angle: Int,
-  thickness: Int,
-  buds: List<ShownBud>,
-  wire: Wired?,
-  is_scarred: Bool,
-}
-
-data Shown is Json { age: Int, caretaker: Person, limbs: List<ShownLimb> }
 data Page is Json { entries: List<Line>, next: Text? }
 
 fn ShownLimb.leaves_at(self, site: Site) -> Leaves {
@@ -226,9 +210,10 @@ fn ShownLimb.leaves_at(self, site: Site) -> Leaves {
   }
 }
 
-fn Shown.sights(self) -> Sights {
+fn ShownTree.sights(self) -> Sights {
   Map.of(@limbs, limb => {
-    ShownLimb { id, parent, site, born, length, thickness, wire, is_scarred, .. } = limb
+    ShownLimb { id, parent, site, born, length, thickness, is_scarred, .. } = limb
+    wire = limb.wire.map(shown => Wired { bend: shown.bend, put_on: shown.put_on })
     (angle, leaves) = (limb.angle - (wire?.bend else 0), Site.all.map(each => limb.leaves_at(each)))
     (id, Sight { parent, site, born, length, angle, thickness, leaves, wire, is_scarred })
   })
@@ -260,7 +245,7 @@ test "the history that's served accounts for each limb, and says who did what" (
     with scenarios {
   with_server(() => {
     var (ann, bob, elm) = ann_and_bob()
-    var shown = json.decode<Shown>(ann.get(elm).body)
+    var shown = look(ann, elm)
     var witness = Witness { first: shown.sights(), standing: shown.sights() }
     var stripped = Set<(Int, Int, Site)>()  // Each tuft that was pulled off, by its limb and age.
     for step in steps {
@@ -279,7 +264,7 @@ test "the history that's served accounts for each limb, and says who did what" (
         }
       }
 
-      shown = json.decode<Shown>(ann.get(elm).body)
+      shown = look(ann, elm)
       witness.look(shown.sights(), shown.age, work?.0 else 0)
     }
 
@@ -290,7 +275,7 @@ test "the history that's served accounts for each limb, and says who did what" (
       witness.check(id, lines)
       for line in lines {
         was_stripped = line.event is :bud_slept(it) and stripped.has((id, line.age, it.site))
-        expect line.by?.name == who_did(line, was_stripped)
+        expect line.by.map(person => person.name else "a leaver") == who_did(line, was_stripped)
 
         // Nothing else but winter takes a bud's leaves.
         if line.event is :bud_slept(_) { expect was_stripped or line.age % 4 == 3 }

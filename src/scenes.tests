@@ -1,5 +1,6 @@
-// Helpers for the tests that run the real server on a simulated network, disk and clock.
-import json { Json }
+// Helpers that set up a scene, in which the real server runs on a simulated network, disk and
+// clock.
+import json
 import server/scenarios { Reply, TestClient, anonymous, as_user, day, wait }
 import ./main
 
@@ -61,32 +62,3 @@ pub fn ann_and_bob() -> (TestClient, TestClient, Text) {
 
 // The path of this tree's club.
 pub fn club_of(tree: Str) -> Str { tree.cut_text("/trees/").0 }
-
-// The id of a limb whose tip is awake.
-pub fn limb_in_leaf(client: TestClient, tree: Str, apart_from: Int? = none) -> Int {
-  seen = client.get(tree)
-  for i in reverse 0..seen.int_at("limbs.size") {
-    id = seen.int_at("limbs.{i}.id")
-    if id != apart_from
-        and seen.json_at("limbs.{i}.buds").contains(`"site":"tip","state":"awake"`) {
-      return id
-    }
-  }
-
-  panic("a sapling has leaves")
-}
-
-data Twig is Json { id: Int, strays: Int }
-data Twigs is Json { limbs: List<Twig> }
-
-// Expects a picture to number just the limbs in this tree's JSON, in red if they have strays.
-pub fn expect_numbered(picture: Reply, tree_json: Str) {
-  numbers = picture.body.split_text("<text ").list()[1..].map(element => {
-    (attributes, rest) = element.cut('>')
-    id = rest?.cut('<').0.to_int() else panic("it's a number")
-    (id, attributes.contains(`fill="red"`))
-  })
-
-  limbs = json.decode<Twigs>(tree_json).limbs
-  expect numbers.sorted() == limbs.map(limb => (limb.id, limb.strays != 0))
-}

@@ -1,6 +1,5 @@
-import json
 import server/scenarios { becomes_true, day, kill, move_clock, start, wait }
-import ./playing { send_plan, try_steps }
+import ./playing { look, send_plan, try_steps }
 import ./scenes {
   ann_and_bob, found_club, join_with, log_in, new_member, new_tree, sign_up, time_passes,
   with_server,
@@ -88,11 +87,7 @@ test "the largest tree can be seen, scored and cut back" {
     }
 
     // One plan can strip every limb that has leaves.
-    seen = json.parse(ann.get(tree).body)
-    in_leaf = List.filled_by(399, i => i + 2).filter(id => {
-      seen.at("limbs").item(id - 1).at("buds").json().contains(`"awake"`)
-    })
-
+    in_leaf = look(ann, tree).limbs_in_leaf()
     strips = in_leaf.first_items(200).map(id => strip(id))
     stripped = send_plan(ann, tree, strips, try_steps(ann, tree, strips).text_at("version"))
     expect stripped.int_at("results.size") == in_leaf.size and not stripped.contains(`"awake"`)

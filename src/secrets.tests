@@ -1,6 +1,6 @@
 // Tests that the server keeps its secrets. No route shows or sets a seed, so an operator's programs
 // do that while the server is down.
-import json { Json }
+import json
 import server/private_rows { Private }
 import server/rules
 import server/saved_state
@@ -15,9 +15,9 @@ import ./bonsai { Bonsai }
 import ./club { Club }
 import ./growth
 import ./main
-import ./scenes { days_pass, found_club, limb_in_leaf, member_path, new_member, new_tree, sign_up }
+import ./playing { limb_in_leaf, look }
+import ./scenes { days_pass, found_club, member_path, new_member, new_tree, sign_up }
 import ./state { database }
-import ./tree { Tree }
 import /test/api { plan_body, trial_body, unwire, wire }
 
 with scenarios
@@ -41,19 +41,12 @@ fn set_seeds(seed: u64) {
   )
 }
 
-data Twig is Json { id: Int, angle: Int }
-data Twigs is Json { limbs: List<Twig> }
-
-fn twigs_of(tree: Tree) -> Twigs {
-  Twigs { limbs: tree.limbs.map((id, limb) => Twig { id, angle: limb.angle }) }
-}
-
-// Prints what someone who knew a tree's seed would expect of it, this many seasons on.
+// Prints each limb's id and angle, as someone who knew the seed would expect them after `seasons`.
 fn foretell(seasons: Int) {
   for planted in stored_trees() {
     var future = copy planted.tree
     for _ in 0..seasons { growth.advance(edit future, planted.seed) }
-    Console.print(json.encode(twigs_of(future)))
+    Console.print(json.encode(future.limbs.map((id, limb) => (id, limb.angle))))
   }
 }
 
@@ -115,10 +108,10 @@ test "whoever has found an old tree's seed can't foretell its next year" {
     ann = sign_up("ann")
     elm = new_tree(ann, found_club(ann))
     _ = offline("set-seeds", "12345")
-    foretold = json.decode<Twigs>(offline("foretell", "4"))
+    foretold = json.decode<List<(Int, Int)>>(offline("foretell", "4"))
     days_pass(4)
     expect ann.get(elm).int_at("age") == 16
-    expect json.decode<Twigs>(ann.get(elm).body) != foretold
+    expect look(ann, elm).limbs.map(limb => (limb.id, limb.angle)) != foretold
   })
 }
 

@@ -1,50 +1,27 @@
 // Strips limbs through the server, on trees that it has grown by itself.
-import json { Json }
 import tasks
 import server/scenarios { Reply, TestClient, kill, start }
-import ./limb { Site }
 import ./playing {
-  changes, everything, last_events, refusal, send_alone, send_plan, try_steps, version,
+  changes, everything, last_events, look, refusal, send_alone, send_plan, try_steps, version,
 }
 import ./scenes { days_pass, found_club, new_member, new_tree, sign_up, with_server }
-import /test/api { ClientStep, cut, pinch, strip, wire, wire_and_unwire }
+import /test/api {
+  ClientStep, ShownBud, ShownLimb, ShownTree, cut, pinch, strip, wire, wire_and_unwire,
+}
 
 with scenarios
-
-data Bud is Json { site: Site, state: Text, rests_until: Int? }
-data Wire is Json { bend: Int, put_on: Int, sets_at: Int, bites_at: Int }
-
-data Limb is Json {
-  id: Int,
-  parent: Int?,
-  born: Int,
-  length: Int,
-  thickness: Int,
-  angle: Int,
-  buds: List<Bud>,
-  wire: Wire?,
-  strays: Int,
-}
-
-data Seen is Json { age: Int, season: Text, limbs: List<Limb> }
-
-fn Limb.sites(self, state: Str) -> List<Site> {
-  @buds.filter(bud => bud.state == state).map(bud => bud.site)
-}
-
-fn Seen.branches(self, id: Int) -> List<Limb> { @limbs.filter(limb => limb.parent == id) }
 
 // Ann is the tree's caretaker, and Bob is another member. `p` is the limb that the scene is about.
 data Scene { ann: TestClient, bob: TestClient, tree: Text, p: Int }
 
 // Lets some trees grow until one of them has a limb that suits.
-fn scene_with(suits: fn(Seen, Limb) -> Bool) -> Scene {
+fn scene_with(suits: fn(ShownTree, ShownLimb) -> Bool) -> Scene {
   ann = sign_up("ann")
   club = found_club(ann)
   trees = List.filled_by(6, _ => new_tree(ann, club))
   for _ in 0..20 {
     for tree in trees {
-      seen = json.decode<Seen>(ann.get(tree).body)
+      seen = look(ann, tree)
       p = seen.limbs[1..].first_where(limb => suits(seen, limb)) else continue
       return Scene { ann, bob: new_member(ann, club, "bob"), tree, p: p.id }
     }
@@ -56,15 +33,15 @@ fn scene_with(suits: fn(Seen, Limb) -> Bool) -> Scene {
 }
 
 // It carries a twig, and its one tuft is at `upper`, outside every pad.
-fn has_stray_tuft(seen: Seen, limb: Limb) -> Bool {
+fn has_stray_tuft(seen: ShownTree, limb: ShownLimb) -> Bool {
   limb.sites("awake") == [:upper] and limb.strays == 1 and not seen.branches(limb.id).is_empty()
 }
 
-fn has_two_tufts(_: Seen, limb: Limb) -> Bool { limb.sites("awake").size == 2 }
+fn has_two_tufts(_: ShownTree, limb: ShownLimb) -> Bool { limb.sites("awake").size == 2 }
 
-fn Scene.look(self) -> Seen { json.decode<Seen>(@bob.get(@tree).body) }
+fn Scene.look(self) -> ShownTree { look(@bob, @tree) }
 
-fn Scene.limb(self) -> Limb {
+fn Scene.limb(self) -> ShownLimb {
   @look().limbs.first_where(limb => limb.id == @p) else panic("it's still there")
 }
 
@@ -123,7 +100,7 @@ test "a wired twig that's stripped is a bare twig, and keeps its wire" {
     expect before.strays == 0 and before.wire is not none
     expect changes(scene.strip()) == ["{p} bud_slept tip", "{p} bud_slept lower"]
     expect last_events(bob, tree, p, 2) == "bud_slept tip by ann, bud_slept lower by ann"
-    expect scene.limb() == Limb { ..before, buds: scene.limb().buds, strays: 1 }
+    expect scene.limb() == ShownLimb { ..before, buds: scene.limb().buds, strays: 1 }
     expect refusal(scene.strip()) == "409 no_leaves"
   })
 }
@@ -185,7 +162,7 @@ test "a strip spares a pinched bud, so a cut can't wake it early" {
         and not seen.branches(limb.id).is_empty()
     })
 
-    resting = Bud { site: :upper, state: "pinched", rests_until: scene.look().age + 8 }
+    resting = ShownBud { site: :upper, state: "pinched", rests_until: scene.look().age + 8 }
     expect scene.act(pinch(scene.p, :upper)).status() == 200
     expect changes(scene.strip()) == ["{scene.p} bud_slept lower"]
     expect refusal(scene.strip()) == "409 no_leaves"

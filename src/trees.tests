@@ -1,7 +1,6 @@
 import server/scenarios { becomes_true, checkpoint }
-import ./scenes {
-  days_pass, expect_numbered, found_club, member_path, new_member, new_tree, sign_up, with_server,
-}
+import ./playing { expect_numbered, look }
+import ./scenes { days_pass, found_club, member_path, new_member, new_tree, sign_up, with_server }
 
 with scenarios
 
@@ -27,19 +26,15 @@ test "the judge plants a sapling, which every member can see" {
   })
 }
 
-data Bud is Json { state: Text }
-data Twig is Json { id: Int, buds: List<Bud>, strays: Int }
-data Twigs is Json { limbs: List<Twig> }
-
 test "a tree shows which limbs cost it neatness" {
   with_server(() => {
     ann = sign_up("ann")
     tree = new_tree(ann, found_club(ann))
     seen = ann.get(tree)
-    limbs = json.decode<Twigs>(seen.body).limbs
+    limbs = look(ann, tree).limbs
 
     // A sapling that nobody has cut has no bare twigs, so each stray is a tuft.
-    tufts = limbs.map(limb => limb.buds.count(bud => bud.state == "awake"))
+    tufts = limbs.map(limb => limb.sites("awake").size)
     expect every i, limb in limbs { limb.strays <= tufts[i] }
     inside = tufts.sum() - limbs.sum(limb => limb.strays)
     expect 0 < inside < tufts.sum() and seen.int_at("score.neatness") == 100 * inside / tufts.sum()

@@ -22,3 +22,44 @@ pub fn trial_body(steps: [ClientStep]) -> Text { json.object().put("steps", step
 pub fn plan_body(steps: [ClientStep], version: Str) -> Text {
   json.object().put("steps", steps).put("version", version).finish()
 }
+
+// A bud's `light` is left out, since work on one limb changes it on others, and tests compare
+// those.
+pub data ShownBud is Json { site: Site, state: Text, rests_until: Int? }
+pub data ShownWire is Json { bend: Int, put_on: Int, sets_at: Int, bites_at: Int }
+
+pub data ShownLimb is Json {
+  id: Int,
+  parent: Int?,
+  site: Site,
+  born: Int,
+  length: Int,
+  thickness: Int,
+  angle: Int,
+  buds: List<ShownBud>,
+  wire: ShownWire?,
+  is_scarred: Bool,
+  strays: Int,
+}
+
+// The sites of its buds that are in this state.
+pub fn ShownLimb.sites(self, state: Str) -> List<Site> {
+  @buds.filter(bud => bud.state == state).map(bud => bud.site)
+}
+
+pub data ShownPerson is Json { id: Text, name: Text? }
+
+pub data ShownTree is Json {
+  age: Int,
+  season: Text,
+  caretaker: ShownPerson,
+  limbs: List<ShownLimb>,
+}
+
+pub fn ShownTree.branches(self, id: Int) -> List<ShownLimb> {
+  @limbs.filter(limb => limb.parent == id)
+}
+
+pub fn ShownTree.limbs_in_leaf(self) -> List<Int> {
+  @limbs.filter(limb => not limb.sites("awake").is_empty()).map(limb => limb.id)
+}
