@@ -2,53 +2,23 @@
 import exec
 import io
 import json { Json }
-import settings
 import tasks
 import web
 import server/rules
 import server/saved_state
 import server/saved_state_disk
+import ./api { ShownPerson }
+import ./harness { check, max_trees, sign_up, start }
 import /src/access
 import /src/bonsai { Bonsai }
 import /src/growth
 import /src/shape { Shape }
 import /src/state { database }
 
-data Login is Json { name: Text, password: Text = "a long password" }
-data Joined is Json { token: Text }
-data Person is Json { id: Text, name: Text? }
-data Club is Json { id: Text, judge: Text, members: List<Person>, code: Text? }
+data Club is Json { id: Text, judge: Text, members: List<ShownPerson>, code: Text? }
 data Clubs is Json { clubs: List<Club> }
-data Tree is Json { id: Text, age: Int, caretaker: Person }
+data Tree is Json { id: Text, age: Int, caretaker: ShownPerson }
 data Trees is Json { trees: List<Tree> }
-
-const max_trees = 24
-
-fn check(holds: Bool, what: Str) {
-  if not holds { panic("it isn't true that {what}") }
-}
-
-fn start(memory: Setting) -> exec.Child {
-  program = settings.program("PROGRAM") else panic("PROGRAM isn't set")
-  options = exec.Start {
-    output: :pipe,
-    error: :inherit,
-    settings: [exec.EnvVar { name: "STET_MEMORY", value: memory }],
-    overrides: exec.any_environment(),
-  }
-
-  :started(server) = exec.start(program, options) else panic("the server didn't start")
-  if Exec.stream(server, :output)?.next() is none { panic("the server didn't start") }
-  server
-}
-
-fn sign_up(name: Str) -> web.Client {
-  url = settings.url("URL") else panic("URL isn't set")
-  var api = web.Client { site: web.site(url) }
-  token = api.post_json<Joined>("/join", json.encode(Login { name })).token
-  api.auth = web.bearer_from_secret(copy token, url)
-  api
-}
 
 // The built server's clock can't be moved, so this plants trees that are already 92 seasons old,
 // while it's stopped.
@@ -83,8 +53,8 @@ fn plant_old_trees(clubs: [Club]) {
   }
 }
 
-fn trees_of(api: web.Client, club: Club) -> List<Tree> {
-  api.get_json<Trees>("/clubs/{club.id}/trees").trees
+fn trees_of(client: web.Client, club: Club) -> List<Tree> {
+  client.get_json<Trees>("/clubs/{club.id}/trees").trees
 }
 
 fn judge_leaves(club_count: Size, memory: Setting, is_killed: Bool) {
