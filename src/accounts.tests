@@ -1,6 +1,9 @@
 import json
-import server/scenarios { Reply, TestClient, anonymous, as_user, checkpoint, start, wait }
-import ./scenes { found_club, new_member, sign_up, with_server }
+import server/scenarios { Reply, TestClient, anonymous, as_user, checkpoint, day, start, wait }
+import ./playing { refusal }
+import ./scenes {
+  ann_and_bob, club_of, found_club, member_path, new_member, sign_up, time_passes, with_server,
+}
 
 with scenarios
 
@@ -125,5 +128,40 @@ test "however a wrong password is sent, a new login is refused just as an old on
     }
 
     expect new_login.call("DELETE", "/me", each("", `{}`, `{"password":null}`)).status() == 204
+  })
+}
+
+test "signing up, logging in and deleting with the right password ignore an unknown field" {
+  with_server(() => {
+    dee = `{"name":"dee","password":"dee password","colour":"green"}`
+    expect anonymous().post("/join", dee).status() == 200
+    logged_in = anonymous().post("/login", dee)
+    expect logged_in.status() == 200
+
+    client = as_user("dee").with_login(logged_in)
+    expect refusal(client.call("DELETE", "/me", `{"colour":"green"}`)) == "403 bad_password"
+    with_password = `{"colour":"green","password":"dee password"}`
+    expect client.call("DELETE", "/me", with_password).status() == 204
+  })
+}
+
+test "discarding, removing and logging out take an empty object, and another login goes on" {
+  with_server(() => {
+    (first, _, tree) = ann_and_bob()
+    second = scenes.log_in("ann")
+    expect first.call("DELETE", tree, `{}`).status() == 204
+    expect first.call("DELETE", member_path(first, club_of(tree), 1), `{}`).status() == 204
+    expect first.post("/logout", `{}`).status() == 204
+    expect first.get("/clubs").status() == 401 and second.get("/clubs").status() == 200
+  })
+}
+
+test "a login lasts 30 days" {
+  with_server(() => {
+    ann = sign_up("ann")
+    time_passes(day * 29)
+    expect ann.get("/clubs").status() == 200
+    time_passes(day + 1m)
+    expect ann.get("/clubs").status() == 401 and scenes.log_in("ann").get("/clubs").status() == 200
   })
 }

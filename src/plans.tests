@@ -83,6 +83,19 @@ test "the first step that can't be done gets its single action's refusal" {
   })
 }
 
+test "a cut and a strip of the trunk have one code, and each has its own message" {
+  with_server(() => {
+    (ann, _, tree) = ann_and_bob()
+    for (step, verb) in [(cut(1), "cut"), (strip(1), "stripped")] {
+      (alone, tried) = (send_alone(ann, tree, step), try_steps(ann, tree, [step]))
+      expect refusal(alone) == "409 is_trunk" and refusal(tried) == "409 is_trunk at 1"
+      for reply in [alone, tried] {
+        expect reply.text_at("message") == "The trunk can't be {verb}."
+      }
+    }
+  })
+}
+
 // Lists of steps that are empty, too long or malformed.
 fn bad_lists() -> List<Text> {
   [

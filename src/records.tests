@@ -57,6 +57,27 @@ test "each year keeps its caretaker, and the score that they left against the sh
   })
 }
 
+// The years on a page, as in "4 ann".
+fn years_on(page: Reply) -> List<Text> {
+  List.filled_by(page.int_at("years.size"), i => {
+    "{page.int_at("years.{i}.year")} {page.text_at("years.{i}.caretaker.name")}"
+  })
+}
+
+test "a tree's years come in pages of 1 to 500" {
+  with_server(() => {
+    (ann, _, tree) = ann_and_bob()
+    days_pass(12)
+    first = ann.get("{tree}/years?limit=2")
+    expect years_on(first) == ["4 ann", "5 bob"]
+    second = ann.get("{tree}/years?limit=2&from={first.text_at("next")}")
+    expect years_on(second) == ["6 ann"] and not second.contains(`"next"`)
+
+    statuses = [500, 0, 501].map(limit => ann.get("{tree}/years?limit={limit}").status())
+    expect statuses == [200, 400, 400]
+  })
+}
+
 test "a wire that's put on in winter changes the score, but not the year's" {
   with_server(() => {
     ann = sign_up("ann")

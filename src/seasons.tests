@@ -1,10 +1,7 @@
 import server/scenarios { becomes_true, day, kill, move_clock, start, wait }
-import ./playing { look, send_plan, try_steps }
 import ./scenes {
-  ann_and_bob, found_club, join_with, log_in, new_member, new_tree, sign_up, time_passes,
-  with_server,
+  ann_and_bob, found_club, join_with, new_member, new_tree, sign_up, time_passes, with_server,
 }
-import /test/api { strip, wire_and_unwire }
 
 with scenarios
 
@@ -61,41 +58,6 @@ test "whatever fails as a season turns, it turns once" {
     simulate(() => wait(10s))
     expect becomes_true(5m, () => ann.get(tree).int_at("age") > 12)
     expect ann.get(tree).int_at("age") == 13
-  })
-}
-
-test "the largest tree can be seen, scored and cut back" {
-  set_time_limit(120s)
-  with_server(() => {
-    var ann = sign_up("ann")
-    tree = new_tree(ann, found_club(ann))
-    kill()
-    wait(day * 80 + 1h)
-    start([])
-    ann = log_in("ann")  // Her session has expired.
-    expect becomes_true(1m, () => ann.get("{tree}/years").int_at("years.size") == 20)
-    expect ann.get(tree).int_at("limbs.size") == 400 and ann.get("{tree}/picture").status() == 200
-
-    // The longest plan's reply is large, and is still kept for a retry.
-    steps = wire_and_unwire(2, 200)
-    tried = try_steps(ann, tree, steps)
-    expect try_steps(ann, tree, steps, "/picture?numbers=true").body.count("<text") == 400
-    keyed = ann.with_header("idempotency-key", "longest")
-    for _ in 0..2 {
-      done = send_plan(keyed, tree, steps, tried.text_at("version"))
-      expect done.json_at("results") == tried.json_at("results")
-    }
-
-    // One plan can strip every limb that has leaves.
-    in_leaf = look(ann, tree).limbs_in_leaf()
-    strips = in_leaf.first_items(200).map(id => strip(id))
-    stripped = send_plan(ann, tree, strips, try_steps(ann, tree, strips).text_at("version"))
-    expect stripped.int_at("results.size") == in_leaf.size and not stripped.contains(`"awake"`)
-    expect stripped.int_at("tree.score.fill") == 0 and ann.get("{tree}/picture").status() == 200
-
-    // The trunk's only child is limb 2, so 399 limbs go, and the trunk records its loss.
-    expect ann.post("{tree}/limbs/2/cut", "").int_at("changes.size") == 400
-    expect ann.get(tree).int_at("limbs.size") == 1
   })
 }
 

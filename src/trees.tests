@@ -1,6 +1,9 @@
-import server/scenarios { becomes_true, checkpoint }
-import ./playing { expect_numbered, look }
-import ./scenes { days_pass, found_club, member_path, new_member, new_tree, sign_up, with_server }
+import server/scenarios { becomes_true, checkpoint, main_host }
+import ./playing { expect_numbered, look, refusal }
+import ./scenes {
+  ann_and_bob, club_of, days_pass, found_club, member_path, new_member, new_tree, sign_up,
+  with_server,
+}
 
 with scenarios
 
@@ -90,5 +93,60 @@ test "the judge can discard a tree, and the rest go when the club ends" {
     expect becomes_true(10s, () => {
       since.log_lines().count(line => line.contains("swept the records of tree")) == 2
     })
+  })
+}
+
+test "a caller's role is checked before whether the member, tree or limb is there" {
+  with_server(() => {
+    (ann, bob, tree) = ann_and_bob()
+    club = club_of(tree)
+    for (client, expected) in [(bob, "403 not_judge"), (ann, "404 not_found")] {
+      for reply in [
+        client.delete("{club}/members/nobody"),
+        client.delete("{club}/trees/nothing"),
+        client.put("{club}/trees/nothing/shape", `{"style":"broom","size":300}`),
+      ] {
+        expect refusal(reply) == expected
+      }
+    }
+
+    expect refusal(bob.post("{tree}/limbs/999/cut", "")) == "403 not_caretaker"
+  })
+}
+
+test "a club's or a tree's name has 1 to 80 characters" {
+  with_server(() => {
+    (ann, longest) = (sign_up("ann"), "木".repeat(80))
+    club = found_club(ann, longest)
+    for path in [club, new_tree(ann, club, longest)] {
+      expect ann.get(path).text_at("name") == longest
+    }
+
+    shape = Shape { style: :broom, size: 220 }
+    for name in ["a".repeat(81), Text()] {
+      expect ann.post("/clubs", json.object().put("name", name).finish()).status() == 400
+      planting = json.object().put("name", name).put("shape", shape).finish()
+      expect ann.post("{club}/trees", planting).status() == 400
+    }
+  })
+}
+
+// A full disk keeps the season from turning.
+test "the judge can't set a shape while the season is overdue, even the one that the tree has" {
+  with_server(() => {
+    (ann, bob, tree) = ann_and_bob()
+    (broom, cascade) = (ann.get(tree).json_at("shape"), `{"style":"cascade","size":300}`)
+    room = main_host().edit_disk(disk => replace(edit disk.free_bytes, 0))
+    days_pass(1)
+    for reply in [ann.put("{tree}/shape", cascade), ann.put("{tree}/shape", broom)] {
+      expect reply.status() == 503 and reply.header("retry-after") == "1"
+    }
+
+    expect refusal(bob.put("{tree}/shape", cascade)) == "403 not_judge"
+    expect ann.get(tree).int_at("age") == 12 and ann.get(tree).json_at("shape") == broom
+
+    main_host().edit_disk(disk => disk.free_bytes = room)
+    expect becomes_true(5m, () => ann.get(tree).int_at("age") == 13)
+    expect ann.put("{tree}/shape", cascade).status() == 200
   })
 }
