@@ -62,67 +62,42 @@ pub fn Bonsai.turn_season(edit self, club: Club) {
 const max_actions_a_season = 1_000
 
 pub type Action = cut | pinch(Site) | wire(Bend) | unwire | strip
+
+// An action on one limb, whether it's sent alone or in a trial or a plan.
+pub data Step { limb: Int, action: Action }
+
 pub type Refusal = season_is_turning | not_caretaker | enough_for_today | by_tree(tree.Refusal)
 
 // The job that ages a tree may run late. Until it has, nobody knows whose turn it is.
 pub fn Bonsai.is_behind(self, now: Moment) -> Bool { now >= @next_season_at }
 
-spec fn is_possible(on: Tree, limb: Int, action: Action) -> Bool {
-  match action {
-    :cut => on.can_cut(limb)
-    :pinch(site) => on.can_pinch(limb, site)
-    :wire(bend) => on.can_wire(limb, bend)
-    :unwire => on.can_unwire(limb)
-    :strip => on.can_strip(limb)
+spec fn is_possible(on: Tree, step: Step) -> Bool {
+  match step.action {
+    :cut => on.can_cut(step.limb)
+    :pinch(site) => on.can_pinch(step.limb, site)
+    :wire(bend) => on.can_wire(step.limb, bend)
+    :unwire => on.can_unwire(step.limb)
+    :strip => on.can_strip(step.limb)
   }
 }
 
-pub spec fn was_done(before: Tree, after: Tree, limb: Int, action: Action) -> Bool {
-  match action {
-    :cut => tree.was_cut(before, after, limb)
-    :pinch(site) => tree.was_pinched(before, after, limb, site)
-    :wire(bend) => tree.was_wired(before, after, limb, bend)
-    :unwire => tree.was_unwired(before, after, limb)
-    :strip => tree.was_stripped(before, after, limb)
+spec fn was_done(before: Tree, after: Tree, step: Step) -> Bool {
+  match step.action {
+    :cut => tree.was_cut(before, after, step.limb)
+    :pinch(site) => tree.was_pinched(before, after, step.limb, site)
+    :wire(bend) => tree.was_wired(before, after, step.limb, bend)
+    :unwire => tree.was_unwired(before, after, step.limb)
+    :strip => tree.was_stripped(before, after, step.limb)
   }
 }
 
-pub fn Bonsai.require_turn(self, member_id: Str, now: Moment) {
-  if @is_behind(now) { fail Refusal.season_is_turning }
-  if member_id != @caretaker { fail Refusal.not_caretaker }
+// This member is the caretaker, and the season isn't overdue.
+pub spec fn Bonsai.is_turn_of(self, member_id: Str, now: Moment) -> Bool {
+  member_id == @caretaker and now < @next_season_at
 }
 
-pub fn Bonsai.tend(edit self, member_id: Str, now: Moment, limb: Int, action: Action) {
-  // It accepts all that the caretaker may do today, and nothing else.
-  claim succeeds
-    == (member_id == old @caretaker
-      and now < old @next_season_at
-      and old @actions_this_season < 1_000
-      and is_possible(old @tree, limb, action))
-
-  // It does just what was asked, to the limb that was named.
-  claim if succeeds {
-    was_done(old @tree, @tree, limb, action)
-      and @actions_this_season == old @actions_this_season + 1
-      and @revision == old @revision + 1
-  }
-
-  claim @tree.age == (old @tree).age and tree_rules.all_hold(old @tree, @tree)
-  claim identical(self, Bonsai {
-    ..old self,
-    tree: @tree,
-    actions_this_season: @actions_this_season,
-    revision: @revision,
-  })
-
-  claim if fails { identical(self, old self) }
-
-  @require_turn(member_id, now)
-  @act(limb, action)
-}
-
-spec fn Bonsai.can_take(self, limb: Int, action: Action) -> Bool {
-  @actions_this_season < 1_000 and is_possible(@tree, limb, action)
+spec fn Bonsai.can_take(self, step: Step) -> Bool {
+  @actions_this_season < 1_000 and is_possible(@tree, step)
 }
 
 // Only its tree has changed, within the rules and without growing, in this many actions.
@@ -139,16 +114,35 @@ pub spec fn was_worked_on(before: Bonsai, after: Bonsai, actions: Int) -> Bool {
     })
 }
 
-fn Bonsai.act(edit self, limb: Int, action: Action) {
-  claim succeeds == (old self).can_take(limb, action)
-  claim if succeeds {
-    was_done(old @tree, @tree, limb, action) and was_worked_on(old self, self, 1)
-  } else {
-    identical(self, old self)
-  }
+// The step was allowed, and did just what it asks to the limb that it names, as one action.
+pub spec fn took_step(before: Bonsai, after: Bonsai, step: Step) -> Bool {
+  before.can_take(step)
+    and was_done(before.tree, after.tree, step)
+    and was_worked_on(before, after, 1)
+}
+
+pub fn Bonsai.require_turn(self, member_id: Str, now: Moment) {
+  if @is_behind(now) { fail Refusal.season_is_turning }
+  if member_id != @caretaker { fail Refusal.not_caretaker }
+}
+
+// Takes one step for a member.
+pub fn Bonsai.tend(edit self, member_id: Str, now: Moment, step: Step) {
+  claim succeeds == ((old self).is_turn_of(member_id, now) and (old self).can_take(step))
+  claim if succeeds { took_step(old self, self, step) } else { identical(self, old self) }
+
+  @require_turn(member_id, now)
+  @act(step)
+}
+
+// Every step comes here, whoever is asking.
+fn Bonsai.act(edit self, step: Step) {
+  claim succeeds == (old self).can_take(step)
+  claim if succeeds { took_step(old self, self, step) } else { identical(self, old self) }
 
   if @actions_this_season >= max_actions_a_season { fail Refusal.enough_for_today }
 
+  Step { limb, action } = step
   {
     match action {
       :cut => @tree.cut(limb)
@@ -167,8 +161,6 @@ fn Bonsai.act(edit self, limb: Int, action: Action) {
   @revision += 1
 }
 
-pub data Step { limb: Int, action: Action }
-
 // `place` counts from 1.
 pub data RefusedStep { place: Int, refusal: Refusal }
 
@@ -176,18 +168,14 @@ pub data RefusedStep { place: Int, refusal: Refusal }
 pub spec fn leads_to(start: Bonsai, steps: [Step], end: Bonsai) -> Bool {
   last = steps.last() else return identical(start, end)
   any before: Bonsai {
-    leads_to(start, steps[..steps.size - 1], before)
-      and before.can_take(last.limb, last.action)
-      and was_done(before.tree, end.tree, last.limb, last.action)
-      and was_worked_on(before, end, 1)
+    leads_to(start, steps[..steps.size - 1], before) and took_step(before, end, last)
   }
 }
 
 // Whether the steps before this place can be taken, and the one there then can't.
 spec fn stops_at(start: Bonsai, steps: [Step], place: Int) -> Bool {
   1 <= place <= steps.size and any before: Bonsai {
-    leads_to(start, steps[..place - 1], before)
-      and not before.can_take(steps[place - 1].limb, steps[place - 1].action)
+    leads_to(start, steps[..place - 1], before) and not before.can_take(steps[place - 1])
   }
 }
 
@@ -205,9 +193,7 @@ pub fn Bonsai.after_steps(self, steps: [Step], watch: fn(Bonsai, Bonsai)) -> Bon
     invariant leads_to(self, steps[..done], reached) and was_worked_on(self, reached, done)
 
     before = copy reached
-    reached.act(step.limb, step.action) catch refusal {
-      fail RefusedStep { place: done + 1, refusal }
-    }
+    reached.act(step) catch refusal { fail RefusedStep { place: done + 1, refusal } }
 
     proof tree_rules.work_adds_up(@tree, before.tree, reached.tree)
     watch(before, reached)

@@ -14,20 +14,22 @@ fn elm() -> Bonsai {
   }
 }
 
+fn on_limb_2(action: Action) -> Step { Step { limb: 2, action } }
+
 test "nobody can work on a tree whose season is overdue" {
   var bonsai = elm()
-  expect bonsai.tend(each("ann", "bo"), due, 2, :cut) fails :season_is_turning
-  expect bonsai.tend("ann", due - 1ms, 2, :cut) succeeds
+  expect bonsai.tend(each("ann", "bo"), due, on_limb_2(:cut)) fails :season_is_turning
+  expect bonsai.tend("ann", due - 1ms, on_limb_2(:cut)) succeeds
 }
 
 test "a caretaker has 1,000 actions a season" {
   var bonsai = elm()
   for _ in 0..500 {
-    bonsai.tend("ann", Moment.epoch(), 2, :wire(10))
-    bonsai.tend("ann", Moment.epoch(), 2, :unwire)
+    bonsai.tend("ann", Moment.epoch(), on_limb_2(:wire(10)))
+    bonsai.tend("ann", Moment.epoch(), on_limb_2(:unwire))
   }
 
-  expect bonsai.tend("ann", Moment.epoch(), 2, :cut) fails :enough_for_today
+  expect bonsai.tend("ann", Moment.epoch(), on_limb_2(:cut)) fails :enough_for_today
   bonsai.turn_season(Club { name: "Moss", code: "", members: [Member { id: "ann", name: "Ann" }] })
-  expect bonsai.tend("ann", due, 2, :cut) succeeds
+  expect bonsai.tend("ann", due, on_limb_2(:cut)) succeeds
 }

@@ -5,14 +5,13 @@ import server/http { Request, Response, SignedIn }
 import server/saved_state { Tx }
 import server/verbs { Verbs }
 import ./access
-import ./bonsai { Action, Bonsai, Refusal }
+import ./bonsai { Bonsai, Refusal, Step, took_step }
 import ./history { Event }
 import ./limb { Site }
 import ./no_body { NoBody }
 import ./shape { Score }
 import ./state { State, database }
 import ./tree { Bend }
-import ./tree_rules
 
 pub fn add_routes(edit router: http.Router<Text>) {
   router.write("POST /clubs/:club/trees/:tree/limbs/:limb/cut", cut)
@@ -25,7 +24,7 @@ pub fn add_routes(edit router: http.Router<Text>) {
 type Caller = SignedIn<Text>
 
 fn cut(caller: Caller, request: Request, club: Str, tree: Str, limb: Int, _: NoBody) -> Response {
-  tend(caller, request, club, tree, limb, :cut)
+  handle_step(caller, request, club, tree, Step { limb, action: :cut })
 }
 
 data Pinch is Json { site: Site }
@@ -38,7 +37,7 @@ fn pinch(
   limb: Int,
   body: Pinch,
 ) -> Response {
-  tend(caller, request, club, tree, limb, :pinch(body.site))
+  handle_step(caller, request, club, tree, Step { limb, action: :pinch(body.site) })
 }
 
 data Wiring is Json { bend: Bend }
@@ -51,7 +50,7 @@ fn wire(
   limb: Int,
   body: Wiring,
 ) -> Response {
-  tend(caller, request, club, tree, limb, :wire(body.bend))
+  handle_step(caller, request, club, tree, Step { limb, action: :wire(body.bend) })
 }
 
 fn unwire(
@@ -62,59 +61,36 @@ fn unwire(
   limb: Int,
   _: NoBody,
 ) -> Response {
-  tend(caller, request, club, tree, limb, :unwire)
+  handle_step(caller, request, club, tree, Step { limb, action: :unwire })
 }
 
 fn strip(caller: Caller, request: Request, club: Str, tree: Str, limb: Int, _: NoBody) -> Response {
-  tend(caller, request, club, tree, limb, :strip)
+  handle_step(caller, request, club, tree, Step { limb, action: :strip })
 }
 
 pub data Change is Json { limb: Int, event: Event }
 pub data Outcome is Json { changes: List<Change>, score: Score, year_score: Score }
 
-fn tend(
-  caller: Caller,
-  request: Request,
-  club: Str,
-  id: Str,
-  limb: Int,
-  action: Action,
-) -> Response {
+fn handle_step(caller: Caller, request: Request, club: Str, id: Str, step: Step) -> Response {
   database.write(request, caller, (state, tx) => {
-    http.json_of(200, save_action(edit state, tx, club, id, limb, action))
+    http.json_of(200, save_step(edit state, tx, club, id, step))
   })
 }
 
-fn save_action(
-  edit state: State,
-  tx: Tx,
-  club: Str,
-  id: Str,
-  limb: Int,
-  action: Action,
-) -> Outcome {
-  // What's saved is the tree that was named, with just that done to it by its caretaker.
+fn save_step(edit state: State, tx: Tx, club: Str, id: Str, step: Step) -> Outcome {
+  // What's saved is the tree that was named, with just this step taken by its caretaker.
   claim if succeeds {
     (old state).tree_at((club, id)) is some(was)
       and state.tree_at((club, id)) is some(now)
-      and was.caretaker == tx.user_id
-      and tx.now < was.next_season_at
-      and bonsai.was_done(was.tree, now.tree, limb, action)
-      and now.tree.age == was.tree.age
-      and tree_rules.all_hold(was.tree, now.tree)
-      and identical(now, Bonsai {
-        ..was,
-        tree: now.tree,
-        actions_this_season: now.actions_this_season,
-        revision: was.revision + 1,
-      })
+      and was.is_turn_of(tx.user_id, tx.now)
+      and took_step(was, now, step)
   }
 
   claim state.trees.differs_only_at((old state).trees, (club, id))
 
   before = access.admit(state, tx.user_id, club).tree(state, id)
   var after = copy before
-  after.tend(tx.user_id, tx.now, limb, action) catch refusal { fail explain(refusal) }
+  after.tend(tx.user_id, tx.now, step) catch refusal { fail explain(refusal) }
   state.save_tree(club, id, after)
   outcome(before, after)
 }

@@ -147,8 +147,7 @@ fn save_plan(edit state: State, tx: Tx, club: Str, id: Str, steps: [Step], versi
   claim if succeeds {
     (old state).tree_at((club, id)) is some(was)
       and state.tree_at((club, id)) is some(now)
-      and was.caretaker == tx.user_id
-      and tx.now < was.next_season_at
+      and was.is_turn_of(tx.user_id, tx.now)
       and version == version_of(id, was)
       and leads_to(was.without_seed(), steps, now.without_seed())
       and was_worked_on(was, now, steps.size)
@@ -177,6 +176,9 @@ fn save_plan(edit state: State, tx: Tx, club: Str, id: Str, steps: [Step], versi
 
   (end, results) = rehearse(start, steps)
   state.save_tree(club, id, end)
+
+  // A history is worked out by comparing the tree before and after. That shows all that a single
+  // action did, but not a step that a later one undid, so the records need a plan's steps too.
   state.steps_taken.insert((club, id), steps)
   Done { results, tree: views.tree_view(viewer.club, id, end) }
 }

@@ -2,7 +2,7 @@
 // Nothing calls this. secrets.tests tries the routes themselves.
 import error
 import markup
-import ./bonsai { Action, Bonsai, RefusedStep, Step }
+import ./bonsai { Bonsai, RefusedStep, Step }
 import ./care { Outcome }
 import ./club { Club }
 import ./plans { Tried }
@@ -29,9 +29,9 @@ pub proof fn views_show_no_secret(
 
 type Answer = done(Outcome) | refused(error.Error)
 
-fn answer(before: Bonsai, member_id: Str, now: Moment, limb: Int, action: Action) -> Answer {
+fn answer(before: Bonsai, member_id: Str, now: Moment, step: Step) -> Answer {
   var after = copy before
-  after.tend(member_id, now, limb, action) catch refusal { return :refused(care.explain(refusal)) }
+  after.tend(member_id, now, step) catch refusal { return :refused(care.explain(refusal)) }
   :done(care.outcome(before, after))
 }
 
@@ -41,13 +41,12 @@ pub fn actions_show_no_seed(
   other_seed: u64,
   member_id: Str,
   now: Moment,
-  limb: Int,
-  action: Action,
+  step: Step,
 ) -> ProofOnly<Bool> fails nothing {
   claim result
 
-  first = answer(one, member_id, now, limb, action)
-  second = answer(Bonsai { ..one, seed: other_seed }, member_id, now, limb, action)
+  first = answer(one, member_id, now, step)
+  second = answer(Bonsai { ..one, seed: other_seed }, member_id, now, step)
   proof_only(identical(first, second))
 }
 

@@ -62,7 +62,7 @@ pub type State {
   pub years: store.Table<YearKey, Private<Year>, store.OnDisk> = store.Table(),
   // The trees that are gone, and whose records have yet to be removed.
   pub discarded: store.Table<TreeKey, Moment, store.InMemory, DiscardIndexes> = store.Table(),
-  // The steps by which the current change has worked on a tree, until it adds their records.
+  // The steps of a plan that the current change has carried out, until it adds their records.
   pub steps_taken: store.Table<TreeKey, List<Step>, store.Unsaved> = store.Table(),
 }
 
