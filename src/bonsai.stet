@@ -121,8 +121,12 @@ pub spec fn took_step(before: Bonsai, after: Bonsai, step: Step) -> Bool {
     and was_worked_on(before, after, 1)
 }
 
-pub fn Bonsai.require_turn(self, member_id: Str, now: Moment) {
+pub fn Bonsai.require_up_to_date(self, now: Moment) {
   if @is_behind(now) { fail Refusal.season_is_turning }
+}
+
+pub fn Bonsai.require_turn(self, member_id: Str, now: Moment) {
+  @require_up_to_date(now)
   if member_id != @caretaker { fail Refusal.not_caretaker }
 }
 

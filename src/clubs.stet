@@ -10,9 +10,9 @@ import server/saved_state { Tx }
 import server/verbs { Verbs }
 import ./access { Viewer }
 import ./bonsai { Bonsai }
-import ./care
 import ./club { Club, Member, Name, joining_keeps_order, leaving_keeps_order, max_members }
 import ./no_body { NoBody }
+import ./refusals
 import ./state { State, TreeKey, database, edits_trees_of_one_club }
 
 pub fn add_routes(edit router: http.Router<Text>) {
@@ -69,10 +69,8 @@ fn found(caller: SignedIn<Text>, request: Request, new: NewClub) -> Response {
 }
 
 // Overdue seasons have to turn with the members of their time, or a year goes to the wrong one.
-fn require_up_to_date(state: State, viewer: Viewer, now: Moment) {
-  if viewer.trees(state).any(((_, bonsai)) => bonsai.is_behind(now)) {
-    fail care.explain(:season_is_turning)
-  }
+fn require_trees_up_to_date(state: State, viewer: Viewer, now: Moment) {
+  for (_, bonsai) in viewer.trees(state) { refusals.require_up_to_date(bonsai, now) }
 }
 
 data Invitation is Json { code: Text }
@@ -109,7 +107,7 @@ fn join(caller: SignedIn<Text>, request: Request, invitation: Invitation) -> Res
   database.write(request, caller, (state, tx) => {
     id = add_member(edit state, tx, invitation.code)
     viewer = access.admit(state, tx.user_id, id)
-    require_up_to_date(state, viewer, tx.now)
+    require_trees_up_to_date(state, viewer, tx.now)
     Created(club_view(viewer)).respond()
   })
 }

@@ -75,7 +75,7 @@ fn remove_member(edit state: State, viewer: Viewer, member_id: Str, now: Moment)
     discard_trees(edit state, id, now)
     state.clubs.remove(id)
   } else {
-    require_up_to_date(state, viewer, now)
+    require_trees_up_to_date(state, viewer, now)
     hand_on_trees(edit state, viewer, member_id)
 
     // The code changes, or the old one would let them back in.

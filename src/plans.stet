@@ -7,14 +7,13 @@ import server/saved_state { Tx }
 import server/verbs { Verbs }
 import ./access
 import ./bonsai { Bonsai, RefusedStep, Step, leads_to, was_worked_on }
-import ./care { Outcome }
 import ./club { Club }
 import ./limb { Site }
 import ./picture
+import ./refusals
 import ./state { State, database }
 import ./tree { Bend }
-import ./trees { PictureOptions, send_picture }
-import ./views { TreeView }
+import ./views { Outcome, PictureOptions, TreeView, send_picture }
 
 pub fn add_routes(edit router: http.Router<Text>) {
   router.read("POST /clubs/:club/trees/:tree/trial", trial)
@@ -48,7 +47,7 @@ fn version_of(id: Str, bonsai: Bonsai) -> Text { "{id}-{bonsai.revision}" }
 fn rehearse(start: Bonsai, steps: [Step]) -> (Bonsai, List<Outcome>) {
   var results = List<Outcome>()
   end = start.without_seed()
-    .after_steps(steps, (before, after) => { results.push(care.outcome(before, after)) })
+    .after_steps(steps, (before, after) => { results.push(views.outcome(before, after)) })
 
   (Bonsai { ..end, seed: start.seed }, results)
 }
@@ -57,7 +56,7 @@ data StepError is Json { error: Text, message: Text, step: Int }
 
 // The single action's refusal, with the step's place added.
 fn refuse(request: Request, step: RefusedStep) -> Response {
-  usual = care.explain(step.refusal)
+  usual = refusals.explain(step.refusal)
   body = StepError {
     error: http.error_code(request, usual),
     message: usual.public_message(),
@@ -75,24 +74,35 @@ pub fn try_on(club: Club, id: Str, start: Bonsai, steps: [Step]) -> Tried {
   Tried { results, tree: views.tree_view(club, id, end), version: version_of(id, start) }
 }
 
-fn trial(caller: SignedIn<Text>, request: Request, club: Str, tree: Str, body: Trial) -> Response {
-  now = Clock.now()
-  tried = database.read(request, state => {
-    viewer = access.admit(state, caller.id, club)
-    start = viewer.tree(state, tree)
-    if start.is_behind(now) { fail care.explain(:season_is_turning) }
-
-    try_on(viewer.club, tree, start, steps_of(body.steps))
-  }) catch RefusedStep(step) {
-    return refuse(request, step)
-  }
-
-  http.json_of(200, tried)
-}
-
 pub fn draw_after(start: Bonsai, steps: [Step], with_numbers: Bool) -> Html {
   end = start.without_seed().after_steps(steps, (_, _) => {})
   picture.draw(end.tree, end.shape, with_numbers)
+}
+
+// Gives `try_steps` the tree that a member has named, and its club, and replies with what it
+// returns.
+fn handle_trial(
+  caller: SignedIn<Text>,
+  request: Request,
+  club: Str,
+  id: Str,
+  try_steps: fn(Club, Bonsai) -> Response fails RefusedStep,
+) -> Response {
+  now = Clock.now()
+  database.read(request, state => {
+    viewer = access.admit(state, caller.id, club)
+    start = viewer.tree(state, id)
+    refusals.require_up_to_date(start, now)
+    try_steps(viewer.club, start)
+  }) catch RefusedStep(step) {
+    refuse(request, step)
+  }
+}
+
+fn trial(caller: SignedIn<Text>, request: Request, club: Str, tree: Str, body: Trial) -> Response {
+  handle_trial(caller, request, club, tree, (its_club, start) => {
+    http.json_of(200, try_on(its_club, tree, start, steps_of(body.steps)))
+  })
 }
 
 fn trial_picture(
@@ -103,17 +113,9 @@ fn trial_picture(
   options: PictureOptions,
   body: Trial,
 ) -> Response {
-  now = Clock.now()
-  svg = database.read(request, state => {
-    start = access.admit(state, caller.id, club).tree(state, tree)
-    if start.is_behind(now) { fail care.explain(:season_is_turning) }
-
-    draw_after(start, steps_of(body.steps), options.numbers)
-  }) catch RefusedStep(step) {
-    return refuse(request, step)
-  }
-
-  send_picture(svg)
+  handle_trial(caller, request, club, tree, (_, start) => {
+    send_picture(draw_after(start, steps_of(body.steps), options.numbers))
+  })
 }
 
 data Plan is Json { steps: SentSteps, version: Text }
@@ -169,7 +171,7 @@ fn save_plan(edit state: State, tx: Tx, club: Str, id: Str, steps: [Step], versi
 
   viewer = access.admit(state, tx.user_id, club)
   start = viewer.tree(state, id)
-  start.require_turn(tx.user_id, tx.now) catch refusal { fail care.explain(refusal) }
+  start.require_turn(tx.user_id, tx.now) catch refusal { fail refusals.explain(refusal) }
   if version != version_of(id, start) {
     fail error.conflict("The tree has changed since that trial.", code: "tree_changed")
   }

@@ -3,10 +3,10 @@
 import error
 import markup
 import ./bonsai { Bonsai, RefusedStep, Step }
-import ./care { Outcome }
 import ./club { Club }
 import ./plans { Tried }
-import ./views
+import ./refusals
+import ./views { Outcome }
 
 spec fn differs_only_in_seed(a: Bonsai, b: Bonsai) -> Bool {
   identical(b, Bonsai { ..a, seed: b.seed })
@@ -31,8 +31,8 @@ type Answer = done(Outcome) | refused(error.Error)
 
 fn answer(before: Bonsai, member_id: Str, now: Moment, step: Step) -> Answer {
   var after = copy before
-  after.tend(member_id, now, step) catch refusal { return :refused(care.explain(refusal)) }
-  :done(care.outcome(before, after))
+  after.tend(member_id, now, step) catch refusal { return :refused(refusals.explain(refusal)) }
+  :done(views.outcome(before, after))
 }
 
 // A caretaker can't probe for the seed, even by being refused.

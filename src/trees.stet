@@ -1,18 +1,17 @@
 // The routes that plant, show, shape and discard a club's trees.
 import error
 import json { Json }
-import markup
 import server/http { Created, Reply, Request, Response, SignedIn }
 import server/verbs { Verbs }
 import ./access { Viewer }
 import ./bonsai { Bonsai, season_length }
-import ./care
 import ./club { Name }
 import ./no_body { NoBody }
 import ./picture
+import ./refusals
 import ./shape { Shape }
 import ./state { State, database }
-import ./views { Summary, TreeView }
+import ./views { PictureOptions, Summary, TreeView, send_picture }
 
 pub fn add_routes(edit router: http.Router<Text>) {
   router.write("POST /clubs/:club/trees", plant)
@@ -66,8 +65,6 @@ fn show(caller: SignedIn<Text>, request: Request, club: Str, tree: Str) -> TreeV
   })
 }
 
-pub data PictureOptions is http.Query { numbers: Bool = false }
-
 fn show_picture(
   caller: SignedIn<Text>,
   request: Request,
@@ -82,8 +79,6 @@ fn show_picture(
 
   send_picture(svg)
 }
-
-pub fn send_picture(svg: Html) -> Response { http.bytes(200, "image/svg+xml", svg.text().bytes) }
 
 fn set_shape(
   caller: SignedIn<Text>,
@@ -116,7 +111,7 @@ fn save_shape(edit state: State, viewer: Viewer, id: Str, shape: Shape, now: Mom
   reshaped.shape = shape
 
   // Otherwise a year that's over could be scored against the new shape.
-  if reshaped.is_behind(now) { fail care.explain(:season_is_turning) }
+  refusals.require_up_to_date(reshaped, now)
 
   state.save_tree(viewer.club_id(), id, reshaped)
   reshaped

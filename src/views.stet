@@ -2,10 +2,13 @@
 // isn't sent by accident.
 import format
 import json { Json }
+import markup
+import server/http { Response }
 import ./bonsai { Bonsai }
 import ./canopy { Canopy, Percent, Point, Segment, millimetres }
 import ./club { Club }
 import ./growth { Season, season_at, year_at }
+import ./history { Event }
 import ./limb { Bud, Limb, Site }
 import ./shape { Pad, Score, Shape }
 
@@ -139,3 +142,21 @@ pub fn tree_view(club: Club, id: Str, bonsai: Bonsai) -> TreeView {
     ),
   }
 }
+
+data Change is Json { limb: Int, event: Event }
+
+// The reply to an action.
+pub data Outcome is Json { changes: List<Change>, score: Score, year_score: Score }
+
+pub fn outcome(before: Bonsai, after: Bonsai) -> Outcome {
+  happenings = history.between(before.tree, after.tree)
+  Outcome {
+    changes: happenings.map(each => Change { limb: each.limb, event: each.event }),
+    score: shape.score(after.tree, after.shape),
+    year_score: shape.year_score(after.tree, after.shape),
+  }
+}
+
+pub data PictureOptions is http.Query { numbers: Bool = false }
+
+pub fn send_picture(svg: Html) -> Response { http.bytes(200, "image/svg+xml", svg.text().bytes) }
