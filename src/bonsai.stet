@@ -5,7 +5,7 @@ import ./growth
 import ./limb { Site }
 import ./shape { Shape }
 import ./tree { Bend, Tree, only_grew }
-import ./tree_rules
+import ./tree_changes
 
 pub const season_length = 24h
 
@@ -42,7 +42,7 @@ pub fn Bonsai.without_seed(self) -> Bonsai { Bonsai { ..self, seed: 0 } }
 pub fn Bonsai.turn_season(edit self, club: Club) {
   proved require not @has_guessable_seed()
   claim @tree.age == (old @tree).age + 1 and @next_season_at == old @next_season_at + 24h
-  claim only_grew(old @tree, @tree) and tree_rules.all_hold(old @tree, @tree)
+  claim only_grew(old @tree, @tree) and tree_changes.all_hold(old @tree, @tree)
   claim @shape == old @shape and @revision == old @revision + 1
   claim if @tree.age % 4 == 0 {
     @caretaker == club.next_after(old @caretaker)
@@ -102,8 +102,8 @@ spec fn Bonsai.can_take(self, step: Step) -> Bool {
 
 // Only its tree has changed, within the rules and without growing, in this many actions.
 pub spec fn was_worked_on(before: Bonsai, after: Bonsai, actions: Int) -> Bool {
-  tree_rules.all_hold(before.tree, after.tree)
-    and tree_rules.has_not_grown(before.tree, after.tree)
+  tree_changes.all_hold(before.tree, after.tree)
+    and tree_changes.has_not_grown(before.tree, after.tree)
     and after.actions_this_season == before.actions_this_season + actions
     and after.revision == before.revision + actions
     and identical(after, Bonsai {
@@ -159,8 +159,8 @@ fn Bonsai.act(edit self, step: Step) {
     fail Refusal.by_tree(reason)
   }
 
-  prove tree_rules.bends_are_earned(old @tree, @tree) by { cases action }
-  prove tree_rules.scars_last(old @tree, @tree) by { cases action }
+  prove tree_changes.bends_are_earned(old @tree, @tree) by { cases action }
+  prove tree_changes.scars_last(old @tree, @tree) by { cases action }
   @actions_this_season += 1
   @revision += 1
 }
@@ -199,7 +199,7 @@ pub fn Bonsai.after_steps(self, steps: [Step], watch: fn(Bonsai, Bonsai)) -> Bon
     before = copy reached
     reached.act(step) catch refusal { fail RefusedStep { place: done + 1, refusal } }
 
-    proof tree_rules.work_adds_up(@tree, before.tree, reached.tree)
+    proof tree_changes.work_adds_up(@tree, before.tree, reached.tree)
     watch(before, reached)
   }
 

@@ -1,5 +1,6 @@
 // A tree's limbs and its energy. Only this module can change them, so the claims on Tree hold
-// whatever the growth model or a route asks for.
+// whatever the growth model or a route asks for. They say what each operation does. The rules about
+// saving a tree, such as who may and when, are in tree_rules.stet.
 import server/store
 import ./limb { Angle, Bud, Length, Limb, Site, Wire, Wood, shoot_area }
 
