@@ -15,7 +15,7 @@ pub fn Invitation.from_settings() -> Invitation {
   Invitation { secret: settings.secret("INVITATION") }
 }
 
-pub fn Invitation.admit(self, sent: Str?) {
+pub fn Invitation.require_match(self, sent: Str?) {
   claim succeeds
     == if @secret is some(secret) {
       sent is some(text) and text.bytes == secret.expose().text().bytes

@@ -1,4 +1,4 @@
-// Signing up, logging in and leaving.
+// Signing up, logging in and out, and deleting an account.
 import error
 import json { Json }
 import settings
@@ -18,7 +18,7 @@ pub fn add_routes(edit router: http.Router<Text>) {
   router.with(members.slow, group => {
     group.write("POST /join", join)
     group.write("POST /login", log_in)
-    group.write("DELETE /me", leave)
+    group.write("DELETE /me", delete_account)
   })
 
   database.background(
@@ -35,7 +35,7 @@ fn invitation_in(request: Request) -> Text? {
 // server/members limits these two itself.
 fn join(_: Anyone<NoLimit>, request: Request) -> Response {
   // This comes first, so that a stranger can't learn which names are taken.
-  settings.Given<Invitation>.get().admit(invitation_in(request))
+  settings.Given<Invitation>.get().require_match(invitation_in(request))
   members.sign_up_by_name(request, database)
 }
 
@@ -57,7 +57,7 @@ fn sends_no_password(body: http.Body) -> Bool {
 }
 
 // For ten minutes after logging in, a member can do this without sending their password.
-fn leave(caller: SignedIn<Text>, request: Request, body: http.Body) -> Response {
+fn delete_account(caller: SignedIn<Text>, request: Request, body: http.Body) -> Response {
   password = account.password_if_sent(request)
   password_grace = if sends_no_password(body) { 600s } else { 0s }
   members.delete_account(request, caller, password, database, password_grace)

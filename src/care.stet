@@ -26,7 +26,7 @@ fn cut(caller: Caller, request: Request, club: Str, tree: Str, limb: Int, _: NoB
   handle_step(caller, request, club, tree, Step { limb, action: :cut })
 }
 
-data Pinch is Json { site: Site }
+data PinchBody is Json { site: Site }
 
 fn pinch(
   caller: Caller,
@@ -34,12 +34,12 @@ fn pinch(
   club: Str,
   tree: Str,
   limb: Int,
-  body: Pinch,
+  body: PinchBody,
 ) -> Response {
   handle_step(caller, request, club, tree, Step { limb, action: :pinch(body.site) })
 }
 
-data Wiring is Json { bend: Bend }
+data WireBody is Json { bend: Bend }
 
 fn wire(
   caller: Caller,
@@ -47,7 +47,7 @@ fn wire(
   club: Str,
   tree: Str,
   limb: Int,
-  body: Wiring,
+  body: WireBody,
 ) -> Response {
   handle_step(caller, request, club, tree, Step { limb, action: :wire(body.bend) })
 }

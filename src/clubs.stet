@@ -73,7 +73,7 @@ fn require_trees_up_to_date(state: State, viewer: Viewer, now: Moment) {
   for (_, bonsai) in viewer.trees(state) { refusals.require_up_to_date(bonsai, now) }
 }
 
-data Invitation is Json { code: Text }
+data ClubCode is Json { code: Text }
 
 // Adds the caller to the club that has this code, and returns its id.
 fn add_member(edit state: State, tx: Tx, code: Str) -> Text {
@@ -103,9 +103,9 @@ fn add_member(edit state: State, tx: Tx, code: Str) -> Text {
   id
 }
 
-fn join(caller: SignedIn<Text>, request: Request, invitation: Invitation) -> Response {
+fn join(caller: SignedIn<Text>, request: Request, sent: ClubCode) -> Response {
   database.write(request, caller, (state, tx) => {
-    id = add_member(edit state, tx, invitation.code)
+    id = add_member(edit state, tx, sent.code)
     viewer = access.admit(state, tx.user_id, id)
     require_trees_up_to_date(state, viewer, tx.now)
     Created(club_view(viewer)).respond()

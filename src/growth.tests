@@ -116,8 +116,8 @@ test "a neglected tree fills its pot, and stays alive" {
   expect tree.limbs.size == max_limbs and not Canopy(tree).tufts.is_empty()
 }
 
-type Step = season | year | cut(u8) | pinch(u8, Site) | wire(u8, tree.Bend) | unwire(u8)
-type Steps = List<Step> where it.size <= 24
+type Move = season | year | cut(u8) | pinch(u8, Site) | wire(u8, tree.Bend) | unwire(u8)
+type Moves = List<Move> where it.size <= 24
 
 fn pick(tree: Tree, choice: u8) -> Int { tree.limbs.key_at(Int(choice) % tree.limbs.size) }
 
@@ -132,11 +132,11 @@ fn checked_advance(edit tree: Tree, seed: u64) {
 
 test "however it's treated, a tree keeps some leaves and grows only as they allow" (
   seed: u64,
-  steps: Steps,
+  moves: Moves,
 ) {
   var tree = grown(seed, 8)
-  for step in steps {
-    match step {
+  for move in moves {
+    match move {
       :season => checked_advance(edit tree, seed)
       :year => for _ in 0..4 { checked_advance(edit tree, seed) }
       :cut(choice) => tree.cut(pick(tree, choice)) catch _ {}

@@ -65,7 +65,7 @@ claim never uses private_rows.read_as except [
 
 // Nobody gets an account until their invitation has been accepted.
 claim before members.sign_up_by_name(_, _) inside accounts.join {
-  access.Invitation.admit returned _
+  access.Invitation.require_match returned _
 }
 
 claim never uses account.sign_up_with_rules except [members.sign_up_by_name]

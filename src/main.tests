@@ -75,7 +75,7 @@ fn established_club(name: Str) -> Customer {
 test "each route keeps clubs apart, and shuts out someone who has left" with scenarios {
   set_time_limit(5m)
   access_test.run(with_server, established_club, [
-    // A code is an invitation, so it works for whoever has it.
+    // A club's code works for whoever has it.
     :shared_input("POST /memberships", "code"),
     // Limbs are numbered within their tree, so every club has a limb 2 of its own.
     :shared_input("/clubs/:club/trees/:tree/limbs/*", "limb"),

@@ -21,11 +21,17 @@ pub fn add_routes(edit router: http.Router<Text>) {
   router.write("POST /clubs/:club/trees/:tree/plan", carry_out)
 }
 
-data AtLimb is Json { limb: Int }
-data Pinch is Json { limb: Int, site: Site }
-data Wiring is Json { limb: Int, bend: Bend }
+data PlainStep is Json { limb: Int }
+data PinchStep is Json { limb: Int, site: Site }
+data WireStep is Json { limb: Int, bend: Bend }
 
-type SentStep = cut(AtLimb) | pinch(Pinch) | wire(Wiring) | unwire(AtLimb) | strip(AtLimb)
+type SentStep =
+  | cut(PlainStep)
+  | pinch(PinchStep)
+  | wire(WireStep)
+  | unwire(PlainStep)
+  | strip(PlainStep)
+
 SentStep is Json { tag = :member("do") }
 
 type SentSteps = List<SentStep> where 1 <= it.size <= 200

@@ -261,11 +261,11 @@ test "a year counts the bend that a limb has kept, under a new wire that hasn't 
 }
 
 // The limbs that are wired in each season of a year, in place of any wire that they had.
-type Wiring = [List<(u8, Bend)>; 4]
+type YearOfWires = [List<(u8, Bend)>; 4]
 
 test "however a tree is wired, its year has the shape that's left if spring takes every wire off" (
   seed: u64,
-  wiring: Wiring,
+  wiring: YearOfWires,
 ) {
   var elm = bonsai.from_nursery(seed)
   for season, wires in wiring {

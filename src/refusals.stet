@@ -9,14 +9,14 @@ pub fn explain(refusal: Refusal) -> error.Error {
     :enough_for_today =>
       error.conflict("Let the tree rest until next season.", code: "enough_for_today")
     :by_tree(:no_such_limb) => error.not_found()
-    :by_tree(:is_trunk) => error.conflict("The trunk can't be cut.", code: "is_trunk")
+    // These two have one code, and differ in their message.
+    :by_tree(:cuts_trunk) => error.conflict("The trunk can't be cut.", code: "is_trunk")
+    :by_tree(:strips_trunk) => error.conflict("The trunk can't be stripped.", code: "is_trunk")
     :by_tree(:bud_not_awake) => error.conflict("That bud isn't awake.", code: "bud_not_awake")
     :by_tree(:already_wired) => error.conflict("That limb has a wire.", code: "already_wired")
     :by_tree(:bend_too_sharp) =>
       error.conflict("That limb won't bend so far.", code: "bend_too_sharp")
     :by_tree(:not_wired) => error.conflict("That limb has no wire.", code: "not_wired")
-    :by_tree(:trunk_keeps_leaves) =>
-      error.conflict("The trunk can't be stripped.", code: "is_trunk")
     :by_tree(:no_leaves) => error.conflict("That limb has no leaves to take.", code: "no_leaves")
   }
 }

@@ -113,16 +113,16 @@ fn Witness.check(self, id: Int, lines: [Line]) {
 }
 
 // A limb is chosen among those that could take the action, so that most are accepted.
-type Step = season | year | cut(u8) | pinch(u8, Site) | wire(u8, Bend) | unwire(u8) | strip(u8)
+type Move = season | year | cut(u8) | pinch(u8, Site) | wire(u8, Bend) | unwire(u8) | strip(u8)
 
 fn Witness.choose(self, choice: u8, suits: fn(Sight) -> Bool) -> Int {
   ids = @standing.keys().filter(id => suits(@standing[id])).reversed()
   if ids.is_empty() { tree.trunk } else { ids[Int(choice) % ids.size] }
 }
 
-// The number of seasons that a step waits, and then the action that it tries, if any.
-fn Witness.plan(self, step: Step) -> (Int, (Int, bonsai.Action)?) {
-  match step {
+// The number of seasons that a move waits, and then the action that it tries, if any.
+fn Witness.plan(self, move: Move) -> (Int, (Int, bonsai.Action)?) {
+  match move {
     :season => (1, none)
     :year => (4, none)
     :cut(choice) => (0, (@choose(choice, _ => true), :cut))
@@ -159,14 +159,14 @@ fn sights_of(elm: Tree) -> Sights {
   )
 }
 
-type LongGame = List<Step> where it.size <= 40
+type LongGame = List<Move> where it.size <= 40
 
-test "however a tree is treated, each limb's history accounts for it" (seed: u64, steps: LongGame) {
+test "however a tree is treated, each limb's history accounts for it" (seed: u64, moves: LongGame) {
   var elm = bonsai.from_nursery(seed)
   var happenings = history.of_new_tree(elm)
   var witness = Witness { first: sights_of(elm), standing: sights_of(elm) }
-  for step in steps {
-    (seasons, work) = witness.plan(step)
+  for move in moves {
+    (seasons, work) = witness.plan(move)
     for _ in 0..seasons {
       before = copy elm
       growth.advance(edit elm, seed)
@@ -239,17 +239,17 @@ fn who_did(line: Line, was_stripped: Bool) -> Text? {
   if (line.age - planted_at) % 8 < 4 { "ann" } else { "bob" }
 }
 
-type ShortGame = List<Step> where it.size <= 12
+type ShortGame = List<Move> where it.size <= 12
 
-test "the history that's served accounts for each limb, and says who did what" (steps: ShortGame)
+test "the history that's served accounts for each limb, and says who did what" (moves: ShortGame)
     with scenarios {
   with_server(() => {
     var (ann, bob, elm) = ann_and_bob()
     var shown = look(ann, elm)
     var witness = Witness { first: shown.sights(), standing: shown.sights() }
     var stripped = Set<(Int, Int, Site)>()  // Each tuft that was pulled off, by its limb and age.
-    for step in steps {
-      (seasons, work) = witness.plan(step)
+    for move in moves {
+      (seasons, work) = witness.plan(move)
       if seasons > 0 {
         days_pass(seasons)
         (ann, bob) = (log_in("ann"), log_in("bob"))  // A session lasts 30 days.

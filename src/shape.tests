@@ -74,7 +74,7 @@ test "the strays account for a tree's neatness" (seed: u64, shape: Shape, cuts: 
   var tree = seedling(0)
   for choice in cuts {
     growth.advance(edit tree, seed)
-    tree.cut(Int(choice)) catch :no_such_limb | :is_trunk {}
+    tree.cut(Int(choice)) catch :no_such_limb | :cuts_trunk {}
 
     canopy = Canopy(tree)
     inside = canopy.tufts.count(tuft => shape.pads().any(pad => pad.holds(tuft.at)))

@@ -205,12 +205,12 @@ pub fn Tree.set_bud(edit self, id: Int, site: Site, bud: Bud) {
 // Why a caretaker can't do something.
 pub type Refusal =
   | no_such_limb
-  | is_trunk
+  | cuts_trunk
+  | strips_trunk
   | bud_not_awake
   | already_wired
   | bend_too_sharp
   | not_wired
-  | trunk_keeps_leaves
   | no_leaves
 
 // Whether the limb `id` is `base`, or grows from it through any number of others.
@@ -264,7 +264,7 @@ pub fn Tree.cut(edit self, base: Int) {
   claim if succeeds { was_cut(old self, self, base) } else { identical(self, old self) }
 
   Limb { parent, site, .. } = @limbs.get(base) else fail Refusal.no_such_limb
-  stump = parent else fail Refusal.is_trunk
+  stump = parent else fail Refusal.cuts_trunk
   if @limbs[stump].bud(site) is not :grown { panic("a limb grows from a bud that has grown") }
 
   branch = @branch(base)
@@ -346,7 +346,7 @@ pub fn Tree.strip(edit self, id: Int) {
   claim if succeeds { was_stripped(old self, self, id) } else { identical(self, old self) }
 
   edit limb = @limbs.get(id) else fail Refusal.no_such_limb
-  if id == trunk { fail Refusal.trunk_keeps_leaves }
+  if id == trunk { fail Refusal.strips_trunk }
   if not limb.buds.has(:awake) { fail Refusal.no_leaves }
   limb.put_awake_buds_to_sleep()
 }

@@ -41,7 +41,7 @@ test left_after_cut {
   5 => [1, 2, 3, 4, 6, 7]
 }
 
-expect left_after_cut(1) fails :is_trunk
+expect left_after_cut(1) fails :cuts_trunk
 expect left_after_cut(8) fails :no_such_limb
 
 test "a cut stirs the dormant buds on the two limbs below it, and no others" {
@@ -82,7 +82,7 @@ test "a strip puts a limb's awake buds to sleep, and leaves the rest as they are
 
 test "the trunk can't be stripped, with or without leaves" {
   var tree = each(seedling(0), forked())
-  expect tree.strip(trunk) fails :trunk_keeps_leaves
+  expect tree.strip(trunk) fails :strips_trunk
 }
 
 test "a pinched bud keeps its leaves through a strip" {
