@@ -47,18 +47,25 @@ fn log_out(caller: SignedIn<Text>, request: Request, _: NoBody) -> Response {
   members.log_out(request, caller, database)
 }
 
+// A grace is how long after logging in the library takes a member's word, and doesn't look at their
+// password at all, even if it's wrong. With none, it always checks.
+const grace_without_password = 10m
+const no_grace = 0s
+
+fn delete_account(caller: SignedIn<Text>, request: Request, body: http.Body) -> Response {
+  password = account.password_if_sent(request)
+
+  // That also finds none if it's misnamed or isn't text, which mustn't pass for leaving it out.
+  is_left_out = password is none and says_nothing(body)
+  grace = if is_left_out { grace_without_password } else { no_grace }
+  members.delete_account(request, caller, password, database, grace)
+}
+
 data Deletion is Json { password: Text? }
 
-// `password_if_sent` also finds none in a body that has one in the wrong form, so it can't tell.
-fn sends_no_password(body: http.Body) -> Bool {
+// Whether the body is empty, `{}` or `{"password": null}`.
+fn says_nothing(body: http.Body) -> Bool {
   if body.bytes.is_empty() { return true }
   deletion = json.decode_strict<Deletion>(body.bytes) catch _ { return false }
   deletion.password is none
-}
-
-// For ten minutes after logging in, a member can do this without sending their password.
-fn delete_account(caller: SignedIn<Text>, request: Request, body: http.Body) -> Response {
-  password = account.password_if_sent(request)
-  password_grace = if sends_no_password(body) { 600s } else { 0s }
-  members.delete_account(request, caller, password, database, password_grace)
 }

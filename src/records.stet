@@ -116,6 +116,8 @@ fn sweep(edit state: State, edit tx: Tx, key: TreeKey) {
     state.discarded.remove(key)
     tx.log_after_commit("swept the records of tree {key.1}")
   } else {
+    // `when_due` saves nothing unless the row is removed or gets another time. This one is still
+    // due, so the sweep goes on at once.
     _ = state.discarded.update(key, at => at += 1ms)
   }
 }

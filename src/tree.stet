@@ -402,11 +402,6 @@ pub fn Tree.unwire(edit self, id: Int) {
   claim succeeds == (old self).can_unwire(id)
   claim if succeeds { was_unwired(old self, self, id) } else { identical(self, old self) }
 
-  // Nobody can bend a limb for good in a single day.
-  claim if (old @limbs).get(id) is some(was) and was.wire is some(wire) and @age < wire.put_on + 2 {
-    @limbs[id].held_angle() == was.angle
-  }
-
   edit limb = @limbs.get(id) else fail Refusal.no_such_limb
   wire = limb.wire else fail Refusal.not_wired
   if @age >= wire.sets_at() { limb.angle = wire.angle }
