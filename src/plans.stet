@@ -51,6 +51,11 @@ fn version_of(id: Str, bonsai: Bonsai) -> Text { "{id}-{bonsai.revision}" }
 
 // The tree after these steps, and what each one's single action would reply.
 fn rehearse(start: Bonsai, steps: [Step]) -> (Bonsai, List<Outcome>) {
+  claim if succeeds {
+    leads_to(start.without_seed(), steps, result.0.without_seed())
+      and was_worked_on(start, result.0, steps.size)
+  }
+
   var results = List<Outcome>()
   end = start.without_seed()
     .after_steps(steps, (before, after) => { results.push(views.outcome(before, after)) })
@@ -188,5 +193,7 @@ fn save_plan(edit state: State, tx: Tx, club: Str, id: Str, steps: [Step], versi
   // A history is worked out by comparing the tree before and after. That shows all that a single
   // action did, but not a step that a later one undid, so the records need a plan's steps too.
   state.steps_taken.insert((club, id), steps)
+  prove identical((old state).tree_at((club, id)), some(start))
+  prove identical(state.tree_at((club, id)), some(end))
   Done { results, tree: views.tree_view(viewer.club, id, end) }
 }

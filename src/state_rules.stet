@@ -2,7 +2,8 @@
 // added, and then its rules are checked. If one is broken, nothing is saved.
 //
 // A rule goes in the file for its table, which is club_rules.stet, tree_rules.stet or
-// record_rules.stet. The quotas are below. state.tests breaks each rule on purpose.
+// record_rules.stet. The quotas, and what's proved of the state as a whole, are below. state.tests
+// breaks each rule on purpose.
 //
 // Most rules end with two lines:
 //
@@ -12,6 +13,10 @@
 // The first checks the rule as the server runs, and the second has it proved that no route or job
 // can break it. They need the variable because a `proved require` never runs, so a call inside it
 // wouldn't either.
+//
+// A change that `skips_proof` is left out of the proofs. `keeps_rule` allows for that, and any
+// other `proved require` has to itself. Only the tests that break rules on purpose make such a
+// change, since package.stet lets no route or job do so.
 part of state
 
 pub State is saved_state.Stored {
@@ -43,10 +48,20 @@ pub State is saved_state.Stored {
 
     check_members(before, after, edit tx)
     check_planting(before, after, edit tx)
-    check_trees_against_clubs(before, after, edit tx)
+    check_caretakers(before, after, edit tx)
     check_tree_edits(before, after, edit tx)
     check_records(before, after, edit tx)
     check_quotas(before, after, edit tx)
+
+    // These two are only proved. Because this function has such lines of its own, those in the
+    // functions above are left to its callers too, and so are proved for each route and job.
+    if not tx.skips_proof {
+      proved require if before.is_valid() { after.is_valid() }
+
+      // A change holds each tree that it edits in memory, and one club's are as many as a list
+      // shows.
+      proved require edits_trees_of_one_club(before, after)
+    }
   }
 }
 
@@ -75,3 +90,13 @@ pub spec fn State.is_valid(self) -> Bool {
 }
 
 pub proof fn new_state_is_valid() { claim State {}.is_valid() }
+
+pub spec fn edits_trees_of_one_club(before: State, after: State) -> Bool {
+  every one: TreeKey {
+    every other: TreeKey {
+      one.0 == other.0
+        or identical(after.trees.row(one), before.trees.row(one))
+        or identical(after.trees.row(other), before.trees.row(other))
+    }
+  }
+}

@@ -1,4 +1,4 @@
-// All of the rules about stored trees, which every change has to keep.
+// The rules about stored trees, which every change has to keep.
 //
 // A rule belongs here if it's about who may change a tree, or when, or has to hold whichever tree a
 // route saves. If that takes a comparison of two trees' limbs, the comparison is in
@@ -25,7 +25,7 @@ fn check_planting(before: State, after: State, edit tx: Tx) {
   proved require kept_starts_today
 }
 
-fn check_trees_against_clubs(before: State, after: State, edit tx: Tx) {
+fn check_caretakers(before: State, after: State, edit tx: Tx) {
   // This can be broken by saving a tree, or by changing its club.
   in_care = after.trees.all_changes(before.trees, ((club_id, _), _, now) => {
     reader = private_rows.read_as(club_id)
@@ -39,31 +39,14 @@ fn check_trees_against_clubs(before: State, after: State, edit tx: Tx) {
 
   tx.guard_rule("a tree's caretaker is in its club", in_care)
 
-  // The proof of that rule depends on `is_valid`, so it's asked for here and not by `keeps_rule`.
-  // Like that, this leaves out a change that `skips_proof`. Only the tests that break rules on
-  // purpose make one, since package.stet lets no route or job do so.
+  // It can only be proved of a change that starts from a valid state, so `keeps_rule` won't do.
   if not tx.skips_proof {
-    proved require if before.is_valid() { after.is_valid() }
     proved require if before.is_valid() { in_care }
-
-    // A change holds each tree that it edits in memory, and one club's are as many as a list
-    // shows.
-    proved require edits_trees_of_one_club(before, after)
   }
 }
 
 fn is_in_care(bonsai: read Bonsai?, club: read Club?) -> Bool {
   bonsai is some(found) and club?.has(found.caretaker) == true
-}
-
-pub spec fn edits_trees_of_one_club(before: State, after: State) -> Bool {
-  every one: TreeKey {
-    every other: TreeKey {
-      one.0 == other.0
-        or identical(after.trees.row(one), before.trees.row(one))
-        or identical(after.trees.row(other), before.trees.row(other))
-    }
-  }
 }
 
 // Whether `rule` holds for each tree that a change has edited. It's given the tree as it was, as it
