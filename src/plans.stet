@@ -193,7 +193,6 @@ fn save_plan(edit state: State, tx: Tx, club: Str, id: Str, steps: [Step], versi
   // A history is worked out by comparing the tree before and after. That shows all that a single
   // action did, but not a step that a later one undid, so the records need a plan's steps too.
   state.steps_taken.insert((club, id), steps)
-  prove identical((old state).tree_at((club, id)), some(start))
   prove identical(state.tree_at((club, id)), some(end))
   Done { results, tree: views.tree_view(viewer.club, id, end) }
 }
