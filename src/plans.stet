@@ -90,21 +90,20 @@ pub fn draw_after(start: Bonsai, steps: [Step], with_numbers: Bool) -> Html {
   picture.draw(end.tree, end.shape, with_numbers)
 }
 
-// Gives `try_steps` the tree that a member has named, and its club, and replies with what it
-// returns.
+// What a trial and its picture share. `reply` is given the club, and the tree as it stands.
 fn handle_trial(
   caller: SignedIn<Text>,
   request: Request,
   club: Str,
   id: Str,
-  try_steps: fn(Club, Bonsai) -> Response fails RefusedStep,
+  reply: fn(Club, Bonsai) -> Response fails RefusedStep,
 ) -> Response {
   now = Clock.now()
   database.read(request, state => {
     viewer = access.admit(state, caller.id, club)
     start = viewer.tree(state, id)
     refusals.require_up_to_date(start, now)
-    try_steps(viewer.club, start)
+    reply(viewer.club, start)
   }) catch RefusedStep(step) {
     refuse(request, step)
   }

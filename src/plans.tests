@@ -96,7 +96,7 @@ test "a cut and a strip of the trunk have one code, and each has its own message
   })
 }
 
-// Lists of steps that are empty, too long or malformed.
+// Lists of steps that are empty, too long or malformed, and so have to be written as text.
 fn bad_lists() -> List<Text> {
   [
     "[]",

@@ -14,8 +14,8 @@
 // can break it. They need the variable because a `proved require` never runs, so a call inside it
 // wouldn't either.
 //
-// A change that `skips_proof` is left out of the proofs. `keeps_rule` allows for that, and any
-// other `proved require` has to itself. Only the tests that break rules on purpose make such a
+// A change that `skips_proof` is left out of the proofs. `keeps_rule` tests for that by itself, and
+// any other `proved require` needs an `if`. Only the tests that break rules on purpose make such a
 // change, since package.stet lets no route or job do so.
 part of state
 
